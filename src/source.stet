@@ -1,4 +1,117 @@
-// Places in the text that's being edited.
+// The text that's being edited: places in it, mistakes in it, and its words.
+import scan
 
 // A range of bytes.
 pub data Span { start: Size, end: Size }
+
+pub data Mistake { words: Span, message: Text }
+
+// A number is digits with any points, colons and thousands commas, as in 1.5, 1:30 and 1,200.
+pub type Kind = number | word | symbol
+
+// The text is in lower case.
+pub data Token { kind: Kind, text: Text, words: Span }
+
+// The tokens of one line, and how many of them have been read.
+pub type Line { tokens: List<Token>, pub position: Size = 0 } where tokens.size > 0
+
+const digits = ascii_set("0123456789")
+
+// Calls `handle` with each line of the text, without its comment, and with the line's offset.
+pub fn each_line(text: Str, handle: fn(Str, Size)) {
+  var start: Size = 0
+  for line in text.split('\n') {
+    handle(line.cut('#').0, start)
+    start += line.size + 1
+  }
+}
+
+// Splits a line that begins at `offset` in the whole text. Returns none if it's blank.
+pub fn Line.of(text: Str, offset: Size) -> Line? {
+  var input = scan.new(text), tokens = List<Token>()
+  loop {
+    _ = input.eat_chars_while(char => char.is_space() or char == '\u{a0}' or char == '\u{feff}')
+    start = input.offset()
+    kind = eat_token(edit input) else break
+    words = Span { start: offset + start, end: offset + input.offset() }
+    tokens.push(Token { kind, text: input.text_since(start).lower_ascii(), words })
+  }
+
+  if tokens.is_empty() { none } else { Line { tokens } }
+}
+
+fn eat_token(edit input: scan.Scanner) -> Kind? {
+  if not input.eat_while(digits).is_empty() {
+    while continues_number(input.rest) {
+      _ = input.next()
+      input.skip_while(digits)
+    }
+
+    return :number
+  }
+
+  if not input.eat_chars_while(char => char.lower_ascii() is 'a'..='z').is_empty() { return :word }
+  _ = try input.next()
+  :symbol
+}
+
+fn continues_number(rest: [u8]) -> Bool {
+  mark = rest.first() else return false
+  digit_count = rest.skip(1, digits) - 1
+  if mark == ',' { digit_count == 3 } else { mark is '.' | ':' and digit_count > 0 }
+}
+
+pub fn Line.is_at_end(self) -> Bool { @position >= @tokens.size }
+
+pub fn Line.is_at(self, text: Str) -> Bool { @tokens.get(@position)?.text == text }
+
+// Reads the next token if it has this text, and returns whether it did.
+pub fn Line.eat(edit self, text: Str) -> Bool {
+  if not @is_at(text) { return false }
+  @position += 1
+  true
+}
+
+pub fn Line.eat_number(edit self) -> Token? {
+  token = try @tokens.get(@position)
+  if token.kind != :number { return none }
+  @position += 1
+  token
+}
+
+// Reads the next token if `meaning` knows it, and returns what it means.
+pub fn Line.eat_word<T: Plain>(edit self, meaning: fn(Str) -> T?) -> T? {
+  found = try meaning((try @tokens.get(@position)).text)
+  @position += 1
+  found
+}
+
+// Returns the words from the token at `start` to the last one that was read.
+pub fn Line.words_since(self, start: Size) -> Span {
+  require start < @position <= @tokens.size
+
+  Span { start: @tokens[start].words.start, end: @tokens[@position - 1].words.end }
+}
+
+// Returns a mistake at the next token, or at the last if the line has ended too soon.
+pub fn Line.mistake(self, message: Str) -> Mistake {
+  Mistake { words: @tokens[min(@position, @tokens.size - 1)].words, message }
+}
+
+// Moves on to the next comma that isn't in brackets, so that reading can resume after a mistake.
+pub fn Line.skip_to_comma(edit self) {
+  var depth = 0
+  while not @is_at_end() {
+    if depth == 0 and @is_at(",") { return }
+    if @is_at("(") { depth += 1 }
+    if @is_at(")") and depth > 0 { depth -= 1 }
+    @position += 1
+  }
+}
+
+test "a line is split into numbers, words and symbols" {
+  line = Line.of("4x(1.5KM, 1:30 é 1,200,2.", 10) else panic("it isn't blank")
+  expect line.tokens.map(token => token.text).join(" ") == "4 x ( 1.5 km , 1:30 é 1,200 , 2 ."
+  expect line.tokens[3] == Token { kind: :number, text: "1.5", words: Span { start: 13, end: 16 } }
+  expect Line.of(" \t\r", 0) is none
+}

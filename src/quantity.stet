@@ -1,0 +1,94 @@
+// Reads numbers with units, such as "1.5 km", "90 s" and "1:30".
+import ./measure { Amount, Length, max_amount, nearest }
+import ./source { Mistake, Span, Token }
+
+pub type Dimension = distance | time
+
+// `thousandths` are of a meter or a second.
+pub table Unit | dimension: Dimension | thousandths: Size {
+  meter        | :distance            | 1000
+  kilometer    | :distance            | 1_000_000
+  mile         | :distance            | 1_609_344
+  second       | :time                | 1000
+  minute       | :time                | 60_000
+  hour         | :time                | 3_600_000
+}
+
+pub table unit_named(word: Str) -> Unit? {
+  "m" or "meter" or "meters" or "metre" or "metres" => :meter
+  "k" or "km"                              => :kilometer
+  "mi" or "mile" or "miles"                => :mile
+  "s" or "sec" or "secs" or "second" or "seconds" => :second
+  "min" or "mins" or "minute" or "minutes" => :minute
+  "h" or "hr" or "hour" or "hours"         => :hour
+  else                                     => none
+}
+
+// A distance or a time before it's rounded, in millionths of a meter or a second.
+pub data Quantity { dimension: Dimension, millionths: Size, words: Span }
+
+const million = 1_000_000
+
+pub fn Quantity.of(number: Token, unit: Unit?) -> Quantity {
+  words = number.words
+  if number.text.has(':') {
+    if unit is not none and unit != :minute {
+      fail Mistake { words, message: "A time such as 1:30 or 1:05:00 needs no unit." }
+    }
+
+    seconds = clock_seconds(number.text)
+      else fail Mistake { words, message: "Write a time as 1:30 or 1:05:00." }
+    return Quantity { dimension: :time, millionths: seconds * million, words }
+  }
+
+  known = unit else fail Mistake { words, message: "This needs a unit: m, km, mi, s, min or h." }
+  exact = thousandths(number) * known.thousandths
+  if exact > max_amount * million { fail too_large(words) }
+
+  // No sensible number of miles is a whole number of meters, so only miles are rounded.
+  if known != :mile and exact % million != 0 {
+    fail Mistake { words, message: "This has to come to whole meters or seconds." }
+  }
+
+  Quantity { dimension: known.dimension, millionths: exact, words }
+}
+
+pub fn Quantity.length(self) -> Length {
+  amount = Amount.of(nearest(@millionths, million))
+    else fail Mistake { words: @words, message: "A step needs at least a meter or a second." }
+
+  match @dimension {
+    :distance => :meters(amount)
+    :time => :seconds(amount)
+  }
+}
+
+// Returns the seconds in a time such as "1:30" or "1:05:00".
+pub fn clock_seconds(text: Str) -> Int? {
+  parts = text.split(':').list()
+  if not 2 <= parts.size <= 3 { return none }
+
+  var seconds = 0
+  for index, part in parts {
+    value = try part.to_int()
+    if value > max_amount or index > 0 and (part.size != 2 or value >= 60) { return none }
+    seconds = seconds * 60 + value
+  }
+
+  if seconds <= max_amount { seconds } else { none }
+}
+
+fn thousandths(number: Token) -> Size {
+  digits = number.text.replace(",", "")
+  (whole, fraction) = digits.cut('.')
+  places = (fraction else "").pad_end(3, '0')
+  if places.size > 3 or places.has('.') {
+    fail Mistake { words: number.words, message: "Write a number with at most three decimals." }
+  }
+
+  value = "{whole}{places}".to_int() else fail too_large(number.words)
+  if value > max_amount * 1000 { fail too_large(number.words) }
+  value
+}
+
+fn too_large(words: Span) -> Mistake { Mistake { words, message: "This number is too large." } }
