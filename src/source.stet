@@ -98,11 +98,12 @@ pub fn Line.mistake(self, message: Str) -> Mistake {
   Mistake { words: @tokens[min(@position, @tokens.size - 1)].words, message }
 }
 
-// Moves on to the next comma that isn't in brackets, so that reading can resume after a mistake.
-pub fn Line.skip_to_comma(edit self) {
+// Moves on to the next comma of this list, or to its end, so that reading can resume after a
+// mistake.
+pub fn Line.skip_to_comma(edit self, in_brackets: Bool) {
   var depth = 0
   while not @is_at_end() {
-    if depth == 0 and @is_at(",") { return }
+    if depth == 0 and (@is_at(",") or in_brackets and @is_at(")")) { return }
     if @is_at("(") { depth += 1 }
     if @is_at(")") and depth > 0 { depth -= 1 }
     @position += 1

@@ -75,6 +75,13 @@ fn add_rounds(edit steps: List<Step>, repeat: Repeat, outer: Context) {
   }
 }
 
+pub fn Item.set_words(edit self, words: Span) {
+  match edit self {
+    :leg(leg) => leg.words = words
+    :repeat(repeat) => repeat.words = words
+  }
+}
+
 fn Rounds.count(self) -> Size {
   match self {
     :times(count) => count

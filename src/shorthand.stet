@@ -1,0 +1,135 @@
+// Reads the shorthand. The text is usually half typed, so a mistake only loses the part that it's
+// in, as far as the next comma, and never affects another line.
+//
+//     list  = entry { "," entry }
+//     entry = item [ "between" [ "repeats" ] ]
+//     item  = length effort | count "x" body
+//     body  = "(" list ")" | item
+import ./measure { Amount, Effort }
+import ./quantity { Quantity, unit_named }
+import ./source { Line, Mistake, Token, each_line }
+import ./workout { Item, Leg, Repeat, Rounds, WrittenLength }
+
+pub data Reading { items: List<Item> = [], mistakes: List<Mistake> = [] }
+
+type Parser { line: Line, mistakes: List<Mistake> = [] }
+
+// The items of a list, with the ones that are marked `between` set apart.
+data Body { work: List<Item> = [], between: List<Item> = [] }
+
+pub fn parse(text: Str) -> Reading {
+  var reading = Reading {}
+  each_line(text, (line, offset) => {
+    var parser = Parser { line: Line.of(line, offset) else return }
+    body = parser.list(in_brackets: false) catch TooDeep {} {
+      reading.mistakes.push(parser.line.mistake("These repeats are nested too deeply."))
+      return
+    }
+
+    reading.items.extend(body.work)
+    reading.mistakes.extend(parser.mistakes)
+  })
+
+  reading
+}
+
+fn Parser.list(edit self, in_brackets: Bool) -> Body {
+  var body = Body {}
+  while not @is_at_list_end(in_brackets) {
+    start = @line.position
+    known_mistakes = @mistakes.size
+    @entry(edit body, in_brackets) catch Mistake(mistake) {
+      // A mistake inside the brackets is the cause of this one, and says more.
+      if @mistakes.size == known_mistakes { @mistakes.push(mistake) }
+      @line.position = start
+      @line.skip_to_comma(in_brackets)
+    }
+
+    _ = @line.eat(",")
+  }
+
+  body
+}
+
+fn Parser.is_at_list_end(self, in_brackets: Bool) -> Bool {
+  @line.is_at_end() or in_brackets and @line.is_at(")")
+}
+
+// An item that's whole is kept even if what follows is wrong, so that it doesn't vanish from the
+// screen while the next word is typed.
+fn Parser.entry(edit self, edit body: Body, in_brackets: Bool) {
+  start = @line.position
+  var item = @item()
+  is_between = @line.eat("between")
+  if is_between { _ = @line.eat("repeats") }
+
+  words = @line.words_since(start)
+  item.set_words(words)
+  if is_between and in_brackets { body.between.push(item) } else { body.work.push(item) }
+
+  if is_between and not in_brackets {
+    fail Mistake { words, message: "Put this in a repeat: 4 x (800 m hard, 2 min easy between)" }
+  }
+
+  if not is_between and not body.between.is_empty() {
+    fail Mistake { words, message: "Put this before the recovery that's marked \"between\"." }
+  }
+
+  if @is_at_list_end(in_brackets) or @line.is_at(",") { return }
+  fail @line.mistake(
+    if @line.is_at(")") { "This bracket wasn't opened." } else { "Expected a comma." }
+  )
+}
+
+fn Parser.item(edit self) -> Item {
+  max_depth 200
+
+  start = @line.position
+  number = @line.eat_number() else fail @line.mistake("Expected a length, as in 800 m or 2 min.")
+  if @line.eat("x") or @line.eat("×") or @line.eat("*") {
+    return @repeat(:times(repeat_count(number)), start)
+  }
+
+  quantity = Quantity.of(number, @line.eat_word(unit_named))
+  @leg(WrittenLength { value: quantity.length(), words: quantity.words }, start)
+}
+
+fn repeat_count(number: Token) -> Amount {
+  if number.text.replace(",", "").to_int() is some(count) and Amount.of(count) is some(amount) {
+    return amount
+  }
+
+  fail Mistake { words: number.words, message: "Repeat this from 1 to 999,999,999 whole times." }
+}
+
+// Reads the effort of a leg whose words began at `start`.
+fn Parser.leg(edit self, length: WrittenLength?, start: Size) -> Item {
+  effort = @line.eat_word(Effort.from_word)
+    else fail @line.mistake("Expected rest, walk, easy, steady, tempo, hard or sprint.")
+  words = @line.words_since(start)
+  if effort == :rest and length?.value is some(:meters(_)) {
+    fail Mistake { words, message: "A rest is standing still, so give it a time, or write walk." }
+  }
+
+  :leg(Leg { effort, length, words })
+}
+
+// Reads the body of a repeat whose words began at `start`.
+fn Parser.repeat(edit self, take rounds: Rounds, start: Size) -> Item {
+  body = if @line.is_at("(") { @bracketed() } else { Body { work: [@item()] } }
+  words = @line.words_since(start)
+  if body.work.is_empty() {
+    fail Mistake { words, message: "There's no work to repeat." }
+  }
+
+  :repeat(Repeat { rounds, work: body.work, between: body.between, words })
+}
+
+// A bracket that's still open is a mistake, but it's read as if it closed at the end of the line.
+fn Parser.bracketed(edit self) -> Body {
+  unclosed = @line.mistake("This bracket isn't closed on its line.")
+  _ = @line.eat("(")
+  body = @list(in_brackets: true)
+  if not @line.eat(")") { @mistakes.push(unclosed) }
+  body
+}
