@@ -3,11 +3,13 @@
 //
 //     list  = entry { "," entry }
 //     entry = item [ "between" [ "repeats" ] ]
-//     item  = length effort | count "x" body
-//     body  = "(" list ")" | item
+//     item  = count "x" ( "(" list ")" | item )
+//           | length effort
+//           | rungs ( "(" list ")" | effort )
+//           | effort                              (inside a ladder, for the length of each rung)
+import ./lengths { read_lengths }
 import ./measure { Amount, Effort }
-import ./quantity { Quantity, unit_named }
-import ./source { Line, Mistake, Token, each_line }
+import ./source { Line, Mistake, Span, Token, each_line }
 import ./workout { Item, Leg, Repeat, Rounds, WrittenLength }
 
 pub data Reading { items: List<Item> = [], mistakes: List<Mistake> = [] }
@@ -21,7 +23,7 @@ pub fn parse(text: Str) -> Reading {
   var reading = Reading {}
   each_line(text, (line, offset) => {
     var parser = Parser { line: Line.of(line, offset) else return }
-    body = parser.list(in_brackets: false) catch TooDeep {} {
+    body = parser.list([], in_brackets: false) catch TooDeep {} {
       reading.mistakes.push(parser.line.mistake("These repeats are nested too deeply."))
       return
     }
@@ -33,12 +35,12 @@ pub fn parse(text: Str) -> Reading {
   reading
 }
 
-fn Parser.list(edit self, in_brackets: Bool) -> Body {
+fn Parser.list(edit self, rungs: [WrittenLength], in_brackets: Bool) -> Body {
   var body = Body {}
   while not @is_at_list_end(in_brackets) {
     start = @line.position
     known_mistakes = @mistakes.size
-    @entry(edit body, in_brackets) catch Mistake(mistake) {
+    @entry(edit body, rungs, in_brackets) catch Mistake(mistake) {
       // A mistake inside the brackets is the cause of this one, and says more.
       if @mistakes.size == known_mistakes { @mistakes.push(mistake) }
       @line.position = start
@@ -57,9 +59,9 @@ fn Parser.is_at_list_end(self, in_brackets: Bool) -> Bool {
 
 // An item that's whole is kept even if what follows is wrong, so that it doesn't vanish from the
 // screen while the next word is typed.
-fn Parser.entry(edit self, edit body: Body, in_brackets: Bool) {
+fn Parser.entry(edit self, edit body: Body, rungs: [WrittenLength], in_brackets: Bool) {
   start = @line.position
-  var item = @item()
+  var item = @item(rungs)
   is_between = @line.eat("between")
   if is_between { _ = @line.eat("repeats") }
 
@@ -81,17 +83,48 @@ fn Parser.entry(edit self, edit body: Body, in_brackets: Bool) {
   )
 }
 
-fn Parser.item(edit self) -> Item {
+// `rungs` are those of the nearest ladder around the item, and are empty if there's none.
+fn Parser.item(edit self, rungs: [WrittenLength]) -> Item {
   max_depth 200
 
   start = @line.position
-  number = @line.eat_number() else fail @line.mistake("Expected a length, as in 800 m or 2 min.")
-  if @line.eat("x") or @line.eat("×") or @line.eat("*") {
-    return @repeat(:times(repeat_count(number)), start)
+  if @line.eat_number() is some(number) and (@line.eat("x") or @line.eat("×") or @line.eat("*")) {
+    count = repeat_count(number)
+    body = if @line.is_at("(") { @bracketed(rungs) } else { Body { work: [@item(rungs)] } }
+    return :repeat(repeat_of(:times(count), body, @line.words_since(start)))
   }
 
-  quantity = Quantity.of(number, @line.eat_word(unit_named))
-  @leg(WrittenLength { value: quantity.length(), words: quantity.words }, start)
+  @line.position = start
+  if not rungs.is_empty() and @line.is_at_word() { return @leg(none, rungs, start) }
+
+  lengths = read_lengths(edit @line)
+  if lengths is [length] { @leg(length, rungs, start) } else { @ladder(lengths, start) }
+}
+
+fn Parser.ladder(edit self, rungs: [WrittenLength], start: Size) -> Item {
+  body = if @line.is_at("(") {
+    @bracketed(rungs)
+  } else {
+    Body { work: [@leg(none, rungs, @line.position)] }
+  }
+
+  words = @line.words_since(start)
+  if not takes_rung(body.work) {
+    fail Mistake {
+      words,
+      message: "Leave a length out for the rungs: 400-800 m (hard, 1 min rest)",
+    }
+  }
+
+  :repeat(repeat_of(:ladder(copy rungs), body, words))
+}
+
+// Returns whether any of these items gets its length from the ladder around them.
+fn takes_rung(items: [Item]) -> Bool {
+  items.any(item => match item {
+    :leg(leg) => leg.length is none
+    :repeat(repeat) => repeat.rounds is :times(_) and takes_rung(repeat.work)
+  })
 }
 
 fn repeat_count(number: Token) -> Amount {
@@ -103,33 +136,36 @@ fn repeat_count(number: Token) -> Amount {
 }
 
 // Reads the effort of a leg whose words began at `start`.
-fn Parser.leg(edit self, length: WrittenLength?, start: Size) -> Item {
+fn Parser.leg(edit self, length: WrittenLength?, rungs: [WrittenLength], start: Size) -> Item {
   effort = @line.eat_word(Effort.from_word)
     else fail @line.mistake("Expected rest, walk, easy, steady, tempo, hard or sprint.")
   words = @line.words_since(start)
-  if effort == :rest and length?.value is some(:meters(_)) {
+  is_distance = if length is some(own) {
+    own.value is :meters(_)
+  } else {
+    rungs.any(rung => rung.value is :meters(_))
+  }
+
+  if effort == :rest and is_distance {
     fail Mistake { words, message: "A rest is standing still, so give it a time, or write walk." }
   }
 
   :leg(Leg { effort, length, words })
 }
 
-// Reads the body of a repeat whose words began at `start`.
-fn Parser.repeat(edit self, take rounds: Rounds, start: Size) -> Item {
-  body = if @line.is_at("(") { @bracketed() } else { Body { work: [@item()] } }
-  words = @line.words_since(start)
+fn repeat_of(take rounds: Rounds, take body: Body, words: Span) -> Repeat {
   if body.work.is_empty() {
     fail Mistake { words, message: "There's no work to repeat." }
   }
 
-  :repeat(Repeat { rounds, work: body.work, between: body.between, words })
+  Repeat { rounds, work: body.work, between: body.between, words }
 }
 
 // A bracket that's still open is a mistake, but it's read as if it closed at the end of the line.
-fn Parser.bracketed(edit self) -> Body {
+fn Parser.bracketed(edit self, rungs: [WrittenLength]) -> Body {
   unclosed = @line.mistake("This bracket isn't closed on its line.")
   _ = @line.eat("(")
-  body = @list(in_brackets: true)
+  body = @list(rungs, in_brackets: true)
   if not @line.eat(")") { @mistakes.push(unclosed) }
   body
 }

@@ -90,3 +90,61 @@ test "very deep nesting is a mistake, and doesn't overflow the stack" {
   expect_steps("{"1 x (".repeat(50)}1 s hard{")".repeat(50)}", "0:01 hard")
   expect parse("1 x (".repeat(100_000)).mistakes.any(found => found.message.contains("too deeply"))
 }
+
+test "a ladder lists its rungs, or gives a range" {
+  expect_steps(
+    each("400-800-1200 m hard", "400 to 1200 m by 400 hard", "400 m to 1.2 km by 400 m hard"),
+    "400m hard, 800m hard, 1200m hard",
+  )
+  expect_steps("1-2-1 min tempo", "1:00 tempo, 2:00 tempo, 1:00 tempo")
+  expect_steps("0:30 to 1:00 by 15 s hard", "0:30 hard, 0:45 hard, 1:00 hard")
+  expect_steps("400-800 m-1-2 km hard", "400m hard, 800m hard, 1000m hard, 2000m hard")
+  expect_steps("1 to 3 mi by 1 steady", "1609m steady, 3219m steady, 4828m steady")
+}
+
+test "in a ladder's brackets, an effort with no length takes the rung's" {
+  expect_steps("200-400 m (hard, 1 min rest between)", "200m hard, 1:00 rest, 400m hard")
+  expect_steps("200-400 m (hard, easy between)", "200m hard, 200m easy, 400m hard")
+  expect_steps("200-400 m (2 x hard)", "200m hard, 200m hard, 400m hard, 400m hard")
+}
+
+test "ladders and repeats nest in each other" {
+  expect_steps(
+    "2 x (1-2 km tempo, 1 min walk between)",
+    "1000m tempo, 2000m tempo, 1:00 walk, 1000m tempo, 2000m tempo",
+  )
+  expect_steps(
+    "1-2 km (10-20 s sprint, easy)",
+    "0:10 sprint, 0:20 sprint, 1000m easy, 0:10 sprint, 0:20 sprint, 2000m easy",
+  )
+}
+
+test "a ladder that can't be climbed is a mistake" {
+  expect_mistake("400 to 1000 m by 400 hard", "400 to 1000 m by 400", "don't land")
+  expect_mistake("800 to 400 m by 400 hard", "800 to 400 m by 400", "doesn't grow")
+  expect_mistake("400 to 800 m by 0 hard", "400 to 800 m by 0", "doesn't grow")
+  expect_mistake("0 to 800 m by 400 hard", "0", "at least")
+  expect_mistake("1 min to 1 km by 1 hard", "1 min to 1 km by 1", "mixes")
+  expect_mistake("400 to 800 m hard", "hard", "how it grows")
+  expect_mistake("1 to 10001 m by 1 hard", "1 to 10001 m by 1", "over 10,000 rungs")
+  expect_mistake("400-800 m (1 min hard)", "400-800 m (1 min hard)", "Leave a length out")
+  expect_mistake("400-800 m (hard, rest)", "rest", "standing still")
+  expect_mistake("2 x hard", "hard", "Expected a length")
+}
+
+const vocabulary: List<Text> = [
+  "2", "400", "1:30", "0.5", "999999999", " x ", "(", ")", ", ", " m ", " min ", " mi ", "-",
+  " to ", " by ", "hard", "rest", " between", "\n", "#", "é", "3 x (", "1-2 km (", "1 s easy",
+]
+
+test "any jumble of words is read and unfolded, and each mistake is within it" (choices: List<u8>) {
+  text = choices.map(choice => vocabulary[choice % vocabulary.size]).join("")
+  reading = parse(text)
+  _ = unfold(reading.items)
+  for mistake in reading.mistakes {
+    expect text.slice(mistake.words.start, mistake.words.end) is some(words)
+      and not words.is_empty()
+  }
+}
+
+test "so is any text at all" (text: Text) { _ = unfold(parse(text).items) }

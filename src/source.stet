@@ -65,6 +65,8 @@ pub fn Line.is_at_end(self) -> Bool { @position >= @tokens.size }
 
 pub fn Line.is_at(self, text: Str) -> Bool { @tokens.get(@position)?.text == text }
 
+pub fn Line.is_at_word(self) -> Bool { @tokens.get(@position)?.kind == :word }
+
 // Reads the next token if it has this text, and returns whether it did.
 pub fn Line.eat(edit self, text: Str) -> Bool {
   if not @is_at(text) { return false }

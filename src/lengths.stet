@@ -1,0 +1,82 @@
+// Reads the length of a step, or the lengths of a ladder's rungs.
+//
+//     lengths = quantity { "-" quantity } | quantity "to" quantity "by" quantity
+//
+// A number with no unit takes the next one that's written, as in "400-800 m". The size of a range's
+// rise takes the one before it, as in "400 to 1200 m by 400".
+import ./quantity { Quantity, Unit, unit_named }
+import ./source { Line, Mistake, Span, Token }
+import ./workout { WrittenLength, max_steps }
+
+data Written { number: Token, unit: Unit? }
+
+// Only a ladder has more than one length.
+pub fn read_lengths(edit line: Line) -> List<WrittenLength> {
+  start = line.position
+  var written: List<Written> = [read_written(edit line)]
+  if line.eat("to") { return read_range(edit line, written[0], start) }
+  while line.eat("-") or line.eat("–") { written.push(read_written(edit line)) }
+
+  var lengths = List<WrittenLength>(), unit: Unit? = none
+  for rung in reverse written {
+    unit = rung.unit else unit
+    length = Quantity.of(rung.number, unit).length()
+    lengths.push(WrittenLength { value: length, words: rung.number.words })
+  }
+
+  lengths.reversed()
+}
+
+fn read_written(edit line: Line) -> Written {
+  number = line.eat_number() else fail line.mistake("Expected a length, as in 800 m or 2 min.")
+  Written { number, unit: line.eat_word(unit_named) }
+}
+
+fn read_range(edit line: Line, first: Written, start: Size) -> List<WrittenLength> {
+  last = read_written(edit line)
+  if not line.eat("by") {
+    fail line.mistake("Say how it grows, as in 400 to 1200 m by 400.")
+  }
+
+  rise = read_written(edit line)
+  range_rungs(
+    Quantity.of(first.number, first.unit else last.unit),
+    Quantity.of(last.number, last.unit),
+    Quantity.of(rise.number, rise.unit else last.unit),
+    line.words_since(start),
+  )
+}
+
+fn range_rungs(
+  first: Quantity,
+  last: Quantity,
+  rise: Quantity,
+  words: Span,
+) -> List<WrittenLength> {
+  if first.dimension != last.dimension or rise.dimension != last.dimension {
+    fail Mistake { words, message: "This ladder mixes distances and times." }
+  }
+
+  climb = last.millionths - first.millionths
+  if climb <= 0 or rise.millionths == 0 {
+    fail Mistake { words, message: "This ladder doesn't grow. To go down, write 1200-800-400 m." }
+  }
+
+  if climb % rise.millionths != 0 {
+    fail Mistake { words, message: "This ladder's rungs don't land on its last length." }
+  }
+
+  count = climb / rise.millionths + 1
+  if count > max_steps {
+    fail Mistake { words, message: "This ladder has over {max_steps.with_commas()} rungs." }
+  }
+
+  // Each rung is rounded by itself, so a ladder in miles doesn't drift.
+  var rungs = List<WrittenLength>()
+  for index in 0..count {
+    rung = Quantity { ..first, millionths: first.millionths + index * rise.millionths }
+    rungs.push(WrittenLength { value: rung.length(), words })
+  }
+
+  rungs
+}
