@@ -1,0 +1,93 @@
+// Reads the runners and their paces, from lines such as "Ann: easy 5:40/km, hard 4:05/km".
+import unicode
+import ./measure { Effort, Pace, PaceSeconds, PaceUnit }
+import ./quantity { clock_seconds }
+import ./source { Line, Mistake, Span, each_line }
+
+// A runner only needs paces for the efforts that their workouts use.
+pub data Runner { name: Text, paces: Map<Effort, Pace> = Map() }
+
+pub data Roster { runners: List<Runner> = [], mistakes: List<Mistake> = [] }
+
+pub fn Roster.parse(text: Str) -> Roster {
+  var roster = Roster {}, name_keys = Set<Text>()
+  each_line(text, (line, offset) => {
+    if Line.of(line, offset) is none { return }
+    roster.add_line(line, offset, edit name_keys) catch mistake { roster.mistakes.push(mistake) }
+  })
+
+  roster
+}
+
+// Returns the position of the runner with this name, whatever its capitals.
+pub fn Roster.find(self, name: Str) -> Size? {
+  key = unicode.name_key(name)
+  @runners.find_where(runner => unicode.name_key(runner.name) == key)
+}
+
+fn Roster.add_line(edit self, line: Str, offset: Size, edit name_keys: Set<Text>) {
+  (before_colon, paces) = line.cut(':')
+  name = unicode.trim(before_colon.trim_prefix("\u{feff}"))
+  words = Span { start: offset, end: offset + max(before_colon.size, 1) }
+
+  // If the colon is forgotten, the first one is in a pace, with digits on both sides.
+  is_in_pace = name.bytes.last() is some('0'..='9') and paces?.get(0) is some('0'..='9')
+  if paces is none or name.is_empty() or is_in_pace {
+    fail Mistake { words, message: "Begin with a name and a colon, as in Ann: easy 5:40/km" }
+  }
+
+  // An export's file is named after the runner.
+  if name.has('/') or name.has('\\') {
+    fail Mistake { words, message: "A name can't have a slash." }
+  }
+
+  key = unicode.name_key(name)
+  if name_keys.has(key) {
+    fail Mistake { words, message: "Another runner has this name." }
+  }
+
+  name_keys.add(key)
+
+  var runner = Runner { name }
+  if Line.of(paces else "", offset + before_colon.size + 1) is some(tokens) {
+    read_paces(tokens, edit runner, edit @mistakes)
+  }
+
+  @runners.push(runner)
+}
+
+fn read_paces(take line: Line, edit runner: Runner, edit mistakes: List<Mistake>) {
+  while not line.is_at_end() {
+    read_pace(edit line, edit runner) catch mistake {
+      mistakes.push(mistake)
+      line.skip_to_comma(in_brackets: false)
+    }
+
+    _ = line.eat(",")
+  }
+}
+
+fn read_pace(edit line: Line, edit runner: Runner) {
+  start = line.position
+  effort = line.eat_word(Effort.from_word)
+    else fail line.mistake("Expected walk, easy, steady, tempo, hard or sprint.")
+  words = line.words_since(start)
+  if effort == :rest {
+    fail Mistake { words, message: "A rest is standing still, and has no pace." }
+  }
+
+  if runner.paces.has(effort) {
+    fail Mistake { words, message: "This effort already has a pace." }
+  }
+
+  // The unit has no default, since a pace per mile that's taken as per km still looks plausible.
+  not_a_pace = line.mistake("Expected a pace, as in 5:40/km or 9:05/mi.")
+  number = line.eat_number() else fail not_a_pace
+  clock = clock_seconds(number.text) else fail not_a_pace
+  seconds = PaceSeconds.of(clock) else fail not_a_pace
+  if not line.eat("/") { fail not_a_pace }
+  per = line.eat_word(PaceUnit.from_name) else fail not_a_pace
+
+  runner.paces[effort] = Pace { seconds, per }
+  if not line.is_at_end() and not line.is_at(",") { fail line.mistake("Expected a comma.") }
+}
