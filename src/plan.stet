@@ -1,0 +1,140 @@
+// A workout as one runner would run it on one watch.
+import ./measure { Effort, Figure }
+import ./runners { Runner }
+import ./shorthand { Reading }
+import ./source { Mistake }
+import ./workout { Step, max_steps, unfold }
+
+// How many steps the watch holds.
+pub type StepLimit = Int where 1 <= it <= max_steps
+
+pub data PacedStep { step: Step, seconds: Figure, meters: Figure }
+
+pub type Plan {
+  pub readonly steps: List<PacedStep>,
+  pub readonly mistakes: List<Mistake>,
+  pub readonly runner: Runner,
+  pub readonly limit: StepLimit,
+  pub readonly seconds: Figure,
+  pub readonly meters: Figure,
+}
+  claim every paced in @steps { is_paced_for(paced, @runner) }
+  // A part of the workout is never passed off as its total.
+  claim if @steps.size > max_steps {
+    @seconds is :unknown and @meters is :unknown
+  } else {
+    is_total(@seconds, @steps.map(paced => paced.seconds))
+      and is_total(@meters, @steps.map(paced => paced.meters))
+  }
+
+pub fn Plan.new(reading: Reading, runner: Runner, limit: StepLimit) -> Plan {
+  claim result.steps.map(paced => paced.step) == unfold(reading.items)
+  claim result.mistakes == reading.mistakes and result.runner == runner and result.limit == limit
+
+  steps = unfold(reading.items).map(step => pace_step(step, runner))
+  is_whole = steps.size <= max_steps
+  seconds = if is_whole { total(steps.map(paced => paced.seconds)) } else { Figure.unknown }
+  meters = if is_whole { total(steps.map(paced => paced.meters)) } else { Figure.unknown }
+  Plan { steps, mistakes: reading.mistakes, runner, limit, seconds, meters }
+}
+
+// Returns whether the workout has more steps than were unfolded.
+pub fn Plan.is_cut_short(self) -> Bool { @steps.size > max_steps }
+
+// Returns the position of the first step that the watch has no room for.
+pub fn Plan.overflow(self) -> Size? {
+  claim (result is none) == (@steps.size <= @limit)
+  claim if result is some(index) { index < @steps.size and @steps[..index].size == @limit }
+
+  if @steps.size > @limit { @limit } else { none }
+}
+
+// Returns the efforts in the workout that the runner has no pace for.
+pub fn Plan.missing_paces(self) -> List<Effort> {
+  Effort.all.filter(
+    effort => effort != :rest
+      and not @runner.paces.has(effort)
+      and @steps.any(paced => paced.step.effort == effort)
+  )
+}
+
+fn pace_step(step: Step, runner: Runner) -> PacedStep {
+  claim result.step == step and is_paced_for(result, runner)
+
+  pace = if step.effort == :rest { none } else { runner.paces.get(step.effort) }
+  match step.length.value {
+    :meters(meters) => {
+      seconds: Figure = if pace is some(known) {
+        :estimated(known.seconds_for(meters))
+      } else {
+        :unknown
+      }
+
+      PacedStep { step, seconds, meters: :exact(meters) }
+    }
+    :seconds(seconds) => {
+      meters: Figure = match pace {
+        some(known) => :estimated(known.meters_in(seconds))
+        none => if step.effort == :rest { :exact(0) } else { :unknown }
+      }
+
+      PacedStep { step, seconds: :exact(seconds), meters }
+    }
+  }
+}
+
+fn total(figures: [Figure]) -> Figure {
+  claim is_total(result, figures)
+
+  var sum: Size = 0, is_estimated = false
+  for at, figure in figures {
+    invariant sum == figures[..at].sum(amount_in)
+    invariant is_estimated == figures[..at].any(each => each is :estimated(_))
+    invariant figures[..at].all(each => each is not :unknown)
+
+    sum += figure.amount() else return :unknown
+    if figure is :estimated(_) { is_estimated = true }
+  }
+
+  if is_estimated { :estimated(sum) } else { :exact(sum) }
+}
+
+// The length that the coach wrote is exact and unchanged. The other is marked as an estimate, and
+// comes from this runner's pace for this effort. A rest covers no ground.
+spec fn is_paced_for(paced: PacedStep, runner: Runner) -> Bool {
+  is_rest = paced.step.effort == :rest
+  match paced.step.length.value {
+    :meters(meters) => paced.meters == :exact(meters)
+      and if not is_rest and runner.paces.get(paced.step.effort) is some(pace) {
+        paced.seconds is :estimated(seconds) and seconds == pace.seconds_for(meters)
+      } else {
+        paced.seconds is :unknown
+      }
+    :seconds(seconds) => paced.seconds == :exact(seconds)
+      and if is_rest {
+        paced.meters == :exact(0)
+      } else if runner.paces.get(paced.step.effort) is some(pace) {
+        paced.meters is :estimated(meters) and meters == pace.meters_in(seconds)
+      } else {
+        paced.meters is :unknown
+      }
+  }
+}
+
+// A total is the sum of its parts, and is only as certain as the least certain of them.
+spec fn is_total(whole: Figure, parts: [Figure]) -> Bool {
+  match whole {
+    :exact(sum) => sum == parts.sum(amount_in) and parts.all(part => part is :exact(_))
+    :estimated(sum) => sum == parts.sum(amount_in)
+      and parts.any(part => part is :estimated(_))
+      and parts.all(part => part is not :unknown)
+    :unknown => parts.any(part => part is :unknown)
+  }
+}
+
+spec fn amount_in(figure: Figure) -> Int {
+  match figure {
+    :exact(amount) | :estimated(amount) => amount
+    :unknown => 0
+  }
+}
