@@ -1,6 +1,41 @@
 // The editor's state. This module knows nothing about the screen or about files.
 import extra/tui
+import ./plan { Plan, StepLimit }
+import ./runners { Roster, Runner }
+import ./shorthand
 
-pub data App { workout: tui.Editor }
+// Only the texts are kept. The steps are worked out from them whenever they're needed, so they
+// can't be stale.
+pub data App {
+  workout: tui.Editor,
+  runners: tui.Editor,
+  limit: StepLimit,
+  // The runner who was chosen. The first runner stands in while nobody has this name.
+  runner_name: Text = "",
+}
 
-pub fn App.new(workout: Str) -> App { App { workout: tui.Editor.with_text(workout, []) } }
+pub fn App.new(workout: Str, runners: Str, limit: StepLimit) -> App {
+  App {
+    workout: tui.Editor.with_text(workout, []),
+    runners: tui.Editor.with_text(runners, []),
+    limit,
+  }
+}
+
+pub fn App.roster(self) -> Roster { Roster.parse(@runners.text()) }
+
+pub fn App.plan(self) -> Plan {
+  roster = @roster()
+  runner = roster.runners.get(@runner_index(roster)) else Runner { name: "nobody" }
+  Plan.new(shorthand.parse(@workout.text()), runner, @limit)
+}
+
+// Chooses the runner who is `places` further down the list, going round at its ends.
+pub fn App.change_runner(edit self, places: Int) {
+  roster = @roster()
+  if roster.runners.is_empty() { return }
+  index = (@runner_index(roster) + places).floor_mod(roster.runners.size)
+  @runner_name = roster.runners[index].name
+}
+
+fn App.runner_index(self, roster: Roster) -> Size { roster.find(@runner_name) else 0 }

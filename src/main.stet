@@ -12,6 +12,8 @@ import ./view
 // Edits a workout that's written in shorthand.
 data Options is cli.Cli {}
 
+const sample_runners = "Example: easy 6:00/km, steady 5:20/km, tempo 4:50/km, hard 4:20/km"
+
 // How long the program has to finish after a signal such as SIGTERM.
 const time_to_stop = 5s
 
@@ -30,7 +32,7 @@ fn run_on_screen(edit app: App) -> ui.Ending {
 
 fn main() -> u8 {
   _ = cli.read<Options>("workouts") catch e { return cli.report(e) }
-  var app = App.new("")
+  var app = App.new("", sample_runners, 50)
   ending = run_on_screen(edit app) catch e {
     return io.report(1, "workouts: can't use the terminal: {e}")
   }

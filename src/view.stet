@@ -1,19 +1,50 @@
 // What the screen shows, and what each key does.
 import extra/term_ui as ui
-import extra/tui
+import extra/tui { Run, Style, StyledRange }
 import ./app { App }
+import ./plan { Plan }
+import ./source { Mistake, Span }
+import ./styles
+import ./wording
 
 const example = "4 x (800 m hard, 2 min easy between)"
 
+const step_list_width = 38
+
 // This runs again after every key, so the state is only changed inside a handler.
 pub fn show(edit app: App) {
-  ui.panel("Workout", height: :fill, () => text_area("workout", edit app.workout))
-  if ui.is_pressed(:char('q'), mods: :ctrl, help: "quit") { ui.quit() }
+  plan = app.plan()
+  ui.with_size((columns, _) => ui.row(height: :fill, () => {
+    ui.panel("Workout", width: :fill, height: :fill, () => {
+      text_area("workout", edit app.workout, workout_styles(plan))
+    })
+
+    if columns >= 2 * step_list_width { step_list(plan) }
+  }))
+
+  totals_line(plan)
+  warnings(app, plan)
+  shortcuts(edit app)
   ui.key_help()
 }
 
+fn shortcuts(edit app: App) {
+  // The text area would take Tab for itself.
+  ui.intercept_keys(event => {
+    match event {
+      :key(:tab, :plain) => app.change_runner(1)
+      :key(:tab, :shift) => app.change_runner(-1)
+      else => return false
+    }
+
+    true
+  })
+
+  if ui.is_pressed(:char('q'), mods: :ctrl, help: "quit") { ui.quit() }
+}
+
 // An input that fills its parent, in which Enter starts a new line.
-fn text_area(name: Str, edit editor: tui.Editor) {
+fn text_area(name: Str, edit editor: tui.Editor, ranges: List<StyledRange>) {
   ui.with_size((_, rows) => {
     _ = ui.command_input(
       name,
@@ -21,6 +52,77 @@ fn text_area(name: Str, edit editor: tui.Editor) {
       placeholder: example,
       max_rows: max(rows, 1),
       validate: (_, _) => :incomplete(""),
+      highlight: (_, _) => ranges,
     )
   })
+}
+
+fn workout_styles(plan: Plan) -> List<StyledRange> {
+  var ranges = mistake_styles(plan.mistakes)
+  if plan.overflow() is some(index) {
+    ranges.push(styled(plan.steps[index].step.words, styles.overflowing_words))
+  }
+
+  ranges
+}
+
+fn mistake_styles(mistakes: [Mistake]) -> List<StyledRange> {
+  mistakes.map(mistake => styled(mistake.words, styles.wrong_words))
+}
+
+fn styled(words: Span, style: Style) -> StyledRange {
+  StyledRange { start: words.start, end: words.end, style }
+}
+
+fn step_list(plan: Plan) {
+  ui.panel("Steps", width: :fixed(step_list_width), height: :fill, () => {
+    ui.scroll_list("steps", plan.steps.size, takes_focus: false, index => {
+      ui.styled_text(step_row(plan, index), wraps: false)
+    })
+  })
+}
+
+fn step_row(plan: Plan, index: Size) -> List<Run> {
+  paced = plan.steps[index]
+  number = "{index + 1}".pad_start(3)
+  [
+    if index < plan.limit {
+      Run { text: "{number} " }
+    } else {
+      Run { text: "{number}!", style: styles.wrong }
+    },
+    Run {
+      text: " {paced.step.effort.name.pad_end(6)}",
+      style: Style { color: styles.effort_color(paced.step.effort) },
+    },
+    Run {
+      text: " {paced.meters.distance_text().pad_start(9)} {paced.seconds.time_text().pad_start(7)}",
+    },
+    Run { text: " {wording.round(paced.step)}", style: styles.muted },
+  ]
+}
+
+fn totals_line(plan: Plan) {
+  ui.styled_text(
+    [
+      Run { text: " {plan.runner.name}: {wording.totals(plan)}", style: Style { bold: true } },
+      Run { text: "   watch limit {plan.limit}, ~ is an estimate", style: styles.muted },
+    ],
+    wraps: false,
+  )
+}
+
+// The overflow has a line to itself, so that a half-typed word doesn't hide it.
+fn warnings(app: App, plan: Plan) {
+  text = app.workout.text()
+  if wording.overflow(plan, text) is some(overflow) { ui.text(" {overflow}", style: styles.wrong) }
+  if nearest_mistake(plan.mistakes, app.workout) is some(mistake) {
+    ui.text(" {wording.mistake(mistake, text)}", style: Style { color: :red })
+  } else {
+    ui.label(" {wording.missing_paces(plan) else ""}", style: Style { color: :yellow })
+  }
+}
+
+fn nearest_mistake(mistakes: [Mistake], editor: tui.Editor) -> Mistake? {
+  mistakes.min_by(mistake => (mistake.words.end - editor.before_cursor.size).abs())
 }

@@ -1,21 +1,98 @@
 // A Session runs the view with no terminal.
+import ./plan { StepLimit }
+import ./samples { roster_text }
 
 const up = "\x1b[A"
+const shift_tab = "\x1b[Z"
+const page_down = "\x1b[6~"
 
-fn render(edit app: App, keys: Str) -> tui.Frame {
-  var session = ui.Session.new((80, 24))
-  session.send_keys(keys)
-  session.render((edit provider) => with ui.View = edit provider { show(edit app) })
+type Editing { app: App, session: ui.Session, frame: tui.Frame }
+
+fn editing(text: Str, limit: StepLimit = 50, size: (Int, Int) = (80, 24)) -> Editing {
+  var started = Editing {
+    app: App.new(text, roster_text, limit),
+    session: ui.Session.new(size),
+    frame: tui.Frame.new(size),
+  }
+
+  started.press("")
+  started
+}
+
+fn Editing.press(edit self, keys: Str) {
+  @session.send_keys(keys)
+  @frame = @session.render((edit provider) => with ui.View = edit provider { show(edit @app) })
+}
+
+// Runs of spaces on the screen count as one.
+fn Editing.shows(self, text: Str) -> Bool {
+  @frame.text().lines().any(line => line.words().list().join(" ").contains(text))
+}
+
+// Returns the text on the screen that has this style.
+fn Editing.text_in(self, style: Style) -> List<Text> {
+  @frame.runs().flat_map(row => row.filter(run => run.style == style).map(run => run.text))
 }
 
 test "an empty editor shows an example and the keys" {
-  var app = App.new("")
-  screen = render(edit app, "").text()
-  expect screen.contains(example) and screen.contains("quit")
+  screen = editing("")
+  expect screen.shows(example) and screen.shows("quit") and screen.shows("Ann: 0:00, 0 m, 0 steps")
 }
 
 test "Enter starts a new line, and the arrows move between lines" {
-  var app = App.new("")
-  _ = render(edit app, "1 km\r2 min easy{up} hard")
-  expect app.workout.text() == "1 km hard\n2 min easy"
+  var screen = editing("")
+  screen.press("1 km\r2 min easy{up} hard")
+  expect screen.app.workout.text() == "1 km hard\n2 min easy"
+}
+
+test "the steps and totals follow the typing" {
+  var screen = editing("")
+  screen.press("4 x (800 m hard, 2 min easy")
+  expect screen.shows("Ann: ~20:48, ~4,532 m, 8 steps") and screen.shows("isn't closed")
+  screen.press(" between)")
+  expect screen.shows("Ann: ~18:48, ~4,199 m, 7 steps") and not screen.shows("isn't closed")
+  expect screen.shows("6 easy ~333 m 2:00 3/4") and screen.shows("7 hard 800 m ~3:12 4/4")
+}
+
+test "Tab and Shift-Tab choose the runner" {
+  var screen = editing("1 mi hard, 1 km tempo")
+  screen.press("\t")
+  expect screen.shows("1 hard 1,609 m ~6:00") and screen.shows("2 tempo 1,000 m ?")
+  expect screen.shows("Ben: ?, 2,609 m") and screen.shows("There's no tempo pace for Ben.")
+  screen.press("\t")
+  expect screen.shows("Ann: ~10:56")
+  screen.press(shift_tab)
+  expect screen.shows("Ben: ?")
+}
+
+test "every mistake is underlined, and the one nearest the caret is explained" {
+  var screen = editing("800 m hrad\n1 km easy\n400 hard")
+  expect screen.text_in(styles.wrong_words).join("|") == "hrad|400"
+  expect screen.shows("Line 3: This needs a unit")
+  screen.press("{up}{up}")
+  expect screen.shows("Line 1: Expected rest")
+}
+
+test "an overflow is flagged in the text and in the list" {
+  screen = editing("1 km easy\n3 x (400 m hard, 1 min rest)", limit: 4)
+  expect screen.shows("Line 2, round 2 of 3: step 5 overflows the watch, which holds 4.")
+  expect screen.text_in(styles.overflowing_words).join("|") == "1 min rest"
+  expect screen.shows("4 hard") and screen.shows("5! rest") and screen.shows("7! rest")
+  expect not editing("1 km easy\n3 x (400 m hard, 1 min rest)", limit: 7).shows("overflows")
+}
+
+test "a workout that's too long to unfold says so" {
+  screen = editing("99999 x 99999 x 1 s rest")
+  expect screen.shows("too many to add up") and screen.shows("step 51 overflows")
+}
+
+test "Page Down scrolls the steps" {
+  var screen = editing("40 x 1 km easy")
+  expect not screen.shows("25/40")
+  screen.press(page_down)
+  expect screen.shows("25/40")
+}
+
+test "a screen of any size can be drawn" (columns: u8, rows: u8) {
+  _ = editing("9 x (1-2 km hard, 1 min rest), oops", limit: 20, size: (Int(columns), Int(rows)))
 }

@@ -28,7 +28,7 @@ pub data Round { number: Size, count: Size }
 pub data Step { effort: Effort, length: WrittenLength, round: Round?, words: Span }
 
 // What the repeats and ladders around an item tell it.
-data Context { rung: WrittenLength? = none, round: Round? = none }
+pub data Context { rung: WrittenLength? = none, round: Round? = none }
 
 // Returns the steps in the order that they're run, as far as the one after `max_steps`.
 pub fn unfold(items: [Item]) -> List<Step> {
@@ -127,7 +127,7 @@ proof fn later_rounds_only_add(repeat: Repeat, done: Int, later: Int, outer: Con
 }
 
 // Nobody is left jogging after their last effort: a repeat ends with the last leg of its work.
-proof fn a_repeat_ends_with_its_work(repeat: Repeat, last: Leg, outer: Context) {
+pub proof fn a_repeat_ends_with_its_work(repeat: Repeat, last: Leg, outer: Context) {
   require repeat.rounds.count() > 0
   require repeat.work.last() == :leg(last) and last.length is not none
   claim first_rounds(repeat, repeat.rounds.count(), outer).last() is some(step)
