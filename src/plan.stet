@@ -3,7 +3,7 @@ import ./measure { Effort, Figure }
 import ./runners { Runner }
 import ./shorthand { Reading }
 import ./source { Mistake }
-import ./workout { Step, max_steps, unfold }
+import ./workout { Item, Step, max_steps, unfold }
 
 // How many steps the watch holds.
 pub type StepLimit = Int where 1 <= it <= max_steps
@@ -11,6 +11,7 @@ pub type StepLimit = Int where 1 <= it <= max_steps
 pub data PacedStep { step: Step, seconds: Figure, meters: Figure }
 
 pub type Plan {
+  pub readonly items: List<Item>,
   pub readonly steps: List<PacedStep>,
   pub readonly mistakes: List<Mistake>,
   pub readonly runner: Runner,
@@ -35,7 +36,7 @@ pub fn Plan.new(reading: Reading, runner: Runner, limit: StepLimit) -> Plan {
   is_whole = steps.size <= max_steps
   seconds = if is_whole { total(steps.map(paced => paced.seconds)) } else { Figure.unknown }
   meters = if is_whole { total(steps.map(paced => paced.meters)) } else { Figure.unknown }
-  Plan { steps, mistakes: reading.mistakes, runner, limit, seconds, meters }
+  Plan { items: reading.items, steps, mistakes: reading.mistakes, runner, limit, seconds, meters }
 }
 
 // Returns whether the workout has more steps than were unfolded.

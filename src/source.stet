@@ -17,6 +17,11 @@ pub type Line { tokens: List<Token>, pub position: Size = 0 } where tokens.size 
 
 const digits = ascii_set("0123456789")
 
+// Returns whether a caret at this offset is in the span, or at either of its ends.
+pub fn Span.touches(self, caret: Size) -> Bool { @start <= caret <= @end }
+
+pub fn Span.contains(self, other: Span) -> Bool { @start <= other.start and other.end <= @end }
+
 // Calls `handle` with each line of the text, without its comment, and with the line's offset.
 pub fn each_line(text: Str, handle: fn(Str, Size)) {
   var start: Size = 0

@@ -1,9 +1,10 @@
-// The colors. Apart from a mistake's underline, whatever they mean is also shown by a character,
-// so the screen can be read without them.
+// The colors. Whatever they mean is also shown by a character or an underline, so the screen can be
+// read without them.
 import extra/tui { Color, Style }
 import ./measure { Effort }
 
 pub const muted = Style { dim: true }
+pub const lit_words = Style { bold: true }
 pub const wrong = Style { color: :red, bold: true }
 pub const wrong_words = Style { color: :red, underline: true }
 pub const overflowing_words = Style { color: :white, background: :red, bold: true }

@@ -2,6 +2,7 @@
 import extra/term_ui as ui
 import extra/tui { Run, Style, StyledRange }
 import ./app { App }
+import ./caret
 import ./plan { Plan }
 import ./source { Mistake, Span }
 import ./styles
@@ -14,12 +15,13 @@ const step_list_width = 38
 // This runs again after every key, so the state is only changed inside a handler.
 pub fn show(edit app: App) {
   plan = app.plan()
+  lit_words = caret.words_at(plan.items, app.workout.before_cursor.size)
   ui.with_size((columns, _) => ui.row(height: :fill, () => {
     ui.panel("Workout", width: :fill, height: :fill, () => {
-      text_area("workout", edit app.workout, workout_styles(plan))
+      text_area("workout", edit app.workout, workout_styles(plan, lit_words))
     })
 
-    if columns >= 2 * step_list_width { step_list(plan) }
+    if columns >= 2 * step_list_width { step_list(plan, lit_words) }
   }))
 
   totals_line(plan)
@@ -57,8 +59,10 @@ fn text_area(name: Str, edit editor: tui.Editor, ranges: List<StyledRange>) {
   })
 }
 
-fn workout_styles(plan: Plan) -> List<StyledRange> {
-  var ranges = mistake_styles(plan.mistakes)
+fn workout_styles(plan: Plan, lit_words: Span?) -> List<StyledRange> {
+  var ranges = List<StyledRange>()
+  if lit_words is some(words) { ranges.push(styled(words, styles.lit_words)) }
+  ranges.extend(mistake_styles(plan.mistakes))
   if plan.overflow() is some(index) {
     ranges.push(styled(plan.steps[index].step.words, styles.overflowing_words))
   }
@@ -74,30 +78,36 @@ fn styled(words: Span, style: Style) -> StyledRange {
   StyledRange { start: words.start, end: words.end, style }
 }
 
-fn step_list(plan: Plan) {
+fn step_list(plan: Plan, lit_words: Span?) {
   ui.panel("Steps", width: :fixed(step_list_width), height: :fill, () => {
     ui.scroll_list("steps", plan.steps.size, takes_focus: false, index => {
-      ui.styled_text(step_row(plan, index), wraps: false)
+      ui.styled_text(step_row(plan, index, lit_words), wraps: false)
     })
+
+    // The list follows the caret, but only as it moves, so that it can still be scrolled by hand.
+    first_lit = plan.steps.find_where(paced => caret.produces(lit_words, paced.step))
+    if ui.has_changed("first lit step", "{first_lit else -1}") and first_lit is some(index) {
+      (top, end) = ui.visible_items("steps")
+      if not top <= index < end { ui.scroll_to("steps", index) }
+    }
   })
 }
 
-fn step_row(plan: Plan, index: Size) -> List<Run> {
+fn step_row(plan: Plan, index: Size, lit_words: Span?) -> List<Run> {
   paced = plan.steps[index]
+  is_lit = caret.produces(lit_words, paced.step)
+  fits = index < plan.limit
   number = "{index + 1}".pad_start(3)
+  effort = paced.step.effort
+  meters = paced.meters.distance_text().pad_start(9)
+  seconds = paced.seconds.time_text().pad_start(7)
   [
-    if index < plan.limit {
-      Run { text: "{number} " }
-    } else {
-      Run { text: "{number}!", style: styles.wrong }
-    },
+    if fits { Run { text: "{number} " } } else { Run { text: "{number}!", style: styles.wrong } },
     Run {
-      text: " {paced.step.effort.name.pad_end(6)}",
-      style: Style { color: styles.effort_color(paced.step.effort) },
+      text: "{if is_lit { "▶" } else { " " }}{effort.name.pad_end(6)}",
+      style: Style { color: styles.effort_color(effort), reverse: is_lit },
     },
-    Run {
-      text: " {paced.meters.distance_text().pad_start(9)} {paced.seconds.time_text().pad_start(7)}",
-    },
+    Run { text: " {meters} {seconds}", style: Style { bold: is_lit } },
     Run { text: " {wording.round(paced.step)}", style: styles.muted },
   ]
 }

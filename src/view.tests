@@ -3,6 +3,7 @@ import ./plan { StepLimit }
 import ./samples { roster_text }
 
 const up = "\x1b[A"
+const left = "\x1b[D"
 const shift_tab = "\x1b[Z"
 const page_down = "\x1b[6~"
 
@@ -24,9 +25,17 @@ fn Editing.press(edit self, keys: Str) {
   @frame = @session.render((edit provider) => with ui.View = edit provider { show(edit @app) })
 }
 
-// Runs of spaces on the screen count as one.
+// Runs of spaces on the screen count as one, and the mark of a lit step counts as a space.
 fn Editing.shows(self, text: Str) -> Bool {
-  @frame.text().lines().any(line => line.words().list().join(" ").contains(text))
+  @frame.text().lines().any(line => line.replace("▶", " ").words().list().join(" ").contains(text))
+}
+
+// Returns the numbers of the steps that are lit in the list.
+fn Editing.lit_steps(self) -> List<Int> {
+  @frame.text().lines().filter_map(line => {
+    (before, some(_)) = line.cut_text("▶") else return none
+    (try before.replace("│", " ").words().last()).trim_suffix("!").to_int()
+  })
 }
 
 // Returns the text on the screen that has this style.
@@ -84,6 +93,23 @@ test "an overflow is flagged in the text and in the list" {
 test "a workout that's too long to unfold says so" {
   screen = editing("99999 x 99999 x 1 s rest")
   expect screen.shows("too many to add up") and screen.shows("step 51 overflows")
+}
+
+test "the steps that light up follow the caret" {
+  var screen = editing("1 km easy\n2 x (800 m hard, 2 min easy)")
+  expect screen.lit_steps() == [2, 3, 4, 5]
+  screen.press(left)
+  expect screen.lit_steps() == [3, 5] and screen.text_in(styles.lit_words).has("2 min easy")
+  screen.press(up)
+  expect screen.lit_steps() == [1]
+}
+
+test "the list scrolls to the first step that's lit" {
+  var screen = editing("40 x 1 km easy")
+  screen.press("\r1 km hard")
+  expect screen.lit_steps() == [41]
+  screen.press(up)
+  expect screen.lit_steps().first() == 1
 }
 
 test "Page Down scrolls the steps" {
