@@ -84,7 +84,7 @@ fn pace_step(step: Step, runner: Runner) -> PacedStep {
   }
 }
 
-fn total(figures: [Figure]) -> Figure {
+pub fn total(figures: [Figure]) -> Figure {
   claim is_total(result, figures)
 
   var sum: Size = 0, is_estimated = false
@@ -123,7 +123,7 @@ spec fn is_paced_for(paced: PacedStep, runner: Runner) -> Bool {
 }
 
 // A total is the sum of its parts, and is only as certain as the least certain of them.
-spec fn is_total(whole: Figure, parts: [Figure]) -> Bool {
+pub spec fn is_total(whole: Figure, parts: [Figure]) -> Bool {
   match whole {
     :exact(sum) => sum == parts.sum(amount_in) and parts.all(part => part is :exact(_))
     :estimated(sum) => sum == parts.sum(amount_in)

@@ -5,12 +5,14 @@ import ./app { App }
 import ./caret
 import ./plan { Plan }
 import ./source { Mistake, Span }
+import ./strip
 import ./styles
 import ./wording
 
 const example = "4 x (800 m hard, 2 min easy between)"
 
 const step_list_width = 38
+const bar_rows = 4
 
 // This runs again after every key, so the state is only changed inside a handler.
 pub fn show(edit app: App) {
@@ -24,6 +26,7 @@ pub fn show(edit app: App) {
     if columns >= 2 * step_list_width { step_list(plan, lit_words) }
   }))
 
+  effort_strip(plan, lit_words)
   totals_line(plan)
   warnings(app, plan)
   shortcuts(edit app)
@@ -110,6 +113,16 @@ fn step_row(plan: Plan, index: Size, lit_words: Span?) -> List<Run> {
     Run { text: " {meters} {seconds}", style: Style { bold: is_lit } },
     Run { text: " {wording.round(paced.step)}", style: styles.muted },
   ]
+}
+
+fn effort_strip(plan: Plan, lit_words: Span?) {
+  ui.with_size(height: :fixed(bar_rows + strip.rows_below_bars + 2), (columns, _) => {
+    grouped = strip.steps_per_bar(plan.steps.size, max(columns - 2, 1))
+    title = if grouped > 1 { "Effort, as the hardest of every {grouped} steps" } else { "Effort" }
+    ui.panel(title, height: :fill, () => {
+      ui.canvas((edit frame) => strip.draw(edit frame, plan, lit_words))
+    })
+  })
 }
 
 fn totals_line(plan: Plan) {

@@ -112,11 +112,16 @@ test "the list scrolls to the first step that's lit" {
   expect screen.lit_steps().first() == 1
 }
 
+test "the effort strip is drawn under the text" {
+  expect editing("1 km hard").shows("▲▲▲") and editing("1 km hard").shows("███")
+  expect editing("100 x 1 km hard").shows("Effort, as the hardest of every 2 steps")
+}
+
 test "Page Down scrolls the steps" {
   var screen = editing("40 x 1 km easy")
-  expect not screen.shows("25/40")
+  expect not screen.shows("15/40")
   screen.press(page_down)
-  expect screen.shows("25/40")
+  expect screen.shows("15/40")
 }
 
 test "a screen of any size can be drawn" (columns: u8, rows: u8) {
