@@ -1,26 +1,26 @@
 // The editor's state. This module knows nothing about the screen or about files.
-import extra/tui
+import ./document { Document }
 import ./plan { Plan, StepLimit }
 import ./runners { Roster, Runner }
 import ./shorthand
 
+// How the last command went. It's shown until the next key.
+pub type Notice = done(Text) | failed(Text)
+
 // Only the texts are kept. The steps are worked out from them whenever they're needed, so they
 // can't be stale.
 pub data App {
-  workout: tui.Editor,
-  runners: tui.Editor,
+  title: Text,
+  workout: Document,
+  runners: Document,
   limit: StepLimit,
   // The runner who was chosen. The first runner stands in while nobody has this name.
   runner_name: Text = "",
+  notice: Notice? = none,
+  is_confirming_quit: Bool = false,
 }
 
-pub fn App.new(workout: Str, runners: Str, limit: StepLimit) -> App {
-  App {
-    workout: tui.Editor.with_text(workout, []),
-    runners: tui.Editor.with_text(runners, []),
-    limit,
-  }
-}
+pub fn App.has_unsaved_changes(self) -> Bool { @workout.is_modified() or @runners.is_modified() }
 
 pub fn App.roster(self) -> Roster { Roster.parse(@runners.text()) }
 

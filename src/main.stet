@@ -1,4 +1,4 @@
-// workouts
+// workouts FILE
 //
 // A full-screen editor for interval workouts that are written in shorthand.
 import cli
@@ -7,21 +7,68 @@ import screen_io { ScreenIo }
 import terminal
 import extra/term_ui as ui
 import ./app { App }
+import ./document { Document }
+import ./files { Place, Places }
+import ./plan { StepLimit }
 import ./view
 
-// Edits a workout that's written in shorthand.
-data Options is cli.Cli {}
+// Edits the workout in FILE, which needn't exist yet.
+data Options {
+  file: cli.File,
+  runners: cli.File?,     // the runners' paces (default: runners.txt)
+  limit: StepLimit = 50,  // how many steps the watch holds
+}
 
-const sample_runners = "Example: easy 6:00/km, steady 5:20/km, tempo 4:50/km, hard 4:20/km"
+Options is cli.Cli { file as "FILE" }
+
+const starter_runners = """
+  # A line for each runner, with paces per km or per mi.
+  Example: walk 11:00/km, easy 6:00/km, steady 5:20/km, tempo 4:50/km, hard 4:20/km, sprint 3:30/km
+
+  """
 
 // How long the program has to finish after a signal such as SIGTERM.
 const time_to_stop = 5s
 
+fn place_of(file: cli.File) -> Place {
+  (whole, name) = file.text().cut_last('/')
+  Place { path: file.path(), name: name else whole }
+}
+
+fn places_of(options: Options) -> Places {
+  runners = if options.runners is some(file) {
+    place_of(file)
+  } else {
+    Place { path: "runners.txt", name: "runners.txt" }
+  }
+
+  Places { workout: place_of(options.file), runners }
+}
+
+fn open(places: Places, limit: StepLimit) -> App {
+  App {
+    title: places.workout.name,
+    workout: files.open(places.workout),
+    runners: files.open(places.runners, starter_runners),
+    limit,
+  }
+}
+
+fn carry_out(request: view.Request, places: Places, edit app: App) {
+  match request {
+    :save => files.save_all(places, edit app)
+    :save_and_quit => {
+      files.save_all(places, edit app)
+      if not app.has_unsaved_changes() { ui.quit() }
+    }
+  }
+}
+
 // Takes over the terminal, runs the view until it ends, and then puts the terminal back.
-fn run_on_screen(edit app: App) -> ui.Ending {
+fn run_on_screen(places: Places, edit app: App) -> ui.Ending {
   (ending, received) = terminal.full_screen(time_to_stop, screen => with ScreenIo = screen.io() {
     ui.run(edit app, (edit draft, edit provider) => with ui.View = edit provider {
-      view.show(edit draft)
+      if view.show(edit draft) is some(request) { carry_out(request, places, edit draft) }
     })
   })
 
@@ -30,15 +77,30 @@ fn run_on_screen(edit app: App) -> ui.Ending {
   ending
 }
 
+fn rescue(place: Place, document: Document) {
+  if not document.is_modified() { return }
+  path = files.keep_unsaved(place, document) catch e {
+    Console.print(document.text())
+    return io.print_error("workouts: can't keep your changes, so they're printed above: {e}")
+  }
+
+  io.print_error("workouts: your unsaved changes are in {path.display()}")
+}
+
 fn main() -> u8 {
-  _ = cli.read<Options>("workouts") catch e { return cli.report(e) }
-  var app = App.new("", sample_runners, 50)
-  ending = run_on_screen(edit app) catch e {
+  options = cli.read<Options>("workouts") catch e { return cli.report(e) }
+  places = places_of(options)
+  var app = open(places, options.limit) catch e { return io.report(1, "workouts: {e}") }
+  ending = run_on_screen(places, edit app) catch e {
     return io.report(1, "workouts: can't use the terminal: {e}")
   }
 
   match ending {
     :quit => 0
-    :interrupted => 130  // as a shell reports Ctrl-C
+    :interrupted => {
+      rescue(places.workout, app.workout)
+      rescue(places.runners, app.runners)
+      130  // as a shell reports Ctrl-C
+    }
   }
 }

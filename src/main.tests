@@ -1,38 +1,132 @@
-// These tests run the real main on a fake terminal. Time is simulated, so waiting takes no time.
-import sockets { FakeSignals }
-import system { FakeEnv, FakeLog, FakeStdin, FakeStdout }
-import unix { FakeTerminal }
+// These tests run the real main on a simulated machine with a terminal.
+import extra/tui
+import server/scenarios {
+  HostProcess, becomes_true, read_file, run_command, start_command, write_file,
+}
+import ./samples { roster_text }
 
-with Env = FakeEnv.new(),
-  Log = FakeLog.new(),
-  Signals = FakeSignals.new(),
-  Stdin = FakeStdin { input: [], stays_open: true },
-  Stdout, Console = FakeStdout.new(),
-  Terminal = FakeTerminal.new()
+const ctrl_c = "\x03"
+const ctrl_q = "\x11"
+const ctrl_s = "\x13"
 
-test "Ctrl-Q quits, and the terminal is put back" {
-  // If the key were lost, the program would rightly keep running.
-  run_as_written()
-  Stdin.after(1s, "5 km easy")
-  Stdin.after(2s, "\x11")
-  expect main() == 0 and Terminal.mode is :normal
-  expect Stdout.out.contains("Workout")
+fn with_files(scene: fn()) {
+  starting: List<(Str, [u8])> = [("runners.txt", roster_text), ("tuesday.txt", "1 km easy")]
+  scenarios.run(main, autostart: false, files: starting, scene)
 }
 
-test "Ctrl-C isn't a success" {
-  run_as_written()
-  Stdin.after(1s, "\x03")
-  expect main() == 130
+fn screen(process: HostProcess) -> Text {
+  var pane = tui.Pane.new(80, 24, 0)
+  _ = pane.push(process.terminal_output().bytes)
+  pane.frame(0).text()
 }
 
-test "the terminal is put back after SIGTERM" {
-  run_as_written()  // If the signal were lost, the program would rightly keep running.
-  Signals.after(1s, :term)
-  _ = main()
-  expect Terminal.mode is :normal and Signals.exit_signal == :term
+// Types the keys, and waits for the screen to show the text.
+fn press(process: HostProcess, keys: Str, expected: Str) {
+  process.type_text(keys)
+  expect becomes_true(10s, () => screen(process).contains(expected))
 }
 
-test "it says so if there's no terminal" {
-  Terminal.attached = false
-  expect main() == 1 and Log.lines.any(line => line.contains("can't use the terminal"))
+fn start(arguments: Str) -> HostProcess {
+  process = start_command(arguments, has_terminal: true)
+  press(process, "", "Effort")
+  process
+}
+
+fn exit_code(process: HostProcess, keys: Str) -> Int? {
+  process.type_text(keys)
+  process.wait_for_exit(10s)
+}
+
+test "a workout is opened, edited and saved" with scenarios {
+  with_files(() => {
+    editor = start("tuesday.txt")
+    press(editor, ctrl_s, "no changes to save")
+    press(editor, ", 1 km hard", "Ann: ~10:00, 2,000 m")
+    press(editor, ctrl_s, "Saved.")
+    expect exit_code(editor, ctrl_q) == 0
+    expect read_file("tuesday.txt") == "1 km easy, 1 km hard"
+  })
+}
+
+test "a first run needs no files, and makes none that weren't edited" with scenarios {
+  with_files(() => {
+    editor = start("new.txt --runners club.txt --limit 2")
+    press(editor, "3 x 1 km easy", "Example: ~18:00")
+    press(editor, ctrl_s, "step 3 overflows")
+    expect exit_code(editor, ctrl_q) == 0
+    expect read_file("new.txt") == "3 x 1 km easy" and read_file("club.txt") is none
+  })
+}
+
+test "quitting asks about unsaved changes" with scenarios {
+  with_files(() => {
+    (answer, saved) = each(("s", "1 km easy, 1 s rest"), ("d", "1 km easy"))
+    editor = start("tuesday.txt")
+    press(editor, ", 1 s rest{each(ctrl_q, ctrl_c)}", "Save your changes?")
+    expect exit_code(editor, answer) == 0 and read_file("tuesday.txt") == saved
+  })
+}
+
+test "Ctrl-C isn't a success" with scenarios {
+  with_files(() => { expect exit_code(start("tuesday.txt"), ctrl_c) == 130 })
+}
+
+test "a save that fails doesn't quit" with scenarios {
+  with_files(() => {
+    editor = start("no-folder/new.txt")
+    press(editor, "1 km easy{ctrl_q}", "Save your changes?")
+    press(editor, "s", "Not saved")
+    expect editor.wait_for_exit(1s) is none
+  })
+}
+
+test "of two editors that save at once, one is warned, and can then overwrite" with scenarios {
+  with_files(() => {
+    (first, second) = (start("tuesday.txt"), start("tuesday.txt"))
+    press(first, ", 1 s rest", "2 steps")
+    press(second, ", 2 s rest", "2 steps")
+    first.type_text(ctrl_s)
+    second.type_text(ctrl_s)
+    warning = "something else changed tuesday.txt"
+    expect becomes_true(
+      10s,
+      () => screen(first).contains(warning) or screen(second).contains(warning),
+    )
+
+    (warned, theirs, ours) = if screen(first).contains(warning) {
+      (first, 2, 1)
+    } else {
+      (second, 1, 2)
+    }
+
+    expect read_file("tuesday.txt") == "1 km easy, {theirs} s rest"
+    press(warned, ctrl_s, "Saved.")
+    expect read_file("tuesday.txt") == "1 km easy, {ours} s rest"
+  })
+}
+
+test "after a signal, unsaved changes are kept, apart from the file and earlier copies"
+    with scenarios {
+  with_files(() => {
+    for number in 1..=2 {
+      editor = start("tuesday.txt")
+      press(editor, ", {number} s rest", "2 steps")
+      editor.signal(each(:term, :hup))
+      _ = editor.wait_for_exit(10s)
+    }
+
+    expect read_file("tuesday.txt") == "1 km easy"
+    expect read_file("unsaved/1-tuesday.txt") == "1 km easy, 1 s rest"
+    expect read_file("unsaved/2-tuesday.txt") == "1 km easy, 2 s rest"
+  })
+}
+
+test "it says why it can't start" with scenarios {
+  with_files(() => {
+    write_file("photo.jpg", [u8(0xff), 0xd8])
+    expect run_command("photo.jpg").stderr.contains("photo.jpg")
+    expect run_command("tuesday.txt --limit 0").exit_code == 2
+    no_terminal = run_command("tuesday.txt")
+    expect no_terminal.exit_code == 1 and no_terminal.stderr.contains("can't use the terminal")
+  })
 }

@@ -3,6 +3,7 @@ import extra/term_ui as ui
 import extra/tui { Run, Style, StyledRange }
 import ./app { App }
 import ./caret
+import ./document { Document }
 import ./plan { Plan }
 import ./source { Mistake, Span }
 import ./strip
@@ -14,13 +15,16 @@ const example = "4 x (800 m hard, 2 min easy between)"
 const step_list_width = 38
 const bar_rows = 4
 
+// What the user asked for that needs files.
+pub type Request = save | save_and_quit
+
 // This runs again after every key, so the state is only changed inside a handler.
-pub fn show(edit app: App) {
+pub fn show(edit app: App) -> Request? {
   plan = app.plan()
-  lit_words = caret.words_at(plan.items, app.workout.before_cursor.size)
+  lit_words = caret.words_at(plan.items, app.workout.caret())
   ui.with_size((columns, _) => ui.row(height: :fill, () => {
-    ui.panel("Workout", width: :fill, height: :fill, () => {
-      text_area("workout", edit app.workout, workout_styles(plan, lit_words))
+    ui.panel(titled(app.title, app.workout), width: :fill, height: :fill, () => {
+      text_area("workout", edit app.workout.editor, workout_styles(plan, lit_words))
     })
 
     if columns >= 2 * step_list_width { step_list(plan, lit_words) }
@@ -29,23 +33,57 @@ pub fn show(edit app: App) {
   effort_strip(plan, lit_words)
   totals_line(plan)
   warnings(app, plan)
-  shortcuts(edit app)
-  ui.key_help()
+  bottom_line(app)
+  request = shortcuts(edit app)
+  if app.is_confirming_quit { quit_dialog(edit app) else request } else { request }
 }
 
-fn shortcuts(edit app: App) {
-  // The text area would take Tab for itself.
+// These keys are taken before the text area, which has uses of its own for some of them.
+fn shortcuts(edit app: App) -> Request? {
+  var request: Request? = none
   ui.intercept_keys(event => {
+    app.notice = none
+    if app.is_confirming_quit { return false }
     match event {
       :key(:tab, :plain) => app.change_runner(1)
       :key(:tab, :shift) => app.change_runner(-1)
+      :key(:char('s'), :ctrl) => request = :save
+      :key(:char('q' | 'c'), :ctrl) if app.has_unsaved_changes() => app.is_confirming_quit = true
+      :key(:char('q'), :ctrl) => ui.quit()
       else => return false
     }
 
     true
   })
 
-  if ui.is_pressed(:char('q'), mods: :ctrl, help: "quit") { ui.quit() }
+  request
+}
+
+fn quit_dialog(edit app: App) -> Request? {
+  var request: Request? = none
+  ui.dialog("quit", "Save your changes?", () => {
+    if ui.is_pressed(:char('s'), help: "save and quit") {
+      (request, app.is_confirming_quit) = (:save_and_quit, false)
+    }
+
+    if ui.is_pressed(:char('d'), help: "discard") { ui.quit() }
+    if ui.is_pressed(:escape, help: "go back") { app.is_confirming_quit = false }
+    ui.key_help()
+  })
+
+  request
+}
+
+fn bottom_line(app: App) {
+  match app.notice {
+    some(:done(message)) => ui.text(" {message}", style: Style { color: :green })
+    some(:failed(message)) => ui.text(" {message}", style: styles.wrong)
+    none => ui.label(" Tab next runner  ^S save  ^Q quit", style: styles.muted)
+  }
+}
+
+fn titled(title: Str, document: Document) -> Text {
+  if document.is_modified() { "{title} (unsaved)" } else { title }
 }
 
 // An input that fills its parent, in which Enter starts a new line.
@@ -146,6 +184,6 @@ fn warnings(app: App, plan: Plan) {
   }
 }
 
-fn nearest_mistake(mistakes: [Mistake], editor: tui.Editor) -> Mistake? {
-  mistakes.min_by(mistake => (mistake.words.end - editor.before_cursor.size).abs())
+fn nearest_mistake(mistakes: [Mistake], document: Document) -> Mistake? {
+  mistakes.min_by(mistake => (mistake.words.end - document.caret()).abs())
 }

@@ -11,7 +11,12 @@ type Editing { app: App, session: ui.Session, frame: tui.Frame }
 
 fn editing(text: Str, limit: StepLimit = 50, size: (Int, Int) = (80, 24)) -> Editing {
   var started = Editing {
-    app: App.new(text, roster_text, limit),
+    app: App {
+      title: "tuesday.txt",
+      workout: Document.new(text),
+      runners: Document.new(roster_text),
+      limit,
+    },
     session: ui.Session.new(size),
     frame: tui.Frame.new(size),
   }
@@ -22,7 +27,7 @@ fn editing(text: Str, limit: StepLimit = 50, size: (Int, Int) = (80, 24)) -> Edi
 
 fn Editing.press(edit self, keys: Str) {
   @session.send_keys(keys)
-  @frame = @session.render((edit provider) => with ui.View = edit provider { show(edit @app) })
+  @frame = @session.render((edit provider) => with ui.View = edit provider { _ = show(edit @app) })
 }
 
 // Runs of spaces on the screen count as one, and the mark of a lit step counts as a space.
@@ -122,6 +127,15 @@ test "Page Down scrolls the steps" {
   expect not screen.shows("15/40")
   screen.press(page_down)
   expect screen.shows("15/40")
+}
+
+test "Esc goes back from the question about quitting" {
+  var screen = editing("")
+  screen.press("1 km\x11")
+  expect screen.shows("Save your changes?") and screen.shows("tuesday.txt (unsaved)")
+  screen.press("\x1b")
+  screen.press(" easy")
+  expect not screen.session.has_quit() and screen.app.workout.text() == "1 km easy"
 }
 
 test "a screen of any size can be drawn" (columns: u8, rows: u8) {

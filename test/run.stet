@@ -25,13 +25,14 @@ fn main() {
     input_permit: exec.any_input(),
   }
 
-  // To pass arguments, write "{program} ARG" in place of `program`.
-  :started(child) = exec.start(program, options) else panic("it didn't start")
+  :started(child) = exec.start("{program} tuesday.txt", options) else panic("it didn't start")
   terminal = Exec.stream(child, :input) else panic("it has no terminal")
   var screen = tui.Pane.new(80, 24, 0)
-  wait_for(terminal, edit screen, "Workout")
+  wait_for(terminal, edit screen, "Effort")
   terminal.add("5 km easy".bytes)
   wait_for(terminal, edit screen, "5 km easy")
+  terminal.add("\x13".bytes)
+  wait_for(terminal, edit screen, "Saved.")
   terminal.add("\x11".bytes)
 
   // Read to the end, since it can't end while the terminal's buffer is full.

@@ -1,0 +1,22 @@
+// A text that's being edited, and what's known about its file.
+import extra/tui
+
+pub data Document {
+  editor: tui.Editor,
+  // The text as it was opened or last saved.
+  clean: Text,
+  // What the file held when it was last looked at, or none if it wasn't there.
+  on_disk: Text?,
+}
+
+// `starter` is the text to begin with if there's no file.
+pub fn Document.new(on_disk: Text?, starter: Str = "") -> Document {
+  clean = on_disk else Text(starter)
+  Document { editor: tui.Editor.with_text(clean, []), clean, on_disk }
+}
+
+pub fn Document.text(self) -> Text { @editor.text() }
+
+pub fn Document.caret(self) -> Size { @editor.before_cursor.size }
+
+pub fn Document.is_modified(self) -> Bool { @text() != @clean }

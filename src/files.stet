@@ -1,0 +1,73 @@
+// Opens and saves the workout and the runners. No other module uses files.
+import io
+import ./app { App }
+import ./document { Document }
+
+// A file, and its name without the folder.
+pub data Place { path: Path, name: Text }
+
+pub data Places { workout: Place, runners: Place }
+
+// What the file holds now.
+data ChangedOnDisk { contents: Text }
+
+pub fn open(place: Place, starter: Str = "") -> Document {
+  text = io.read_text(place.path) catch io.Error { reason: :missing, .. } {
+    return Document.new(none, starter)
+  }
+
+  Document.new(text)
+}
+
+// Saves whatever has been changed, and tells the user how that went.
+pub fn save_all(places: Places, edit app: App) {
+  if not app.has_unsaved_changes() {
+    app.notice = :done("There are no changes to save.")
+    return
+  }
+
+  problems = [
+    save(places.workout, edit app.workout),
+    save(places.runners, edit app.runners),
+  ].filter_map(problem => problem)
+  app.notice = if problems.is_empty() { :done("Saved.") } else { :failed(problems.join(" ")) }
+}
+
+// Returns why it wasn't saved, if it wasn't.
+fn save(place: Place, edit document: Document) -> Text? {
+  if not document.is_modified() { return none }
+
+  text = document.text()
+  io.update(place.path, found => {
+    if found is some(bytes) and document.on_disk != bytes.utf8_lossy() {
+      fail ChangedOnDisk { contents: bytes.utf8_lossy() }
+    }
+
+    copy text.bytes
+  }) catch e {
+    match e {
+      io.Error(problem) => return "Not saved: {problem}."
+      ChangedOnDisk(changed) => {
+        document.on_disk = changed.contents
+        return "Not saved: something else changed {place.name}. Save again to overwrite that."
+      }
+    }
+  }
+
+  (document.clean, document.on_disk) = (text, text)
+  none
+}
+
+// Keeps a copy of a text when there's no chance to ask about saving it, and returns the copy's
+// path. It never replaces an earlier copy.
+pub fn keep_unsaved(place: Place, document: Document) -> Path {
+  io.make_folders("unsaved")
+  var number = 0
+  loop {
+    number += 1
+    name = "{number}-{place.name}"
+    path: Path = "unsaved/{name}"
+    io.save_new(path, document.text()) catch io.Error { reason: :exists, .. } { continue }
+    return path
+  }
+}
