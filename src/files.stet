@@ -1,7 +1,8 @@
-// Opens and saves the workout and the runners. No other module uses files.
+// Opens and saves the workout and the runners, and writes exports. No other module uses files.
 import io
 import ./app { App }
 import ./document { Document }
+import ./export as exporting
 
 // A file, and its name without the folder.
 pub data Place { path: Path, name: Text }
@@ -56,6 +57,28 @@ fn save(place: Place, edit document: Document) -> Text? {
 
   (document.clean, document.on_disk) = (text, text)
   none
+}
+
+// Writes the chosen runner's steps to a file of their own, and tells the user how that went.
+pub fn export(places: Places, edit app: App) {
+  plan = app.plan()
+  (title, _) = places.workout.name.cut_last('.')
+  name = "{title}-{plan.runner.name}.steps"
+  path: Path = "exports/{name}"
+  {
+    text = exporting.sequence(plan, title)
+    io.make_folders("exports")
+    io.save(path, text)
+  } catch e {
+    app.notice = :failed(match e {
+      exporting.Refusal(refusal) => "Not exported, because {refusal.message}."
+      io.Error(problem) => "Not exported: {problem}."
+    })
+
+    return
+  }
+
+  app.notice = :done("Exported {plan.steps.size.with_noun("step", "steps")} to {path.display()}")
 }
 
 // Keeps a copy of a text when there's no chance to ask about saving it, and returns the copy's

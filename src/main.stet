@@ -57,6 +57,7 @@ fn open(places: Places, limit: StepLimit) -> App {
 fn carry_out(request: view.Request, places: Places, edit app: App) {
   match request {
     :save => files.save_all(places, edit app)
+    :export => files.export(places, edit app)
     :save_and_quit => {
       files.save_all(places, edit app)
       if not app.has_unsaved_changes() { ui.quit() }

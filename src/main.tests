@@ -6,6 +6,7 @@ import server/scenarios {
 import ./samples { roster_text }
 
 const ctrl_c = "\x03"
+const ctrl_e = "\x05"
 const ctrl_q = "\x11"
 const ctrl_s = "\x13"
 
@@ -118,6 +119,26 @@ test "after a signal, unsaved changes are kept, apart from the file and earlier 
     expect read_file("tuesday.txt") == "1 km easy"
     expect read_file("unsaved/1-tuesday.txt") == "1 km easy, 1 s rest"
     expect read_file("unsaved/2-tuesday.txt") == "1 km easy, 2 s rest"
+  })
+}
+
+test "each runner's export has a file of its own, with the text as it is on the screen"
+    with scenarios {
+  with_files(() => {
+    editor = start("tuesday.txt")
+    press(editor, ", 1 mi hard{ctrl_e}", "Exported 2 steps to exports/tuesday-Ann.steps")
+    press(editor, "\t{ctrl_e}", "Exported 2 steps to exports/tuesday-Ben.steps")
+    expect read_file("exports/tuesday-Ann.steps") is some(ann) and ann.contains("~6:26")
+    expect read_file("exports/tuesday-Ben.steps") is some(ben) and ben.contains("~6:00")
+  })
+}
+
+test "an export that's refused or fails says so" with scenarios {
+  with_files(() => {
+    write_file("exports", "a file is in the way")
+    editor = start("tuesday.txt --limit 1")
+    press(editor, ctrl_e, "Not exported: ")
+    press(editor, ", 1 km hard{ctrl_e}", "Not exported, because it's too long for the watch.")
   })
 }
 

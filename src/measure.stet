@@ -45,6 +45,8 @@ pub fn Pace.meters_in(self, seconds: Amount) -> Size {
   nearest(seconds * @per.millimeters, 1000 * @seconds)
 }
 
+pub fn Pace.text(self) -> Text { "{clock_text(@seconds)}/{@per.name}" }
+
 // Divides, and rounds a half up.
 pub fn nearest(numerator: Size, denominator: Size) -> Size {
   require denominator > 0

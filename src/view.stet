@@ -16,7 +16,7 @@ const step_list_width = 38
 const bar_rows = 4
 
 // What the user asked for that needs files.
-pub type Request = save | save_and_quit
+pub type Request = save | export | save_and_quit
 
 // This runs again after every key, so the state is only changed inside a handler.
 pub fn show(edit app: App) -> Request? {
@@ -48,6 +48,7 @@ fn shortcuts(edit app: App) -> Request? {
       :key(:tab, :plain) => app.change_runner(1)
       :key(:tab, :shift) => app.change_runner(-1)
       :key(:char('s'), :ctrl) => request = :save
+      :key(:char('e'), :ctrl) => request = :export
       :key(:char('q' | 'c'), :ctrl) if app.has_unsaved_changes() => app.is_confirming_quit = true
       :key(:char('q'), :ctrl) => ui.quit()
       else => return false
@@ -78,7 +79,7 @@ fn bottom_line(app: App) {
   match app.notice {
     some(:done(message)) => ui.text(" {message}", style: Style { color: :green })
     some(:failed(message)) => ui.text(" {message}", style: styles.wrong)
-    none => ui.label(" Tab next runner  ^S save  ^Q quit", style: styles.muted)
+    none => ui.label(" Tab next runner  ^S save  ^E export  ^Q quit", style: styles.muted)
   }
 }
 
