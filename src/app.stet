@@ -7,6 +7,9 @@ import ./shorthand
 // How the last command went. It's shown until the next key.
 pub type Notice = done(Text) | failed(Text)
 
+// Which text is being edited.
+pub type Page = workout | runners
+
 // Only the texts are kept. The steps are worked out from them whenever they're needed, so they
 // can't be stale.
 pub data App {
@@ -16,11 +19,23 @@ pub data App {
   limit: StepLimit,
   // The runner who was chosen. The first runner stands in while nobody has this name.
   runner_name: Text = "",
+  page: Page = :workout,
   notice: Notice? = none,
   is_confirming_quit: Bool = false,
 }
 
 pub fn App.has_unsaved_changes(self) -> Bool { @workout.is_modified() or @runners.is_modified() }
+
+pub fn App.document(self) -> edit Document {
+  match @page {
+    :workout => @workout
+    :runners => @runners
+  }
+}
+
+pub fn App.switch_page(edit self) {
+  @page = if @page == :workout { :runners } else { :workout }
+}
 
 pub fn App.roster(self) -> Roster { Roster.parse(@runners.text()) }
 

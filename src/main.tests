@@ -8,6 +8,7 @@ import ./samples { roster_text }
 const ctrl_c = "\x03"
 const ctrl_e = "\x05"
 const ctrl_q = "\x11"
+const ctrl_r = "\x12"
 const ctrl_s = "\x13"
 
 fn with_files(scene: fn()) {
@@ -56,6 +57,14 @@ test "a first run needs no files, and makes none that weren't edited" with scena
     press(editor, ctrl_s, "step 3 overflows")
     expect exit_code(editor, ctrl_q) == 0
     expect read_file("new.txt") == "3 x 1 km easy" and read_file("club.txt") is none
+  })
+}
+
+test "a runner who's added is saved" with scenarios {
+  with_files(() => {
+    editor = start("tuesday.txt")
+    press(editor, "{ctrl_r}\rCy: easy 7:00/km{ctrl_s}", "Saved.")
+    expect read_file("runners.txt") == "{roster_text}\nCy: easy 7:00/km"
   })
 }
 

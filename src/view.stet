@@ -11,6 +11,7 @@ import ./styles
 import ./wording
 
 const example = "4 x (800 m hard, 2 min easy between)"
+const runner_example = "Ann: easy 5:40/km, hard 4:05/km"
 
 const step_list_width = 38
 const bar_rows = 4
@@ -21,11 +22,22 @@ pub type Request = save | export | save_and_quit
 // This runs again after every key, so the state is only changed inside a handler.
 pub fn show(edit app: App) -> Request? {
   plan = app.plan()
-  lit_words = caret.words_at(plan.items, app.workout.caret())
+  lit_words = if app.page == :workout {
+    caret.words_at(plan.items, app.workout.caret())
+  } else {
+    none
+  }
+
   ui.with_size((columns, _) => ui.row(height: :fill, () => {
-    ui.panel(titled(app.title, app.workout), width: :fill, height: :fill, () => {
-      text_area("workout", edit app.workout.editor, workout_styles(plan, lit_words))
-    })
+    match app.page {
+      :workout => text_panel(app.title, edit app.workout, example, workout_styles(plan, lit_words))
+      :runners => text_panel(
+        "Runners",
+        edit app.runners,
+        runner_example,
+        mistake_styles(app.roster().mistakes),
+      )
+    }
 
     if columns >= 2 * step_list_width { step_list(plan, lit_words) }
   }))
@@ -47,6 +59,7 @@ fn shortcuts(edit app: App) -> Request? {
     match event {
       :key(:tab, :plain) => app.change_runner(1)
       :key(:tab, :shift) => app.change_runner(-1)
+      :key(:char('r'), :ctrl) => app.switch_page()
       :key(:char('s'), :ctrl) => request = :save
       :key(:char('e'), :ctrl) => request = :export
       :key(:char('q' | 'c'), :ctrl) if app.has_unsaved_changes() => app.is_confirming_quit = true
@@ -79,26 +92,29 @@ fn bottom_line(app: App) {
   match app.notice {
     some(:done(message)) => ui.text(" {message}", style: Style { color: :green })
     some(:failed(message)) => ui.text(" {message}", style: styles.wrong)
-    none => ui.label(" Tab next runner  ^S save  ^E export  ^Q quit", style: styles.muted)
+    none => {
+      other_page = if app.page == :workout { "edit paces" } else { "edit workout" }
+      ui.label(
+        " Tab next runner  ^R {other_page}  ^S save  ^E export  ^Q quit",
+        style: styles.muted,
+      )
+    }
   }
 }
 
-fn titled(title: Str, document: Document) -> Text {
-  if document.is_modified() { "{title} (unsaved)" } else { title }
-}
-
-// An input that fills its parent, in which Enter starts a new line.
-fn text_area(name: Str, edit editor: tui.Editor, ranges: List<StyledRange>) {
-  ui.with_size((_, rows) => {
+// An input that fills a panel, and in which Enter starts a new line.
+fn text_panel(title: Str, edit document: Document, placeholder: Str, ranges: List<StyledRange>) {
+  heading = if document.is_modified() { "{title} (unsaved)" } else { Text(title) }
+  ui.panel(heading, width: :fill, height: :fill, () => ui.with_size((_, rows) => {
     _ = ui.command_input(
-      name,
-      edit editor,
-      placeholder: example,
+      title,
+      edit document.editor,
+      placeholder: placeholder,
       max_rows: max(rows, 1),
       validate: (_, _) => :incomplete(""),
       highlight: (_, _) => ranges,
     )
-  })
+  }))
 }
 
 fn workout_styles(plan: Plan, lit_words: Span?) -> List<StyledRange> {
@@ -178,8 +194,15 @@ fn totals_line(plan: Plan) {
 fn warnings(app: App, plan: Plan) {
   text = app.workout.text()
   if wording.overflow(plan, text) is some(overflow) { ui.text(" {overflow}", style: styles.wrong) }
-  if nearest_mistake(plan.mistakes, app.workout) is some(mistake) {
-    ui.text(" {wording.mistake(mistake, text)}", style: Style { color: :red })
+
+  roster_mistakes = app.roster().mistakes
+  mistakes = if app.page == :workout { plan.mistakes } else { roster_mistakes }
+  if nearest_mistake(mistakes, app.document()) is some(mistake) {
+    ui.text(" {wording.mistake(mistake, app.document().text())}", style: Style { color: :red })
+  } else if not roster_mistakes.is_empty() {
+    ui.label(" The list of runners has a mistake. Ctrl-R shows it.", style: Style {
+      color: :yellow,
+    })
   } else {
     ui.label(" {wording.missing_paces(plan) else ""}", style: Style { color: :yellow })
   }

@@ -2,6 +2,7 @@
 import ./plan { StepLimit }
 import ./samples { roster_text }
 
+const ctrl_r = "\x12"
 const up = "\x1b[A"
 const left = "\x1b[D"
 const shift_tab = "\x1b[Z"
@@ -127,6 +128,29 @@ test "Page Down scrolls the steps" {
   expect not screen.shows("15/40")
   screen.press(page_down)
   expect screen.shows("15/40")
+}
+
+test "the estimates follow a pace as it's edited" {
+  var screen = editing("1 km tempo")
+  screen.press("\t{ctrl_r}, tempo 5:00")
+  expect screen.shows("Runners (unsaved)") and screen.shows("Line 2: Expected a pace")
+  screen.press(ctrl_r)
+  expect screen.shows("The list of runners has a mistake") and screen.shows("Ben: ?")
+  screen.press("{ctrl_r}/km{ctrl_r}, 1 min rest")
+  expect screen.shows("Ben: ~6:00") and screen.app.workout.text() == "1 km tempo, 1 min rest"
+}
+
+test "the chosen runner stays chosen when another is added above" {
+  var screen = editing("1 mi easy")
+  screen.press("\t{ctrl_r}{up}\rAl: easy 9:00/mi")
+  expect screen.shows("Ben: ~8:00")
+}
+
+test "with no runners, only what was written is known" {
+  var screen = editing("1 km easy")
+  screen.app.runners = Document.new("")
+  screen.press("\t")
+  expect screen.shows("nobody: ?, 1,000 m")
 }
 
 test "Esc goes back from the question about quitting" {
