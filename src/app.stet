@@ -10,6 +10,8 @@ pub type Notice = done(Text) | failed(Text)
 // Which text is being edited.
 pub type Page = workout | runners
 
+pub type Dialog = help | confirm_quit
+
 // Only the texts are kept. The steps are worked out from them whenever they're needed, so they
 // can't be stale.
 pub data App {
@@ -21,7 +23,7 @@ pub data App {
   runner_name: Text = "",
   page: Page = :workout,
   notice: Notice? = none,
-  is_confirming_quit: Bool = false,
+  dialog: Dialog? = none,
 }
 
 pub fn App.has_unsaved_changes(self) -> Bool { @workout.is_modified() or @runners.is_modified() }

@@ -4,6 +4,7 @@ import extra/tui { Run, Style, StyledRange }
 import ./app { App }
 import ./caret
 import ./document { Document }
+import ./help
 import ./plan { Plan }
 import ./source { Mistake, Span }
 import ./strip
@@ -47,7 +48,8 @@ pub fn show(edit app: App) -> Request? {
   warnings(app, plan)
   bottom_line(app)
   request = shortcuts(edit app)
-  if app.is_confirming_quit { quit_dialog(edit app) else request } else { request }
+  if app.dialog == :help { help_dialog(edit app) }
+  if app.dialog == :confirm_quit { quit_dialog(edit app) else request } else { request }
 }
 
 // These keys are taken before the text area, which has uses of its own for some of them.
@@ -55,14 +57,17 @@ fn shortcuts(edit app: App) -> Request? {
   var request: Request? = none
   ui.intercept_keys(event => {
     app.notice = none
-    if app.is_confirming_quit { return false }
+    if app.dialog == :confirm_quit { return false }
     match event {
       :key(:tab, :plain) => app.change_runner(1)
       :key(:tab, :shift) => app.change_runner(-1)
       :key(:char('r'), :ctrl) => app.switch_page()
+      :key(:char('z'), :ctrl) => _ = app.document().editor.undo()
+      :key(:char('y'), :ctrl) => _ = app.document().editor.redo()
+      :key(:function(1), :plain) => app.dialog = if app.dialog is none { :help } else { none }
       :key(:char('s'), :ctrl) => request = :save
       :key(:char('e'), :ctrl) => request = :export
-      :key(:char('q' | 'c'), :ctrl) if app.has_unsaved_changes() => app.is_confirming_quit = true
+      :key(:char('q' | 'c'), :ctrl) if app.has_unsaved_changes() => app.dialog = :confirm_quit
       :key(:char('q'), :ctrl) => ui.quit()
       else => return false
     }
@@ -73,15 +78,22 @@ fn shortcuts(edit app: App) -> Request? {
   request
 }
 
+fn help_dialog(edit app: App) {
+  ui.dialog("help", "Shorthand", width: :at_most(78), () => {
+    help.show()
+    if ui.is_pressed(:escape) { app.dialog = none }
+  })
+}
+
 fn quit_dialog(edit app: App) -> Request? {
   var request: Request? = none
   ui.dialog("quit", "Save your changes?", () => {
     if ui.is_pressed(:char('s'), help: "save and quit") {
-      (request, app.is_confirming_quit) = (:save_and_quit, false)
+      (request, app.dialog) = (:save_and_quit, none)
     }
 
     if ui.is_pressed(:char('d'), help: "discard") { ui.quit() }
-    if ui.is_pressed(:escape, help: "go back") { app.is_confirming_quit = false }
+    if ui.is_pressed(:escape, help: "go back") { app.dialog = none }
     ui.key_help()
   })
 
@@ -95,7 +107,7 @@ fn bottom_line(app: App) {
     none => {
       other_page = if app.page == :workout { "edit paces" } else { "edit workout" }
       ui.label(
-        " Tab next runner  ^R {other_page}  ^S save  ^E export  ^Q quit",
+        " Tab next runner  ^R {other_page}  ^S save  ^E export  ^Q quit  F1 help",
         style: styles.muted,
       )
     }

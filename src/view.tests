@@ -153,6 +153,25 @@ test "with no runners, only what was written is known" {
   expect screen.shows("nobody: ?, 1,000 m")
 }
 
+test "F1 shows the shorthand until Esc" {
+  var screen = editing("")
+  screen.press("\x1bOP")
+  expect screen.shows("400-800-1200 m hard a ladder")
+  screen.press("\x1b")
+  screen.press("1 km easy")
+  expect not screen.shows("a ladder") and screen.shows("1 step")
+}
+
+test "Ctrl-Z undoes and Ctrl-Y redoes" {
+  var screen = editing("1 km easy")
+  screen.press("\x15")
+  expect screen.shows("0 steps")
+  screen.press("\x1a")
+  expect screen.shows("1 step") and not screen.shows("unsaved")
+  screen.press("\x19")
+  expect screen.shows("0 steps")
+}
+
 test "Esc goes back from the question about quitting" {
   var screen = editing("")
   screen.press("1 km\x11")
