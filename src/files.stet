@@ -61,8 +61,12 @@ fn save(place: Place, edit document: Document) -> Text? {
 
 // Writes the chosen runner's steps to a file of their own, and tells the user how that went.
 pub fn export(places: Places, edit app: App) {
+  claim before io.save(_, saved) {
+    last exporting.sequence returned text and saved == text.bytes
+  }
+
   plan = app.plan()
-  (title, _) = places.workout.name.cut_last('.')
+  title = places.workout.name.trim_suffix(".txt")
   name = "{title}-{plan.runner.name}.steps"
   path: Path = "exports/{name}"
   {

@@ -78,6 +78,11 @@ fn run_on_screen(places: Places, edit app: App) -> ui.Ending {
   ending
 }
 
+fn rescue_all(places: Places, app: App) {
+  rescue(places.workout, app.workout)
+  rescue(places.runners, app.runners)
+}
+
 fn rescue(place: Place, document: Document) {
   if not document.is_modified() { return }
   path = files.keep_unsaved(place, document) catch e {
@@ -93,14 +98,14 @@ fn main() -> u8 {
   places = places_of(options)
   var app = open(places, options.limit) catch e { return io.report(1, "workouts: {e}") }
   ending = run_on_screen(places, edit app) catch e {
+    rescue_all(places, app)
     return io.report(1, "workouts: can't use the terminal: {e}")
   }
 
   match ending {
     :quit => 0
     :interrupted => {
-      rescue(places.workout, app.workout)
-      rescue(places.runners, app.runners)
+      rescue_all(places, app)
       130  // as a shell reports Ctrl-C
     }
   }

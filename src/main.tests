@@ -6,6 +6,7 @@ import server/scenarios {
 import ./samples { roster_text }
 
 const ctrl_c = "\x03"
+const ctrl_d = "\x04"
 const ctrl_e = "\x05"
 const ctrl_q = "\x11"
 const ctrl_r = "\x12"
@@ -70,7 +71,7 @@ test "a runner who's added is saved" with scenarios {
 
 test "quitting asks about unsaved changes" with scenarios {
   with_files(() => {
-    (answer, saved) = each(("s", "1 km easy, 1 s rest"), ("d", "1 km easy"))
+    (answer, saved) = each((ctrl_s, "1 km easy, 1 s rest"), (ctrl_d, "1 km easy"))
     editor = start("tuesday.txt")
     press(editor, ", 1 s rest{each(ctrl_q, ctrl_c)}", "Save your changes?")
     expect exit_code(editor, answer) == 0 and read_file("tuesday.txt") == saved
@@ -85,7 +86,7 @@ test "a save that fails doesn't quit" with scenarios {
   with_files(() => {
     editor = start("no-folder/new.txt")
     press(editor, "1 km easy{ctrl_q}", "Save your changes?")
-    press(editor, "s", "Not saved")
+    press(editor, ctrl_s, "Not saved")
     expect editor.wait_for_exit(1s) is none
   })
 }

@@ -49,6 +49,11 @@ pub fn draw(edit frame: Frame, plan: Plan, lit_words: Span?) {
       next_time_column = column + time.char_count() + 4
     }
 
+    // The place where it overflows stays marked even if that bar is lit.
+    if bar.overflows and (index == 0 or not bars[index - 1].overflows) {
+      frame.put(column, frame.rows - rows_below_bars, "!", styles.wrong)
+    }
+
     column += widths[index]
   }
 }

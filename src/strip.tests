@@ -20,6 +20,7 @@ test "a bar is as wide as its step is long, and the lit ones are marked" {
 
 test "the steps that overflow are marked" {
   expect drawn("4 x 1 min hard\n", 8, limit: 3)[2] == "      !!"
+  expect drawn("4 x (1 min hard)", 8, limit: 3)[2] == "▲▲▲▲▲▲!▲"
 }
 
 test "a short sprint in a long run can still be seen" {

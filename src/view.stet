@@ -85,14 +85,16 @@ fn help_dialog(edit app: App) {
   })
 }
 
+// Plain letters don't answer it, or someone who typed on past it would discard their work at
+// "hard".
 fn quit_dialog(edit app: App) -> Request? {
   var request: Request? = none
-  ui.dialog("quit", "Save your changes?", () => {
-    if ui.is_pressed(:char('s'), help: "save and quit") {
+  ui.dialog("quit", "Save your changes?", width: :at_most(60), () => {
+    if ui.is_pressed(:char('s'), mods: :ctrl, help: "save and quit") {
       (request, app.dialog) = (:save_and_quit, none)
     }
 
-    if ui.is_pressed(:char('d'), help: "discard") { ui.quit() }
+    if ui.is_pressed(:char('d'), mods: :ctrl, help: "discard") { ui.quit() }
     if ui.is_pressed(:escape, help: "go back") { app.dialog = none }
     ui.key_help()
   })
@@ -156,9 +158,12 @@ fn step_list(plan: Plan, lit_words: Span?) {
 
     // The list follows the caret, but only as it moves, so that it can still be scrolled by hand.
     first_lit = plan.steps.find_where(paced => caret.produces(lit_words, paced.step))
-    if ui.has_changed("first lit step", "{first_lit else -1}") and first_lit is some(index) {
-      (top, end) = ui.visible_items("steps")
-      if not top <= index < end { ui.scroll_to("steps", index) }
+    (top, end) = ui.visible_items("steps")
+    is_laid_out = end > 0
+    if ui.has_changed("first lit step", "{first_lit else -1} {is_laid_out}")
+        and first_lit is some(index)
+        and not top <= index < end {
+      ui.scroll_to("steps", index)
     }
   })
 }

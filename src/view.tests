@@ -116,6 +116,7 @@ test "the list scrolls to the first step that's lit" {
   expect screen.lit_steps() == [41]
   screen.press(up)
   expect screen.lit_steps().first() == 1
+  expect editing("40 x 1 km easy\n1 km hard").lit_steps() == [41]
 }
 
 test "the effort strip is drawn under the text" {
@@ -172,10 +173,12 @@ test "Ctrl-Z undoes and Ctrl-Y redoes" {
   expect screen.shows("0 steps")
 }
 
-test "Esc goes back from the question about quitting" {
+test "typing doesn't answer the question about quitting, and Esc goes back" {
   var screen = editing("")
   screen.press("1 km\x11")
   expect screen.shows("Save your changes?") and screen.shows("tuesday.txt (unsaved)")
+  screen.press(" hard, 30 s rest\r")
+  expect not screen.session.has_quit() and screen.shows("Save your changes?")
   screen.press("\x1b")
   screen.press(" easy")
   expect not screen.session.has_quit() and screen.app.workout.text() == "1 km easy"
