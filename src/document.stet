@@ -3,6 +3,8 @@ import extra/tui
 
 pub data Document {
   editor: tui.Editor,
+  // The first row that's on the screen.
+  top_row: Size = 0,
   // The text as it was opened or last saved.
   clean: Text,
   // What the file held when it was last looked at, or none if it wasn't there.

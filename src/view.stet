@@ -9,6 +9,7 @@ import ./plan { Plan }
 import ./source { Mistake, Span }
 import ./strip
 import ./styles
+import ./text_area
 import ./wording
 
 const example = "4 x (800 m hard, 2 min easy between)"
@@ -116,19 +117,11 @@ fn bottom_line(app: App) {
   }
 }
 
-// An input that fills a panel, and in which Enter starts a new line.
-fn text_panel(title: Str, edit document: Document, placeholder: Str, ranges: List<StyledRange>) {
+fn text_panel(title: Str, edit document: Document, placeholder: Str, ranges: [StyledRange]) {
   heading = if document.is_modified() { "{title} (unsaved)" } else { Text(title) }
-  ui.panel(heading, width: :fill, height: :fill, () => ui.with_size((_, rows) => {
-    _ = ui.command_input(
-      title,
-      edit document.editor,
-      placeholder: placeholder,
-      max_rows: max(rows, 1),
-      validate: (_, _) => :incomplete(""),
-      highlight: (_, _) => ranges,
-    )
-  }))
+  ui.panel(heading, width: :fill, height: :fill, () => {
+    text_area.show(title, edit document, placeholder, ranges)
+  })
 }
 
 fn workout_styles(plan: Plan, lit_words: Span?) -> List<StyledRange> {

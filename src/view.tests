@@ -124,6 +124,20 @@ test "the effort strip is drawn under the text" {
   expect editing("100 x 1 km hard").shows("Effort, as the hardest of every 2 steps")
 }
 
+test "a long text only scrolls when the caret leaves the screen" {
+  var screen = editing(List.filled_by(40, i => "{i + 1} m easy # é\r\n").join("") + "1 m oops")
+  screen.press(up.repeat(3))
+  expect screen.text_in(styles.wrong_words).join("|") == "oops"
+  expect screen.text_in(styles.lit_words).has("38 m easy")
+  screen.press(up.repeat(20))
+  expect screen.frame.text().lines()[1].starts_with("│18 m easy") and screen.frame.cursor?.1 == 1
+}
+
+test "a line that wraps keeps its styles" {
+  screen = editing("{"1 km easy, ".repeat(9)}1 km oops, 1 km easy")
+  expect screen.text_in(styles.wrong_words).join("|") == "oops"
+}
+
 test "Page Down scrolls the steps" {
   var screen = editing("40 x 1 km easy")
   expect not screen.shows("15/40")
