@@ -16,13 +16,20 @@ const example = "4 x (800 m hard, 2 min easy between)"
 const runner_example = "Ann: easy 5:40/km, hard 4:05/km"
 
 const step_list_width = 38
-const bar_rows = 4
 
 // What the user asked for that needs files.
 pub type Request = save | export | save_and_quit
 
 // This runs again after every key, so the state is only changed inside a handler.
 pub fn show(edit app: App) -> Request? {
+  ui.with_size((columns, rows) => main_screen(edit app, columns, rows))
+  request = shortcuts(edit app)
+  if app.dialog == :help { help_dialog(edit app) }
+  if app.dialog == :confirm_quit { quit_dialog(edit app) else request } else { request }
+}
+
+// On a small screen, the list of steps and the height of the bars give way to the text.
+fn main_screen(edit app: App, columns: Size, rows: Size) {
   plan = app.plan()
   lit_words = if app.page == :workout {
     caret.words_at(plan.items, app.workout.caret())
@@ -30,27 +37,22 @@ pub fn show(edit app: App) -> Request? {
     none
   }
 
-  ui.with_size((columns, _) => ui.row(height: :fill, () => {
+  ui.row(height: :fill, () => {
     match app.page {
       :workout => text_panel(app.title, edit app.workout, example, workout_styles(plan, lit_words))
-      :runners => text_panel(
-        "Runners",
-        edit app.runners,
-        runner_example,
-        mistake_styles(app.roster().mistakes),
-      )
+      :runners => {
+        ranges = mistake_styles(app.roster().mistakes)
+        text_panel("Runners", edit app.runners, runner_example, ranges)
+      }
     }
 
     if columns >= 2 * step_list_width { step_list(plan, lit_words) }
-  }))
+  })
 
-  effort_strip(plan, lit_words)
+  effort_strip(plan, lit_words, columns, bar_rows: if rows >= 20 { 4 } else { 1 })
   totals_line(plan)
   warnings(app, plan)
   bottom_line(app)
-  request = shortcuts(edit app)
-  if app.dialog == :help { help_dialog(edit app) }
-  if app.dialog == :confirm_quit { quit_dialog(edit app) else request } else { request }
 }
 
 // These keys are taken before the text area, which has uses of its own for some of them.
@@ -180,13 +182,12 @@ fn step_row(plan: Plan, index: Size, lit_words: Span?) -> List<Run> {
   ]
 }
 
-fn effort_strip(plan: Plan, lit_words: Span?) {
-  ui.with_size(height: :fixed(bar_rows + strip.rows_below_bars + 2), (columns, _) => {
-    grouped = strip.steps_per_bar(plan.steps.size, max(columns - 2, 1))
-    title = if grouped > 1 { "Effort, as the hardest of every {grouped} steps" } else { "Effort" }
-    ui.panel(title, height: :fill, () => {
-      ui.canvas((edit frame) => strip.draw(edit frame, plan, lit_words))
-    })
+fn effort_strip(plan: Plan, lit_words: Span?, columns: Size, bar_rows: Size) {
+  borders = 2
+  grouped = strip.steps_per_bar(plan.steps.size, max(columns - borders, 1))
+  title = if grouped > 1 { "Effort, as the hardest of every {grouped} steps" } else { "Effort" }
+  ui.panel(title, height: :fixed(bar_rows + strip.rows_below_bars + borders), () => {
+    ui.canvas((edit frame) => strip.draw(edit frame, plan, lit_words))
   })
 }
 

@@ -201,3 +201,48 @@ test "typing doesn't answer the question about quitting, and Esc goes back" {
 test "a screen of any size can be drawn" (columns: u8, rows: u8) {
   _ = editing("9 x (1-2 km hard, 1 min rest), oops", limit: 20, size: (Int(columns), Int(rows)))
 }
+
+test "a small screen keeps room for the text" {
+  screen = editing("1 km easy\n2 km hard\n3 km tempo", size: (50, 14))
+  expect screen.shows("1 km easy") and screen.shows("3 km tempo") and screen.shows("▲")
+}
+
+const key_presses: List<Text> = [
+  "2 x (",
+  ")",
+  "1-2 km hard",
+  "1 s rest",
+  ", ",
+  " between",
+  "é",
+  "日本",
+  "#",
+  ":",
+  "\r",
+  "\t",
+  "\x7f",
+  "\x12",
+  "\x1a",
+  "\x19",
+  "\x17",
+  "\x11",
+  "\x1b",
+  "\x1bOP",
+  "\x1b[A",
+  "\x1b[B",
+  "\x1b[D",
+  "\x1b[6~",
+  "\x1b[200~1 km\teasy\r\n\x07e\u{301}\x1b[201~",
+]
+
+test "whatever is typed, the caret stays on the screen" (choices: List<u8>, is_narrow: Bool) {
+  size = if is_narrow { (30, 24) } else { (80, 24) }
+  var screen = editing("1 km easy", limit: 3, size: size)
+  for choice in choices.first_items(30) {
+    screen.press(key_presses[choice % key_presses.size])
+    if screen.session.has_quit() { return }
+    if screen.app.dialog is none {
+      expect screen.frame.cursor is some((column, row)) and 0 < column < size.0 and 0 < row < size.1
+    }
+  }
+}
