@@ -18,3 +18,28 @@
 6. The steps that light up are the ones that the words at the caret produced.
 7. What I typed isn't thrown away unless I say so, and saving doesn't silently overwrite someone
    else's changes.
+
+## Other rules
+- `m` is always meters, and never minutes. `1,200` is twelve hundred. Capitals don't matter.
+- A length has to come to whole meters or seconds, from 1 to 999,999,999, and is written with at
+  most three decimals. Only miles are rounded, to the nearest meter.
+- Each estimate is rounded before it's added up, and a half is rounded up.
+- A rest is standing still. It has to be given as a time, and covers exactly 0 m.
+- Brackets close on the line that opens them, and repeats nest less than 200 deep.
+- A `between` recovery belongs to the brackets that it's in, and comes after the work in them. So
+  in `3 x (4 x 400 m hard, 3 min easy between)` it separates the three sets.
+- A ladder that's written as a range has to land on its last length, within 10,000 rungs.
+- A mistake is underlined, and only loses its own part of the line. The rest is still drawn and
+  added up. A bracket that's still open is read as if it closed at the end of the line.
+- Only the first 10,001 steps are unfolded, so `--limit` goes up to 10,000.
+- The caret lights a whole repeat from its count, a bracket or a gap. From a ladder's rung, it
+  lights the steps that take that length.
+- A round such as 2/4 is that of the innermost repeat.
+- With more steps than columns, a bar stands for several steps, and shows the hardest. On a screen
+  under 76 columns wide, the list of steps is left out.
+- A pace needs its unit, and is under an hour. Runners' names differ by more than their capitals,
+  and have no slash. The first runner is chosen at the start, and while the chosen name is missing.
+- A missing pace doesn't stop an export, since a watch only needs the written lengths.
+- An export is of the text on the screen, saved or not, and replaces that runner's last export of a
+  workout with the same file name. One that's refused leaves the last one as it was.
+- If a file has changed since it was opened, the first save is refused, and the next overwrites it.

@@ -148,3 +148,13 @@ test "any jumble of words is read and unfolded, and each mistake is within it" (
 }
 
 test "so is any text at all" (text: Text) { _ = unfold(parse(text).items) }
+
+test "the examples in README.md" {
+  expect outline("15 min easy, 1.5 km tempo, 1:30 rest") == "15:00 easy, 1500m tempo, 1:30 rest"
+  expect unfold(parse("2 x (3 x (200 m hard, 30 s rest between), 3 min easy between)").items).size
+    == 11
+  expect_steps(
+    "400 to 1200 m by 400 (hard, 2 min easy between)",
+    "400m hard, 2:00 easy, 800m hard, 2:00 easy, 1200m hard",
+  )
+}
