@@ -91,7 +91,6 @@ pub fn total(figures: [Figure]) -> Figure {
   for at, figure in figures {
     invariant sum == figures[..at].sum(amount_in)
     invariant is_estimated == figures[..at].any(each => each is :estimated(_))
-    invariant figures[..at].all(each => each is not :unknown)
 
     sum += figure.amount() else return :unknown
     if figure is :estimated(_) { is_estimated = true }

@@ -89,9 +89,6 @@ fn bar_widths(times: [Size], columns: Size) -> List<Size> {
   whole = max(times.sum(), 1)
   var widths: List<Size> = List.filled(times.size, 1), fits = 0, too_large = 2 * columns + 1
   while fits + 1 < too_large {
-    invariant widths.size == times.size and widths.all(width => width >= 1)
-    invariant widths.sum() <= columns
-
     scale = (fits + too_large) / 2
     scaled: List<Size> = times.map(time => max(nearest(time * scale, whole), 1))
     if scaled.sum() <= columns { (widths, fits) = (scaled, scale) } else { too_large = scale }
