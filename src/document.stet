@@ -7,13 +7,15 @@ pub data Document {
   top_row: Size = 0,
   // The text as it was opened or last saved.
   clean: Text,
-  // What the file held when it was last looked at, or none if it wasn't there.
-  on_disk: Text?,
+  // What the file held when it was last looked at, or none if it wasn't there. Someone else may
+  // have left bytes there that aren't UTF-8.
+  on_disk: List<u8>?,
 }
 
 // `starter` is the text to begin with if there's no file.
-pub fn Document.new(on_disk: Text?, starter: Str = "") -> Document {
-  clean = on_disk else Text(starter)
+pub fn Document.new(file_text: Text?, starter: Str = "") -> Document {
+  clean = file_text else Text(starter)
+  on_disk = file_text.map(text => copy text.bytes)
   Document { editor: tui.Editor.with_text(clean, []), clean, on_disk }
 }
 

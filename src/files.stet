@@ -10,7 +10,7 @@ pub data Place { path: Path, name: Text }
 pub data Places { workout: Place, runners: Place }
 
 // What the file holds now.
-data ChangedOnDisk { contents: Text }
+data ChangedOnDisk { contents: List<u8> }
 
 pub fn open(place: Place, starter: Str = "") -> Document {
   text = io.read_text(place.path) catch io.Error { reason: :missing, .. } {
@@ -36,16 +36,26 @@ pub fn save_all(places: Places, edit app: App) {
 
 // Returns why it wasn't saved, if it wasn't.
 fn save(place: Place, edit document: Document) -> Text? {
+  // Saving never changes what was typed. That only counts as saved once it has been written.
+  claim identical(document.editor, old document.editor)
+  claim if result is none {
+    not document.is_modified()
+  } else {
+    document.clean == old document.clean
+  }
+
+  claim if result is none and (old document).is_modified() {
+    io.update returned _ and document.on_disk == document.text().bytes
+  }
+
+  // It writes in no other way, so nothing gets past the check in `replacement`.
+  claim never uses files except [io.update]
+  claim before replacement(_, checked) { identical(checked, old document) }
+  claim if result is none and (old document).is_modified() { last replacement returned _ }
+
   if not document.is_modified() { return none }
 
-  text = document.text()
-  io.update(place.path, found => {
-    if found is some(bytes) and document.on_disk != bytes.utf8_lossy() {
-      fail ChangedOnDisk { contents: bytes.utf8_lossy() }
-    }
-
-    copy text.bytes
-  }) catch e {
+  io.update(place.path, found => replacement(found, document)) catch e {
     match e {
       io.Error(problem) => return "Not saved: {problem}."
       ChangedOnDisk(changed) => {
@@ -55,8 +65,19 @@ fn save(place: Place, edit document: Document) -> Text? {
     }
   }
 
-  (document.clean, document.on_disk) = (text, text)
+  document.clean = document.text()
+  document.on_disk = copy document.clean.bytes
   none
+}
+
+// Returns what to write over the file's contents. `found` is none if there's no file.
+fn replacement(found: [u8]?, document: Document) -> List<u8> {
+  // Only contents that the editor has seen are replaced, and those always are.
+  claim succeeds == (found is none or found == document.on_disk)
+  claim if succeeds { result == document.text().bytes }
+
+  if found is some(bytes) and document.on_disk != bytes { fail ChangedOnDisk { contents: bytes } }
+  copy document.text().bytes
 }
 
 // Writes the chosen runner's steps to a file of their own, and tells the user how that went.

@@ -64,6 +64,19 @@ test "a file that changes again after the warning gets another" {
   }
 }
 
+test "so does one that changes only in bytes that aren't UTF-8" {
+  put_file("tuesday.txt", "# \u{fffd}")
+  var app = open_app()
+  app.workout.add("\n1 km easy")
+  for latin_letter in [u8(0xe9), 0xe8] {
+    theirs = concat(["# ", [latin_letter]])
+    put_file("tuesday.txt", theirs)
+    expect app.save().contains("something else changed") and Fs.files.get("tuesday.txt") == theirs
+  }
+
+  expect app.save() == "Saved."
+}
+
 test "a file that's refused doesn't hold up the other" {
   (refused, saved) = each(("tuesday.txt", "runners.txt"), ("runners.txt", "tuesday.txt"))
   var app = open_app()
