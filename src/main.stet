@@ -55,6 +55,10 @@ fn open(places: Places, limit: StepLimit) -> App {
 }
 
 fn carry_out(request: view.Request, places: Places, edit app: App) {
+  claim if ui.quit called {
+    not app.workout.is_modified() and not app.runners.is_modified()
+  }
+
   match request {
     :save => files.save_all(places, edit app)
     :export => files.export(places, edit app)
@@ -79,6 +83,8 @@ fn run_on_screen(places: Places, edit app: App) -> ui.Ending {
 }
 
 fn rescue_all(places: Places, app: App) {
+  claim is_rescued(app.workout) and is_rescued(app.runners)
+
   rescue(places.workout, app.workout)
   rescue(places.runners, app.runners)
 }
@@ -93,7 +99,19 @@ fn rescue(place: Place, document: Document) {
   io.print_error("workouts: your unsaved changes are in {path.display()}")
 }
 
+// A text with unsaved changes has been written to a new file, or else printed.
+spec fn is_rescued(document: Document) -> Bool {
+  text = document.text()
+  not document.is_modified()
+    or (any io.save_new(_, saved, _) returned _ { saved == text.bytes })
+    or (any Console.print(printed) returned _ { printed == text })
+}
+
 fn main() -> u8 {
+  // Once the editor has run, it only ends without a rescue if the user chose to quit.
+  claim after run_on_screen(_, _) returned :interrupted { rescue_all called }
+  claim after run_on_screen(_, _) failed _ { rescue_all called }
+
   options = cli.read<Options>("workouts") catch e { return cli.report(e) }
   places = places_of(options)
   var app = open(places, options.limit) catch e { return io.report(1, "workouts: {e}") }

@@ -91,6 +91,17 @@ test "a save that fails doesn't quit" with scenarios {
   })
 }
 
+test "nor does one that's refused, even if the other file is saved" with scenarios {
+  with_files(() => {
+    editor = start("tuesday.txt")
+    write_file("runners.txt", "Cy:")
+    press(editor, ", 1 s rest{ctrl_r} #slower{ctrl_q}", "Save your changes?")
+    press(editor, ctrl_s, "something else changed runners.txt")
+    expect editor.wait_for_exit(1s) is none
+    expect read_file("tuesday.txt") == "1 km easy, 1 s rest" and read_file("runners.txt") == "Cy:"
+  })
+}
+
 test "of two editors that save at once, one is warned, and can then overwrite" with scenarios {
   with_files(() => {
     (first, second) = (start("tuesday.txt"), start("tuesday.txt"))
@@ -129,6 +140,47 @@ test "after a signal, unsaved changes are kept, apart from the file and earlier 
     expect read_file("tuesday.txt") == "1 km easy"
     expect read_file("unsaved/1-tuesday.txt") == "1 km easy, 1 s rest"
     expect read_file("unsaved/2-tuesday.txt") == "1 km easy, 2 s rest"
+  })
+}
+
+test "after a signal, whichever of the two texts was changed is kept" with scenarios {
+  with_files(() => {
+    (edits_workout, edits_runners) = (each(true, false), each(true, false))
+    editor = start("tuesday.txt")
+    if edits_workout { press(editor, ", 1 s rest", "2 steps") }
+    if edits_runners {
+      press(editor, "{ctrl_r}\rCy: easy 7:00/km", "Cy: easy 7:00/km")
+    }
+
+    editor.signal(each(:term, :hup, :int))
+    _ = editor.wait_for_exit(10s)
+
+    expect read_file("unsaved/1-tuesday.txt")
+      == if edits_workout { "1 km easy, 1 s rest" } else { none }
+    expect read_file("unsaved/1-runners.txt")
+      == if edits_runners { "{roster_text}\nCy: easy 7:00/km" } else { none }
+    expect read_file("tuesday.txt") == "1 km easy" and read_file("runners.txt") == roster_text
+  })
+}
+
+test "Ctrl-C at the question about quitting isn't a way to lose changes" with scenarios {
+  with_files(() => {
+    editor = start("tuesday.txt")
+    press(editor, "{ctrl_r} #slower{ctrl_c}", "Save your changes?")
+    expect exit_code(editor, ctrl_c) == 130
+    expect read_file("unsaved/1-runners.txt") == "{roster_text} #slower"
+  })
+}
+
+test "changes that can't be kept in a file are printed" with scenarios {
+  with_files(() => {
+    write_file("unsaved", "a file is in the way")
+    editor = start("tuesday.txt")
+    press(editor, ", 1 s rest{ctrl_r} #slower", "#slower")
+    editor.signal(:term)
+    _ = editor.wait_for_exit(10s)
+    expect screen(editor).contains("1 km easy, 1 s rest") and screen(editor).contains("#slower")
+    expect not screen(editor).contains("Effort")
   })
 }
 
