@@ -43,3 +43,5 @@
 - An export is of the text on the screen, saved or not, and replaces that runner's last export of a
   workout with the same file name. One that's refused leaves the last one as it was.
 - If a file has changed since it was opened, the first save is refused, and the next overwrites it.
+  Until then a warning stays on the bottom line. A file that has appeared counts as changed, and one
+  that has been removed is just written again.

@@ -10,6 +10,8 @@ pub data Document {
   // What the file held when it was last looked at, or none if it wasn't there. Someone else may
   // have left bytes there that aren't UTF-8.
   on_disk: List<u8>?,
+  // Whether that's someone else's change, which a refused save has found.
+  has_conflict: Bool = false,
 }
 
 // `starter` is the text to begin with if there's no file.
@@ -24,3 +26,5 @@ pub fn Document.text(self) -> Text { @editor.text() }
 pub fn Document.caret(self) -> Size { @editor.before_cursor.size }
 
 pub fn Document.is_modified(self) -> Bool { @text() != @clean }
+
+pub fn Document.would_overwrite(self) -> Bool { @has_conflict and @is_modified() }

@@ -48,6 +48,11 @@ fn save(place: Place, edit document: Document) -> Text? {
     io.update returned _ and document.on_disk == document.text().bytes
   }
 
+  // Someone else's change only counts as seen along with a warning.
+  claim if result is not none and document.on_disk != old document.on_disk {
+    document.would_overwrite()
+  }
+
   // It writes in no other way, so nothing gets past the check in `replacement`.
   claim never uses files except [io.update]
   claim before replacement(_, checked) { identical(checked, old document) }
@@ -59,14 +64,14 @@ fn save(place: Place, edit document: Document) -> Text? {
     match e {
       io.Error(problem) => return "Not saved: {problem}."
       ChangedOnDisk(changed) => {
-        document.on_disk = changed.contents
+        (document.on_disk, document.has_conflict) = (changed.contents, true)
         return "Not saved: something else changed {place.name}. Save again to overwrite that."
       }
     }
   }
 
   document.clean = document.text()
-  document.on_disk = copy document.clean.bytes
+  (document.on_disk, document.has_conflict) = (copy document.clean.bytes, false)
   none
 }
 

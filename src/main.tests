@@ -127,6 +127,19 @@ test "of two editors that save at once, one is warned, and can then overwrite" w
   })
 }
 
+test "someone who types on past a refused save is still warned before the next" with scenarios {
+  with_files(() => {
+    (page, name) = each(("", "tuesday.txt"), (ctrl_r, "the runners' file"))
+    editor = start("tuesday.txt")
+    for file in ["tuesday.txt", "runners.txt"] { write_file(file, "# theirs") }
+    press(editor, "{page} #{ctrl_s}typing", "typing")
+    press(editor, "", "Something else changed {name}. Saving will overwrite that.")
+    press(editor, ctrl_s, "Saved.")
+    press(editor, "\rmore", "more")
+    expect not screen(editor).contains("overwrite")
+  })
+}
+
 test "after a signal, unsaved changes are kept, apart from the file and earlier copies"
     with scenarios {
   with_files(() => {

@@ -109,6 +109,7 @@ fn bottom_line(app: App) {
   match app.notice {
     some(:done(message)) => ui.text(" {message}", style: Style { color: :green })
     some(:failed(message)) => ui.text(" {message}", style: styles.wrong)
+    none if conflict_warning(app) is some(warning) => ui.text(" {warning}", style: styles.wrong)
     none => {
       other_page = if app.page == :workout { "edit paces" } else { "edit workout" }
       ui.label(
@@ -117,6 +118,16 @@ fn bottom_line(app: App) {
       )
     }
   }
+}
+
+// The notice of a refused save goes at the next key, so someone who's typing may never see it. This
+// stays for as long as a save would overwrite.
+fn conflict_warning(app: App) -> Text? {
+  var names = List<Text>()
+  if app.workout.would_overwrite() { names.push(app.title) }
+  if app.runners.would_overwrite() { names.push("the runners' file") }
+  if names.is_empty() { return none }
+  "Something else changed {names.join(" and ")}. Saving will overwrite that."
 }
 
 fn text_panel(title: Str, edit document: Document, placeholder: Str, ranges: [StyledRange]) {
