@@ -58,7 +58,7 @@ fn add_items(edit steps: List<Step>, items: [Item], context: Context) {
 fn add_rounds(edit steps: List<Step>, repeat: Repeat, outer: Context) {
   require steps.size <= max_steps + 1
   claim steps
-    == (old steps + first_rounds(repeat, repeat.rounds.count(), outer)).first_items(max_steps + 1)
+    == (old steps + first_rounds(repeat, round_count(repeat), outer)).first_items(max_steps + 1)
 
   count = repeat.rounds.count()
   for index in 0..count {
@@ -105,33 +105,74 @@ fn Leg.step(self, context: Context) -> Step? {
   Step { effort: @effort, length, round: context.round, words: @words }
 }
 
-// What the shorthand means, however many steps that comes to.
-spec fn steps_of(items: [Item], context: Context) -> [Step] {
+// What the shorthand means, however many steps that comes to. These definitions call none of the
+// code above, so that a slip there can't change them too.
+pub spec fn steps_of(items: [Item], context: Context) -> [Step] {
   items.flat_map(item => match item {
-    :leg(leg) => if leg.step(context) is some(step) { [step] } else { [] }
-    :repeat(repeat) => first_rounds(repeat, repeat.rounds.count(), context)
+    :leg(leg) => steps_of_leg(leg, context)
+    :repeat(repeat) => first_rounds(repeat, round_count(repeat), context)
   })
 }
 
-// The steps of a repeat's first `done` rounds.
-spec fn first_rounds(repeat: Repeat, done: Int, outer: Context) -> [Step] {
-  if not 1 <= done <= repeat.rounds.count() { return [] }
-  context = repeat.rounds.context(done - 1, outer)
-  recovery = if done == repeat.rounds.count() { [] } else { steps_of(repeat.between, context) }
+// A leg's own length comes before a rung's.
+pub spec fn steps_of_leg(leg: Leg, context: Context) -> [Step] {
+  length = match (leg.length, context.rung) {
+    (some(own), _) => own
+    (none, some(rung)) => rung
+    (none, none) => return []
+  }
+
+  [Step { effort: leg.effort, length, round: context.round, words: leg.words }]
+}
+
+pub spec fn round_count(repeat: Repeat) -> Int {
+  match repeat.rounds {
+    :times(count) => count
+    :ladder(rungs) => rungs.size
+  }
+}
+
+// The steps of a repeat's first `done` rounds. A ladder's nth round has its nth rung, and any other
+// repeat passes on the rung of the ladder around it.
+pub spec fn first_rounds(repeat: Repeat, done: Int, outer: Context) -> [Step] {
+  count = round_count(repeat)
+  if not 1 <= done <= count { return [] }
+  rung = if repeat.rounds is :ladder(rungs) { rungs[done - 1] } else { outer.rung }
+  context = Context { rung, round: Round { number: done, count } }
+  recovery = if done == count { [] } else { steps_of(repeat.between, context) }
   first_rounds(repeat, done - 1, outer) + steps_of(repeat.work, context) + recovery
 }
 
 proof fn later_rounds_only_add(repeat: Repeat, done: Int, later: Int, outer: Context) {
-  require 0 <= done <= later <= repeat.rounds.count()
+  require 0 <= done <= later <= round_count(repeat)
   claim first_rounds(repeat, done, outer).is_prefix_of(first_rounds(repeat, later, outer))
 }
 
 // Nobody is left jogging after their last effort: a repeat ends with the last leg of its work.
 pub proof fn a_repeat_ends_with_its_work(repeat: Repeat, last: Leg, outer: Context) {
-  require repeat.rounds.count() > 0
+  require round_count(repeat) > 0
   require repeat.work.last() == :leg(last) and last.length is not none
-  claim first_rounds(repeat, repeat.rounds.count(), outer).last() is some(step)
+  claim first_rounds(repeat, round_count(repeat), outer).last() is some(step)
     and step.words == last.words
     and step.effort == last.effort
     and step.length == last.length
+}
+
+// Nobody skips a rung or runs one twice: a ladder with one effort has a step for each, in order.
+pub proof fn a_ladder_climbs_every_rung(
+  ladder: Repeat,
+  rungs: [WrittenLength],
+  leg: Leg,
+  done: Int,
+  outer: Context,
+) {
+  require ladder.rounds is :ladder(written) and written == rungs and 0 <= done <= rungs.size
+  require ladder.work == [:leg(leg)] and leg.length is none and ladder.between.is_empty()
+  claim first_rounds(ladder, done, outer).size == done
+  claim every at, step in first_rounds(ladder, done, outer) {
+    step.length == rungs[at]
+      and step.round is some(round)
+      and round.number == at + 1
+      and round.count == rungs.size
+  }
 }
