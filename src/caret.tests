@@ -1,5 +1,5 @@
 import ./shorthand { parse }
-import ./workout { unfold }
+import ./workout { max_steps, unfold }
 
 // Returns the numbers of the steps that light up when the caret is at the "|".
 fn lit(marked: Str) -> List<Int> {
@@ -51,4 +51,170 @@ test "the steps that light up are those that change with the effort at the caret
     words = words_at(parse(text).items, caret)
     expect steps.map(step => produces(words, step)) == changed.map(step => step.effort == :hard)
   }
+}
+
+// A model that writes random shorthand. It numbers each leg, rung and repeat as it writes it, and
+// has each step list the numbers that it came from, so it never compares two ranges of the text.
+type Few = Int where 1 <= it <= 2
+
+type Sketch =
+  | leg
+  | rung_leg
+  | repeat(Few, Sketch, Sketch?)
+  | bare_repeat(Few, Sketch)
+  | ladder(is_range: Bool, Sketch?, Sketch?)
+  | bare_ladder
+
+type Separator = comma | tight_comma | new_line | comment | mistake
+
+// `meters` is none until a ladder gives the step its length.
+data ModelStep { parts: List<Size>, meters: Int? }
+
+// `part_at` has the number of the part that a caret at each offset is in.
+type Writer { text: Text = "", part_at: Map<Size, Size> = Map(), part_count: Size = 0 }
+
+// Numbers what has been written since `start`, apart from the smaller parts in it.
+fn Writer.end_part(edit self, start: Size) -> Size {
+  @part_count += 1
+  for offset in start..=@text.size { _ = @part_at.get_or_insert(offset, @part_count) }
+  @part_count
+}
+
+fn Writer.add_part(edit self, words: Str) -> Size {
+  start = @text.size
+  @text.add(words)
+  @end_part(start)
+}
+
+// `suffix` is the "between" that ends a recovery.
+fn Writer.item(edit self, sketch: Sketch, in_ladder: Bool, suffix: Str = "") -> List<ModelStep> {
+  start = @text.size
+  var steps: List<ModelStep> = match sketch {
+    :rung_leg if in_ladder => @leg("hard", none)
+    :leg | :rung_leg => @leg("{start + 1} m easy", start + 1)
+    :repeat(count, work, recovery) => {
+      @text.add("{count} x ( ")
+      work_steps = @item(work, in_ladder)
+      List.filled(count, work_steps).join(@recovery(recovery, in_ladder))
+    }
+    :bare_repeat(count, work) => {
+      @text.add("{count}×")
+      List.filled(count, @item(work, in_ladder)).join([])
+    }
+    :ladder(is_range, more, recovery) => @ladder(is_range, more, recovery)
+    :bare_ladder => {
+      rungs = @rungs(is_range: false)
+      effort = @add_part("tempo")
+      rungs.map(((rung, meters)) => ModelStep { parts: [effort, rung], meters })
+    }
+  }
+
+  @text.add(suffix)
+  part = @end_part(start)
+  steps.truncate(max_steps + 1)
+  for edit step in steps { step.parts.push(part) }
+  steps
+}
+
+fn Writer.leg(edit self, words: Str, meters: Int?) -> List<ModelStep> {
+  @text.add(words)
+  [ModelStep { parts: [], meters }]
+}
+
+// Writes the recovery, if there's one, and closes the bracket.
+fn Writer.recovery(edit self, recovery: Sketch?, in_ladder: Bool) -> List<ModelStep> {
+  var steps = List<ModelStep>()
+  if recovery is some(sketch) {
+    @text.add(", ")
+    steps = @item(sketch, in_ladder, " between")
+  }
+
+  @text.add(")")
+  steps
+}
+
+// Returns each rung's number and meters. A range's words are one part.
+fn Writer.rungs(edit self, is_range: Bool) -> List<(Size, Int)> {
+  first = @add_part(if is_range { "200 to 400 m by 200" } else { "200" })
+  if not is_range { @text.add("-") }
+  second = if is_range { first } else { @add_part("400") }
+  @text.add(if is_range { " " } else { " m " })
+  [(first, 200), (second, 400)]
+}
+
+fn Writer.ladder(edit self, is_range: Bool, more: Sketch?, recovery: Sketch?) -> List<ModelStep> {
+  rungs = @rungs(is_range)
+  @text.add("(")
+  var work = @item(:rung_leg, in_ladder: true)
+  if more is some(sketch) {
+    @text.add(",")
+    work += @item(sketch, in_ladder: true)
+  }
+
+  between = @recovery(recovery, in_ladder: true)
+  on_rung(work + between, rungs[0]) + on_rung(work, rungs[1])
+}
+
+fn on_rung(steps: [ModelStep], rung: (Size, Int)) -> List<ModelStep> {
+  steps.map(step => match step.meters {
+    some(_) => step
+    none => ModelStep { parts: step.parts + [rung.0], meters: rung.1 }
+  })
+}
+
+table separator_text(separator: Separator) -> Str {
+  :comma       => ",  "
+  :tight_comma => ","
+  :new_line    => "\r\n\n"
+  :comment     => " # 日本, 1 km easy\n"
+  :mistake     => ", 2 é (1 km easy, oops), "
+}
+
+test "wherever the caret is, the steps that light up are those of a plain model" (
+  items: List<(Sketch, Separator)>,
+) {
+  var writer = Writer {}, model = List<ModelStep>()
+  for (sketch, separator) in items.first_items(4) {
+    model += writer.item(sketch, in_ladder: false)
+    writer.text.add(separator_text(separator))
+  }
+
+  model.truncate(max_steps + 1)
+  read = parse(writer.text).items
+  steps = unfold(read)
+  expect steps.map(step => if step.length.value is :meters(meters) { meters } else { -1 })
+    == model.map(step => step.meters else 0)
+
+  // Neighboring carets mostly find the same words, and those needn't be tried again.
+  var found = List.filled_by(
+    writer.text.size + 1,
+    caret => (words_at(read, caret), writer.part_at.get(caret) else 0),
+  )
+  found.dedup()
+  for (words, part) in found {
+    expect steps.map(step => produces(words, step)) == model.map(step => step.parts.has(part))
+  }
+}
+
+// This is also where `parse` has its claim about the layout tried on text that's nearly right.
+test "while a stretch is still to be typed, the caret in a leg lights only that leg" (
+  first: Sketch,
+  second: Sketch,
+  gap_start: u8,
+  gap_size: u8,
+) {
+  var writer = Writer {}
+  _ = writer.item(:repeat(1, first, second), in_ladder: false)
+  whole = writer.text
+  before = whole.first_bytes(gap_start % whole.size)
+  items = parse(before + whole.last_bytes(max(whole.size - before.size - gap_size, 0))).items
+  steps = unfold(items).first_items(50)
+  for step in steps {
+    words = words_at(items, step.words.end)
+    expect steps.all(other => produces(words, other) == (other.words == step.words))
+  }
+}
+
+test "where a rung meets its effort, the caret is in the rung" {
+  expect lit("1:00-2:00|hard") == [2] and lit("1:00-2:00h|ard") == [1, 2]
 }

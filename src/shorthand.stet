@@ -7,6 +7,7 @@
 //           | length effort
 //           | rungs ( "(" list ")" | effort )
 //           | effort                              (inside a ladder, for the length of each rung)
+import ./layout { is_laid_out }
 import ./lengths { read_lengths }
 import ./measure { Amount, Effort }
 import ./source { Line, Mistake, Span, Token, each_line }
@@ -20,6 +21,9 @@ type Parser { line: Line, mistakes: List<Mistake> = [] }
 data Body { work: List<Item> = [], between: List<Item> = [] }
 
 pub fn parse(text: Str) -> Reading {
+  // The caret's claims rest on this.
+  tested claim is_laid_out(result.items)
+
   var reading = Reading {}
   each_line(text, (line, offset) => {
     var parser = Parser { line: Line.of(line, offset) else return }
