@@ -27,6 +27,8 @@ table percent_tall(effort: Effort) -> Int {
 
 pub fn steps_per_bar(steps: Size, columns: Size) -> Size {
   require columns > 0
+  claim result > 0 and steps.ceil_div(result) <= columns
+  claim if steps <= columns { result == 1 }
 
   max(steps.ceil_div(columns), 1)
 }
@@ -61,6 +63,12 @@ pub fn draw(edit frame: Frame, plan: Plan, lit_words: Span?) {
 fn bars_of(plan: Plan, lit_words: Span?, group_size: Size) -> List<Bar> {
   require group_size > 0
 
+  // Every step is in exactly one bar.
+  claim result.size == plan.steps.size.ceil_div(group_size)
+  claim every index, bar in result {
+    bar.first_step == index * group_size and stands_for(bar, plan, lit_words, group_size)
+  }
+
   var bars = List<Bar>()
   for first_step in 0..plan.steps.size by group_size {
     group: [PacedStep] = plan.steps[first_step..].first_items(group_size)
@@ -76,6 +84,17 @@ fn bars_of(plan: Plan, lit_words: Span?, group_size: Size) -> List<Bar> {
   }
 
   bars
+}
+
+// No step's effort, light or overflow is hidden by the others in its bar.
+spec fn stands_for(bar: Bar, plan: Plan, lit_words: Span?, group_size: Int) -> Bool {
+  end = min(bar.first_step + group_size, plan.steps.size)
+  if bar.first_step >= end { return false }
+  group = plan.steps[bar.first_step..end]
+  bar.is_lit == group.any(paced => caret.produces(lit_words, paced.step))
+    and bar.overflows == (end > plan.limit)
+    and group.any(paced => paced.step.effort == bar.effort)
+    and group.all(paced => Int(paced.step.effort) <= Int(bar.effort))
 }
 
 // Returns the widths at the largest scale that fits. Each bar is rounded by itself, so that equal

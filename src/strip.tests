@@ -31,6 +31,38 @@ test "with more steps than columns, a bar shows the hardest of its steps" {
   expect drawn("9 x 1 min easy, 1 min sprint, 10 x 1 min easy", 5)[0] == "  █"
 }
 
+test "a bar is lit if any of its steps is, even one that isn't the hardest" {
+  expect drawn("8 x 1 min hard, 1 min sprint, 1 min easy", 5)[2] == "    ▲"
+  expect drawn("4 x (1 min sprint, 1 min easy", 4)[2] == "▲▲▲▲"
+}
+
+test "a bar overflows if any of its steps does, even one that isn't the first" {
+  expect drawn("12 x 1 min easy\n", 4, limit: each(6, 7, 8))[2] == "  !!"
+  expect drawn("12 x 1 min easy\n", 4, limit: each(9, 10, 11))[2] == "   !"
+  expect drawn("12 x 1 min easy\n", 4, limit: 12)[2] == ""
+}
+
+test "at any width, the marks under the bars are those of their steps" {
+  (columns, limit, lit) = (each(1..=7), each(1..=7), each(0..7))
+  plan = plan_for_ann(List.filled(7, Text("9 m sprint")).join(","), limit)
+  var frame = Frame.new((columns, 1 + rows_below_bars))
+  draw(edit frame, plan, plan.steps[lit].step.words)
+
+  // Ann has no sprint pace, so each bar is a column wide.
+  group_size = (7 + columns - 1) / columns
+  var marks = List.filled(7, Text(" "))
+  for step in limit..7 { marks[step / group_size] = "!" }
+  marks[lit / group_size] = "▲"
+  if limit < 7 { marks[limit / group_size] = "!" }
+  expect frame.text().lines()[1] == marks.join("").trim_end()
+}
+
+test "a harder effort is drawn taller" {
+  expect drawn("1 s rest, 1 s walk, 1 s easy, 1 s steady, 1 s tempo, 1 s hard, 1 s sprint", 7)[..2]
+      .join("\n")
+    == "    ▂▄█\n▁▂▄▇███"
+}
+
 test "steps of unknown time are drawn" { expect drawn("3 x 100 m sprint", 9)[0] == "███" }
 
 test "a longer step is never drawn narrower" (times: List<u32>, spare_columns: u8) {
