@@ -1,8 +1,10 @@
 // The editor's state. This module knows nothing about the screen or about files.
+import unicode
 import ./document { Document }
 import ./plan { Plan, StepLimit }
 import ./runners { Roster, Runner }
 import ./shorthand
+import ./workout { unfold }
 
 // How the last command went. It's shown until the next key.
 pub type Notice = done(Text) | failed(Text)
@@ -42,6 +44,10 @@ pub fn App.switch_page(edit self) {
 pub fn App.roster(self) -> Roster { Roster.parse(@runners.text()) }
 
 pub fn App.plan(self) -> Plan {
+  claim result.steps.map(paced => paced.step) == unfold(shorthand.parse(@workout.text()).items)
+  claim result.mistakes == shorthand.parse(@workout.text()).mistakes and result.limit == @limit
+  claim is_chosen(result.runner, @roster().runners, @runner_name)
+
   roster = @roster()
   runner = roster.runners.get(@runner_index(roster)) else Runner { name: "nobody" }
   Plan.new(shorthand.parse(@workout.text()), runner, @limit)
@@ -56,3 +62,15 @@ pub fn App.change_runner(edit self, places: Int) {
 }
 
 fn App.runner_index(self, roster: Roster) -> Size { roster.find(@runner_name) else 0 }
+
+// It's the runner with this name, or else the first. With no runners, no pace is made up.
+spec fn is_chosen(runner: Runner, runners: [Runner], name: Str) -> Bool {
+  key = unicode.name_key(name)
+  if runners.is_empty() {
+    runner.paces.is_empty()
+  } else if runners.any(other => unicode.name_key(other.name) == key) {
+    runners.has(runner) and unicode.name_key(runner.name) == key
+  } else {
+    runner == runners[0]
+  }
+}

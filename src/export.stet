@@ -13,18 +13,45 @@ pub table Refusal | message: Str {
 pub fn sequence(plan: Plan, title: Str) -> Text {
   // Only a whole workout that the watch can hold is exported, and every such workout is.
   claim succeeds == (plan.mistakes.is_empty() and 1 <= plan.steps.size <= plan.limit)
+  claim if succeeds {
+    result.starts_with("{title}, for {plan.runner.name}\n\n{table_text(rows_of(plan))}")
+  }
 
   if not plan.mistakes.is_empty() { fail Refusal.has_mistakes }
   if plan.overflow() is not none { fail Refusal.overflows }
   if plan.steps.is_empty() { fail Refusal.is_empty }
 
+  steps = table_text(rows_of(plan))
+  missing = if wording.missing_paces(plan) is some(sentence) { "? {sentence}\n" } else { "" }
+  "{title}, for {plan.runner.name}\n\n{steps}\n~ Estimated from the runner's pace.\n{missing}"
+}
+
+fn table_text(rows: [List<Text>]) -> Text {
+  unicode.format_table(rows, [:right, :left, :right, :right, :right, :right, :left])
+}
+
+fn rows_of(plan: Plan) -> List<List<Text>> {
+  // Between the headings and the totals, each step has one row, in order.
+  claim result.size == plan.steps.size + 2
+  claim every index, paced in plan.steps { describes(result[index + 1], index + 1, paced) }
+  claim result.last() is some([_, _, _, distance, time, _, _])
+    and distance == plan.meters.distance_text()
+    and time == plan.seconds.time_text()
+
   var rows: List<List<Text>> = [["Step", "Effort", "Until", "Distance", "Time", "Pace", "Round"]]
   for index, paced in plan.steps { rows.push(step_row(plan, index + 1, paced)) }
   rows.push(["", "Total", "", plan.meters.distance_text(), plan.seconds.time_text(), "", ""])
+  rows
+}
 
-  steps = unicode.format_table(rows, [:right, :left, :right, :right, :right, :right, :left])
-  missing = if wording.missing_paces(plan) is some(sentence) { "? {sentence}\n" } else { "" }
-  "{title}, for {plan.runner.name}\n\n{steps}\n~ Estimated from the runner's pace.\n{missing}"
+// The watch ends a step by the measure that was written, and never by the estimate.
+spec fn describes(row: [Text], number: Int, paced: PacedStep) -> Bool {
+  [numeral, effort, until, distance, time, _, _] = row else return false
+  numeral == signed_decimal(number)
+    and effort == paced.step.effort.name
+    and distance == paced.meters.distance_text()
+    and time == paced.seconds.time_text()
+    and until == if paced.step.length.value is :meters(_) { distance } else { time }
 }
 
 fn step_row(plan: Plan, number: Int, paced: PacedStep) -> List<Text> {

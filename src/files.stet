@@ -87,9 +87,14 @@ fn replacement(found: [u8]?, document: Document) -> List<u8> {
 
 // Writes the chosen runner's steps to a file of their own, and tells the user how that went.
 pub fn export(places: Places, edit app: App) {
+  // All that's written is the sequence for the text on the screen and the chosen runner.
+  claim never uses files except [io.make_folders, io.save]
+  claim before exporting.sequence(exported, _) { identical(exported, (old app).plan()) }
   claim before io.save(_, saved) {
     last exporting.sequence returned text and saved == text.bytes
   }
+
+  claim (app.notice is some(:done(_))) == (io.save returned _)
 
   plan = app.plan()
   title = places.workout.name.trim_suffix(".txt")

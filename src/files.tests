@@ -1,5 +1,6 @@
 // These tests save to a disk in memory. main.tests has those that run the whole program.
 import system { FakeDisk }
+import ./measure { clock_text }
 
 with Fs, Disk, FileInfo, FileControl = FakeDisk.new()
 
@@ -25,7 +26,11 @@ fn Document.add(edit self, text: Str) { @editor.set_text(@text() + text, "") }
 // Saves, and returns what the user is told.
 fn App.save(edit self) -> Text {
   save_all(sample_places(), edit self)
-  match @notice else panic("a save says how it went") {
+  @told()
+}
+
+fn App.told(self) -> Text {
+  match @notice else panic("a command says how it went") {
     :done(message) | :failed(message) => message
   }
 }
@@ -159,4 +164,78 @@ test "saves agree with a plain model, whatever someone else does between them" (
     expect app.workout.text() == model[0].text and app.runners.text() == model[1].text
     expect app.has_unsaved_changes() == model.any(file => file.text != file.saved)
   }
+}
+
+// Exports, and returns what the user is told.
+fn App.export(edit self) -> Text {
+  export(sample_places(), edit self)
+  @told()
+}
+
+// Returns the rows of an export's table, without its headings, and with a bar between their cells.
+fn exported_rows(runner: Str) -> List<Text> {
+  text = file_text("exports/tuesday-{runner}.steps") else panic("it was exported")
+  expect text.starts_with("tuesday, for {runner}\n")
+  table = text.split_text("\n\n").get(1) else panic("it has a table")
+  table.lines()[1..].map(
+    line => line.split_text("  ").map(cell => cell.trim()).filter(cell => cell != "").join("|")
+  )
+}
+
+type Digit = Int where 1 <= it <= 9
+
+// Each is a count of rounds, and the minutes of their work.
+type Repeats = List<(Digit, Digit)> where 1 <= it.size <= 20
+type RunnerNumber = Int where 0 <= it < 3
+
+test "an export reads back as every step, in order, at the chosen runner's pace" (
+  repeats: Repeats,
+  chosen: RunnerNumber,
+) {
+  var app = open_app()
+  app.runners.editor.set_text("A: hard 1:00/km\nB: hard 2:00/km\nC: hard 5:00/km", "")
+  app.change_runner(chosen)
+  (name, pace) = [("A", 1), ("B", 2), ("C", 5)][chosen]
+
+  var rows = List<Text>(), total_meters = 0, total_seconds = 0
+  for (count, minutes) in repeats {
+    app.workout.add("{count} x ({minutes} min hard, {count} s rest between)\n")
+    for round in 1..=count {
+      meters = minutes * 1000 / pace
+      cells = "hard|{minutes}:00|~{meters.with_commas()} m|{minutes}:00|{pace}:00/km"
+      rows.push("{rows.size + 1}|{cells}|{round}/{count}")
+      if round < count {
+        rows.push("{rows.size + 1}|rest|0:0{count}|0 m|0:0{count}|{round}/{count}")
+      }
+
+      total_meters += meters
+    }
+
+    total_seconds += count * minutes * 60 + (count - 1) * count
+  }
+
+  app.limit = rows.size
+  expect app.export()
+    == "Exported {rows.size.with_noun("step", "steps")} to exports/tuesday-{name}.steps"
+  expect exported_rows(name)
+    == rows + ["Total|~{total_meters.with_commas()} m|{clock_text(total_seconds)}"]
+}
+
+test "an export replaces the last one, unless it's refused or the disk is full" {
+  var app = open_app()
+  for more in ["1 s rest", ", 2 s rest"] {
+    app.workout.add(more)
+    expect app.export().starts_with("Exported")
+  }
+
+  app.workout.add(", 3 s rest")
+  match each(0..3) {
+    0 => app.workout.add(", oops")
+    1 => app.limit = 2
+    else => Fs.free_bytes = 0
+  }
+
+  expect app.export().starts_with("Not exported")
+  expect exported_rows("Example").join("\n")
+    == "1|rest|0:01|0 m|0:01\n2|rest|0:02|0 m|0:02\nTotal|0 m|0:03"
 }
