@@ -13,6 +13,8 @@ pub data Places { workout: Place, runners: Place }
 data ChangedOnDisk { contents: List<u8> }
 
 pub fn open(place: Place, starter: Str = "") -> Document {
+  claim never uses files except [io.read_text]
+
   text = io.read_text(place.path) catch io.Error { reason: :missing, .. } {
     return Document.new(none, starter)
   }
@@ -119,6 +121,8 @@ pub fn export(places: Places, edit app: App) {
 // Keeps a copy of a text when there's no chance to ask about saving it, and returns the copy's
 // path. It never replaces an earlier copy.
 pub fn keep_unsaved(place: Place, document: Document) -> Path {
+  claim never uses files except [io.make_folders, io.save_new]
+
   io.make_folders("unsaved")
   var number = 0
   loop {

@@ -12,6 +12,9 @@ import ./files { Place, Places }
 import ./plan { StepLimit }
 import ./view
 
+// Each of these says what it may do to a file, so a new way to write one can't go unnoticed.
+claim never uses files except [files.open, files.save, files.export, files.keep_unsaved]
+
 // Edits the workout in FILE, which needn't exist yet.
 data Options {
   file: cli.File,

@@ -62,10 +62,23 @@ pub fn Figure.amount(self) -> Size? {
 }
 
 // Returns a time such as "2:00", "~1:05:30" or "?".
-pub fn Figure.time_text(self) -> Text { @marked(clock_text) }
+pub fn Figure.time_text(self) -> Text {
+  claim is_marked(result, self)
+
+  @marked(clock_text)
+}
 
 // Returns a distance such as "800 m", "~1,250 m" or "?".
-pub fn Figure.distance_text(self) -> Text { @marked(meters => "{meters.with_commas()} m") }
+pub fn Figure.distance_text(self) -> Text {
+  claim is_marked(result, self)
+
+  @marked(meters => "{meters.with_commas()} m")
+}
+
+// An estimate always has its mark, and nothing else does.
+spec fn is_marked(text: Str, figure: Figure) -> Bool {
+  text.starts_with("~") == (figure is :estimated(_)) and (text == "?") == (figure is :unknown)
+}
 
 // Every figure that's shown or exported comes through here, so that no estimate loses its mark.
 fn Figure.marked(self, format: fn(Size) -> Text) -> Text {
