@@ -21,10 +21,19 @@ pub fn Document.new(file_text: Text?, starter: Str = "") -> Document {
   Document { editor: tui.Editor.with_text(clean, []), clean, on_disk }
 }
 
-pub fn Document.text(self) -> Text { @editor.text() }
+pub fn Document.text(self) -> Text {
+  claim result == @editor.before_cursor + @editor.after_cursor
+
+  @editor.text()
+}
 
 pub fn Document.caret(self) -> Size { @editor.before_cursor.size }
 
-pub fn Document.is_modified(self) -> Bool { @text() != @clean }
+pub fn Document.is_modified(self) -> Bool {
+  // Any difference counts, on either side of the caret, since quitting and saving rely on this.
+  claim result == (@editor.before_cursor + @editor.after_cursor != @clean)
+
+  @text() != @clean
+}
 
 pub fn Document.would_overwrite(self) -> Bool { @has_conflict and @is_modified() }

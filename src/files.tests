@@ -1,4 +1,5 @@
 // These tests save to a disk in memory. main.tests has those that run the whole program.
+import io
 import system { FakeDisk }
 import ./measure { clock_text }
 
@@ -38,6 +39,12 @@ fn App.told(self) -> Text {
 fn put_file(name: Str, contents: [u8]) { Fs.files[name] = copy contents }
 
 fn file_text(name: Str) -> Text? { (try Fs.files.get(name)).utf8_lossy() }
+
+test "a file that can't be read isn't opened as an empty one" {
+  put_file("tuesday.txt", "1 km easy")
+  Fs.denied = ["tuesday.txt"]
+  expect open_app() fails io.Error { reason: :denied, .. }
+}
 
 test "one save after another is never taken for someone else's change" {
   if each(true, false) { put_file("tuesday.txt", "\u{feff}# Tuesday\r\n") }
@@ -236,6 +243,7 @@ test "an export replaces the last one, unless it's refused or the disk is full" 
   }
 
   expect app.export().starts_with("Not exported")
+  Disk.restart(each(0..3))
   expect exported_rows("Example").join("\n")
     == "1|rest|0:01|0 m|0:01\n2|rest|0:02|0 m|0:02\nTotal|0 m|0:03"
 }

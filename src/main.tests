@@ -176,6 +176,17 @@ test "after a signal, whichever of the two texts was changed is kept" with scena
   })
 }
 
+test "a workout in another folder is exported and rescued under its own name" with scenarios {
+  with_files(() => {
+    write_file("plans/friday.txt", "1 km easy")
+    editor = start("plans/friday.txt")
+    press(editor, ", 1 s rest{ctrl_e}", "Exported 2 steps to exports/friday-Ann.steps")
+    editor.signal(:term)
+    _ = editor.wait_for_exit(10s)
+    expect read_file("unsaved/1-friday.txt") == "1 km easy, 1 s rest"
+  })
+}
+
 test "Ctrl-C at the question about quitting isn't a way to lose changes" with scenarios {
   with_files(() => {
     editor = start("tuesday.txt")

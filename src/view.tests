@@ -198,6 +198,20 @@ test "typing doesn't answer the question about quitting, and Esc goes back" {
   expect not screen.session.has_quit() and screen.app.workout.text() == "1 km easy"
 }
 
+test "quitting asks about any change, on the page that's shown or the other" {
+  var screen = editing("1 km easy")
+  screen.press("{each("", ctrl_r)}{each(" ", "\r", "\x7f!")}{each("", ctrl_r)}\x11")
+  expect not screen.session.has_quit() and screen.shows("Save your changes?")
+}
+
+test "Ctrl-Z and Ctrl-Y only change the text that's shown" {
+  var screen = editing("1 km")
+  screen.press(" easy{ctrl_r}#\x1a")
+  expect screen.app.workout.text() == "1 km easy" and screen.app.runners.text() == roster_text
+  screen.press("\x19")
+  expect screen.app.workout.text() == "1 km easy" and screen.app.runners.text() == "{roster_text}#"
+}
+
 test "a screen of any size can be drawn" (columns: u8, rows: u8) {
   _ = editing("9 x (1-2 km hard, 1 min rest), oops", limit: 20, size: (Int(columns), Int(rows)))
 }
