@@ -61,6 +61,12 @@ test "a first run needs no files, and makes none that weren't edited" with scena
   })
 }
 
+test "the watch holds 50 steps unless --limit is given" with scenarios {
+  with_files(() => {
+    press(start("new.txt"), "51 x 1 km easy", "step 51 overflows the watch, which holds 50.")
+  })
+}
+
 test "a runner who's added is saved" with scenarios {
   with_files(() => {
     editor = start("tuesday.txt")

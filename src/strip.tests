@@ -31,6 +31,23 @@ test "with more steps than columns, a bar shows the hardest of its steps" {
   expect drawn("9 x 1 min easy, 1 min sprint, 10 x 1 min easy", 5)[0] == "  █"
 }
 
+test "a bar of several steps is as wide as they're long together" {
+  // There are two steps to a bar, and the bars take 2, 2, 2, 2, 2 and 10 min.
+  text = "10 x 1 min easy, 1 min sprint, 9 min easy\n"
+  expect drawn(text, 10)[0] == "     █████"
+}
+
+test "the time under a bar is that of all the steps before it" {
+  expect drawn("40 x 1 min easy\n", 20)[3] == "╵0:00    ╵18:00"
+}
+
+test "the bars that aren't lit are dimmed" {
+  plan = plan_for_ann("1 min sprint, 2 min sprint")
+  var frame = Frame.new((3, 1 + rows_below_bars))
+  draw(edit frame, plan, plan.steps[0].step.words)
+  expect frame.runs()[0].filter(run => run.style.dim).map(run => run.text).join("") == "██"
+}
+
 test "a bar is lit if any of its steps is, even one that isn't the hardest" {
   expect drawn("8 x 1 min hard, 1 min sprint, 1 min easy", 5)[2] == "    ▲"
   expect drawn("4 x (1 min sprint, 1 min easy", 4)[2] == "▲▲▲▲"

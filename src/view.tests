@@ -80,6 +80,15 @@ test "Tab and Shift-Tab choose the runner" {
   expect screen.shows("Ben: ?")
 }
 
+test "Shift-Tab goes back through the runners" {
+  var screen = editing("")
+  screen.app.runners = Document.new("Ann Lee:\nAnn:\nCy:")
+  for name in ["Cy", "Ann", "Ann Lee"] {
+    screen.press(shift_tab)
+    expect screen.shows("{name}: 0:00")
+  }
+}
+
 test "every mistake is underlined, and the one nearest the caret is explained" {
   var screen = editing("800 m hrad\n1 km easy\n400 hard")
   expect screen.text_in(styles.wrong_words).join("|") == "hrad|400"
@@ -96,6 +105,22 @@ test "an overflow is flagged in the text and in the list" {
   expect not editing("1 km easy\n3 x (400 m hard, 1 min rest)", limit: 7).shows("overflows")
 }
 
+test "an overflow stays flagged at its line beside a mistake, and while the paces are edited" {
+  var screen = editing("oops\n\n1 km easy\n1 km hard", limit: 1)
+  screen.press(each("", ctrl_r))
+  expect screen.shows("Line 4: step 2 overflows") and screen.shows("2! hard")
+}
+
+test "a workout is flagged everywhere if it's too long, and nowhere if it fits" {
+  (count, limit) = (each(1..=5), each(1..=5))
+  screen = editing("{count} x 1 min easy\n", limit)
+  overflows = count > limit
+  expect screen.shows("round {limit + 1} of {count}: step {limit + 1} overflows") == overflows
+  expect screen.text_in(styles.overflowing_words).has("1 min easy") == overflows
+  expect screen.shows("!!") == overflows and screen.shows("!") == overflows
+  for number in 1..=count { expect screen.shows("{number}! easy") == (number > limit) }
+}
+
 test "a workout that's too long to unfold says so" {
   screen = editing("99999 x 99999 x 1 s rest")
   expect screen.shows("too many to add up") and screen.shows("step 51 overflows")
@@ -108,6 +133,20 @@ test "the steps that light up follow the caret" {
   expect screen.lit_steps() == [3, 5] and screen.text_in(styles.lit_words).has("2 min easy")
   screen.press(up)
   expect screen.lit_steps() == [1]
+}
+
+test "the strip lights the same steps as the list" {
+  var screen = editing("1 min easy\n1 min hard")
+  (marks, gap) = ("▲".repeat(39), " ".repeat(39))
+  expect screen.lit_steps() == [2] and screen.frame.text().contains("│{gap}{marks}│")
+  screen.press(up)
+  expect screen.lit_steps() == [1] and screen.frame.text().contains("│{marks}{gap}│")
+}
+
+test "nothing lights up while the caret is in the runners" {
+  var screen = editing("1 km easy")
+  screen.press(ctrl_r)
+  expect screen.lit_steps().is_empty() and not screen.shows("▲")
 }
 
 test "the list scrolls to the first step that's lit" {
