@@ -4,7 +4,7 @@
 //
 // A number with no unit takes the next one that's written, as in "400-800 m". The size of a range's
 // rise takes the one before it, as in "400 to 1200 m by 400".
-import ./quantity { Quantity, Unit, unit_named }
+import ./quantity { Quantity, Unit, is_nearest, unit_named }
 import ./source { Line, Mistake, Span, Token }
 import ./workout { WrittenLength, max_steps }
 
@@ -53,6 +53,17 @@ fn range_rungs(
   rise: Quantity,
   words: Span,
 ) -> List<WrittenLength> {
+  // The rungs climb evenly from the first length to the last, in one kind of measure.
+  claim if succeeds {
+    first.dimension == last.dimension
+      and first.dimension == rise.dimension
+      and result.size >= 2
+      and first.millionths + (result.size - 1) * rise.millionths == last.millionths
+      and every index, rung in result {
+        is_nearest(rung.value, first.dimension, first.millionths + index * rise.millionths)
+      }
+  }
+
   if first.dimension != last.dimension or rise.dimension != last.dimension {
     fail Mistake { words, message: "This ladder mixes distances and times." }
   }

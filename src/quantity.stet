@@ -54,12 +54,22 @@ pub fn Quantity.of(number: Token, unit: Unit?) -> Quantity {
 }
 
 pub fn Quantity.length(self) -> Length {
+  claim if succeeds { is_nearest(result, @dimension, @millionths) }
+
   amount = Amount.of(nearest(@millionths, million))
     else fail Mistake { words: @words, message: "A step needs at least a meter or a second." }
 
   match @dimension {
     :distance => :meters(amount)
     :time => :seconds(amount)
+  }
+}
+
+// The length is the nearest meter or second, so a whole number of them is never changed.
+pub spec fn is_nearest(length: Length, dimension: Dimension, millionths: Int) -> Bool {
+  match length {
+    :meters(amount) | :seconds(amount) => (length is :meters(_)) == (dimension == :distance)
+      and -500_000 < amount * 1_000_000 - millionths <= 500_000
   }
 }
 

@@ -1,3 +1,5 @@
+import ./measure { clock_text }
+
 fn length(number: Str, unit: Str = "") -> Length {
   token = Token { kind: :number, text: number, words: Span { start: 0, end: 0 } }
   Quantity.of(token, unit_named(unit)).length()
@@ -18,6 +20,23 @@ test "times are read in seconds" {
   expect length("90", "s") == :seconds(90) and length("1.5", "min") == :seconds(90)
   expect length("1:30") == :seconds(90) and length("1:30", "min") == :seconds(90)
   expect length("1.25", "h") == :seconds(4500) and length("1:15:00") == :seconds(4500)
+}
+
+test "every spelling of a unit has its size" {
+  expect length("7", each("m", "meter", "meters", "metre", "metres")) == :meters(7)
+  expect length("7", each("k", "km")) == :meters(7000)
+  expect length("1,000", each("mi", "mile", "miles")) == :meters(1_609_344)
+  expect length("7", each("s", "sec", "secs", "second", "seconds")) == :seconds(7)
+  expect length("7", each("min", "mins", "minute", "minutes")) == :seconds(420)
+  expect length("7", each("h", "hr", "hour", "hours")) == :seconds(25_200)
+}
+
+test "any length reads back as it was written" (amount: Amount) {
+  expect length("{amount}", "m") == :meters(amount)
+  expect length(amount.with_commas(), "s") == :seconds(amount)
+  expect length("{amount / 1000}.{(amount % 1000).zero_pad(3)}", "km") == :meters(amount)
+  expect length("{amount / 60}:{(amount % 60).zero_pad(2)}") == :seconds(amount)
+  expect length(clock_text(amount)) == :seconds(amount)
 }
 
 test "a length that a watch couldn't follow is refused, and isn't rounded" {

@@ -102,6 +102,14 @@ test "a ladder lists its rungs, or gives a range" {
   expect_steps("1 to 3 mi by 1 steady", "1609m steady, 3219m steady, 4828m steady")
 }
 
+test "a range's rise takes the unit that's just before it" {
+  expect_steps("1000 m to 2 km by 1 hard", "1000m hard, 2000m hard")
+}
+
+test "a count can have a comma, and a range can have as many as 10,000 rungs" {
+  expect unfold(parse(each("10,000 x 1 m hard", "1 to 10,000 m by 1 hard")).items).size == 10_000
+}
+
 test "in a ladder's brackets, an effort with no length takes the rung's" {
   expect_steps("200-400 m (hard, 1 min rest between)", "200m hard, 1:00 rest, 400m hard")
   expect_steps("200-400 m (hard, easy between)", "200m hard, 200m easy, 400m hard")
@@ -125,10 +133,12 @@ test "a ladder that can't be climbed is a mistake" {
   expect_mistake("400 to 800 m by 0 hard", "400 to 800 m by 0", "doesn't grow")
   expect_mistake("0 to 800 m by 400 hard", "0", "at least")
   expect_mistake("1 min to 1 km by 1 hard", "1 min to 1 km by 1", "mixes")
+  expect_mistake("1 to 3 m by 1 s hard", "1 to 3 m by 1 s", "mixes")
   expect_mistake("400 to 800 m hard", "hard", "how it grows")
   expect_mistake("1 to 10001 m by 1 hard", "1 to 10001 m by 1", "over 10,000 rungs")
   expect_mistake("400-800 m (1 min hard)", "400-800 m (1 min hard)", "Leave a length out")
   expect_mistake("400-800 m (hard, rest)", "rest", "standing still")
+  expect_mistake("1 min-400 m rest", "rest", "standing still")
   expect_mistake("2 x hard", "hard", "Expected a length")
 }
 
@@ -148,6 +158,26 @@ test "any jumble of words is read and unfolded, and each mistake is within it" (
 }
 
 test "so is any text at all" (text: Text) { _ = unfold(parse(text).items) }
+
+// An export relies on this, since it's only refused if a mistake is found.
+test "if a text has no mistake, each effort in it is a leg" (choices: List<u8>, at: u8) {
+  whole = "1 km easy, 2 x (1-2 km (hard, 9 s rest between), 2 x 1 s easy)\n1 to 2 m by 1 hard"
+  split = at % (whole.size + 1)
+  typed = choices.first_items(3).map(choice => vocabulary[choice % vocabulary.size]).join("")
+  text = "{whole[..split]}{typed}{whole[split..]}"
+  reading = parse(text)
+  if not reading.mistakes.is_empty() { return }
+
+  code = text.lines().map(line => line.cut('#').0).join("\n")
+  expect leg_count(reading.items) == code.count("easy") + code.count("hard") + code.count("rest")
+}
+
+fn leg_count(items: [Item]) -> Int {
+  items.sum(item => match item {
+    :leg(_) => 1
+    :repeat(repeat) => leg_count(repeat.work) + leg_count(repeat.between)
+  })
+}
 
 test "the examples in README.md" {
   expect outline("15 min easy, 1.5 km tempo, 1:30 rest") == "15:00 easy, 1500m tempo, 1:30 rest"
