@@ -1,7 +1,8 @@
 // These tests run the real main on a simulated machine with a terminal.
 import extra/tui
 import server/scenarios {
-  HostProcess, becomes_true, read_file, run_command, start_command, write_file,
+  HostProcess, becomes_true, read_file, run_command, set_disk_fault, start_command, wait,
+  write_file,
 }
 import ./samples { roster_text }
 
@@ -179,6 +180,25 @@ test "after a signal, whichever of the two texts was changed is kept" with scena
     expect read_file("unsaved/1-runners.txt")
       == if edits_runners { "{roster_text}\nCy: easy 7:00/km" } else { none }
     expect read_file("tuesday.txt") == "1 km easy" and read_file("runners.txt") == roster_text
+  })
+}
+
+test "a signal in the middle of a save loses neither text" with scenarios {
+  with_files(() => {
+    editor = start("tuesday.txt")
+    press(editor, ", 1 s rest{ctrl_r} #slower", "#slower")
+    set_disk_fault(:slow(100ms))
+    editor.type_text(ctrl_s)
+    wait(50ms * each(1..=20))
+    editor.signal(:term)
+    _ = editor.wait_for_exit(1m)
+
+    for (name, typed) in [
+      ("tuesday.txt", "1 km easy, 1 s rest"),
+      ("runners.txt", "{roster_text} #slower"),
+    ] {
+      expect read_file(name) == typed or read_file("unsaved/1-{name}") == typed
+    }
   })
 }
 
