@@ -89,6 +89,7 @@ pub fn total(figures: [Figure]) -> Figure {
 
   var sum: Size = 0, is_estimated = false
   for at, figure in figures {
+    // Both describe the figures so far.
     invariant sum == figures[..at].sum(amount_in)
     invariant is_estimated == figures[..at].any(each => each is :estimated(_))
 
