@@ -69,24 +69,66 @@ If the terminal closes or a signal stops the editor, unsaved changes go to a new
 
 ## What's proved
 
-These hold for any workout once it has been read, up to 10,000 steps. A longer one has no totals,
-and always overflows.
+The proofs about steps begin once the text has been read, and hold for any workout of up to 10,000
+steps. A longer one has no totals, and always overflows.
 
-- Each total is the sum of the steps' whole seconds or meters. It counts as an estimate if any of
-  them does, and as unknown if any of them is.
-- Estimating never changes a step's written length. Its other measure counts as an estimate, and
-  is the nearest second or meter at the runner's pace for that effort.
+**Steps and totals**
 - Repeats and ladders unfold in order, with a `between` recovery after every round but the last.
-  Giving each round its number and its rung's length is only tested.
+  Each step has its round's number, and its own length or else that round's rung.
+- A range such as `400 to 1200 m by 400` that's accepted climbs evenly from its first length to its
+  last, with each rung at the nearest meter or second. Reading its three numbers is only tested.
+- Estimating never changes a step's written length. Its other measure is an estimate, which is the
+  nearest second or meter at the runner's pace for that effort. With no such pace it's unknown, and
+  a rest covers exactly 0 m.
+- Each total is the sum of the steps' whole seconds or meters. It's unknown if any of them is, and
+  otherwise it's an estimate if any of them is.
+- A time or a distance is worded with `~` exactly when it's an estimate, and as `?` exactly when
+  it's unknown. Its digits, and putting it on the screen, are only tested.
 - A workout overflows exactly when it has more steps than the limit, and at the first that doesn't
-  fit.
+  fit. Flagging that on the screen is only tested.
+
+**The caret and the strip**
+- The caret picks the smallest step, rung or repeat that it touches in the text. That lights every
+  step that comes from it, and no other. This holds if each part was read with words of its own,
+  inside its repeat's, which is only tested.
+- Every step is in exactly one bar. A bar has the hardest effort of its steps, and counts as lit, or
+  as overflowing, exactly when any of them does. The bars' widths are at least a column each, and
+  fit in the strip together. Drawing them is only tested.
+
+**Exports**
 - An export is refused exactly when a mistake was found, or the workout overflows or is empty. Then
-  no export is written.
-- The widths of the strip's bars are at least a column each, and fit in the strip together.
+  no export is written. Finding the mistakes is only tested.
+- An export is of the text in the editor, for the runner with the chosen name, or else the first.
+  It has one row for each step, in order, with its number, effort, written length, distance and
+  time, and then the totals. Lining the rows up as text, their paces and rounds, and the file's name
+  are only tested.
+
+**Saving**
+- A text counts as unsaved exactly when it differs from what was opened or last saved. Saving never
+  changes it.
+- Changes only count as saved after a write, and a check that the file was missing or held the very
+  bytes that the editor had last seen. Someone else's change only counts as seen along with a
+  warning. Showing that warning, and which bytes reach which file, are only tested.
+- "Save and quit" only quits if nothing is left unsaved.
+- If the editor is interrupted or can't use the terminal, it runs a rescue. That writes each text
+  with unsaved changes to a new file, or else prints it. That a signal leads there, with the latest
+  text, is only tested.
 
 ## What's only tested
 
-Reading the shorthand and the paces, including finding mistakes and working out a ladder's rungs.
-Generated shorthand is compared with a plain model, from the text to the totals. Also only tested
-are choosing the runner, which steps light up, what's drawn and exported (including the `~`), the
-keys, and saving. Scripts run the built program on a real terminal, with the longest export.
+Besides what's named above, that's reading the shorthand and the paces, the keys, and all that's
+drawn.
+- Generated shorthand is compared with plain models, for its steps and totals, and for the steps
+  that light up at every place of the caret. Generated exports are read back.
+- Saves are compared with a plain model while someone else writes and removes the files. They also
+  meet a second editor, a failing disk, a power cut and a signal.
+- Scripts run the built program on a real terminal, with the longest export.
+
+The check for someone else's change is made as the file is saved. Two of these editors take turns,
+but if another program writes in the instant before the new file takes its place, that's lost.
+
+## What's checked as it runs
+
+An index or a sum that isn't proved safe is checked, and so is that every unfolded step has a
+length. Only a bug could fail one. The editor would then say so, and go back to how it was before
+that key.
