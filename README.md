@@ -105,7 +105,7 @@ steps. A longer one has no totals, and always overflows.
 
 **Saving**
 - A text counts as unsaved exactly when it differs from what was opened or last saved. Saving never
-  changes it.
+  changes it. Opening a file is only tested.
 - Changes only count as saved after a write, and a check that the file was missing or held the very
   bytes that the editor had last seen. Someone else's change only counts as seen along with a
   warning. Showing that warning, and which bytes reach which file, are only tested.
