@@ -147,6 +147,16 @@ test "someone who types on past a refused save is still warned before the next" 
   })
 }
 
+test "the warning that a save would overwrite outlasts an export" with scenarios {
+  with_files(() => {
+    editor = start("tuesday.txt")
+    write_file("tuesday.txt", "# theirs")
+    press(editor, ", 1 s rest{ctrl_s}", "Not saved")
+    press(editor, ctrl_e, "Exported 2 steps")
+    expect screen(editor).contains("Saving will overwrite that.")
+  })
+}
+
 test "after a signal, unsaved changes are kept, apart from the file and earlier copies"
     with scenarios {
   with_files(() => {

@@ -260,6 +260,16 @@ test "a small screen keeps room for the text" {
   expect screen.shows("1 km easy") and screen.shows("3 km tempo") and screen.shows("▲")
 }
 
+test "a pane of nine rows has room for the text, an overflow and a refused save" {
+  var screen = editing("2 x 1 km easy", limit: 1, size: (80, 9))
+  screen.press(" ")
+  screen.app.workout.has_conflict = true
+  screen.app.notice = :failed("Not saved.")
+  screen.press("")
+  expect screen.shows("Not saved.") and screen.shows("Saving will overwrite that.")
+  expect screen.shows("2 x 1 km easy") and screen.shows("step 2 overflows")
+}
+
 const key_presses: List<Text> = [
   "2 x (",
   ")",
