@@ -1,4 +1,5 @@
 // A Session runs the view with no terminal.
+import ./app { Dialog, Notice, Page }
 import ./plan { StepLimit }
 import ./samples { roster_text }
 
@@ -268,6 +269,34 @@ test "a pane of nine rows has room for the text, an overflow and a refused save"
   screen.press("")
   expect screen.shows("Not saved.") and screen.shows("Saving will overwrite that.")
   expect screen.shows("2 x 1 km easy") and screen.shows("step 2 overflows")
+}
+
+type Columns = Int where 30 <= it <= 120
+type Rows = Int where 5 <= it <= 30
+
+test "whatever else is on the screen, it warns exactly when a save would overwrite" (
+  size: (Columns, Rows),
+  conflicts: (Bool, Bool),
+  notice: Notice?,
+  dialog: Dialog?,
+  page: Page,
+) {
+  var screen = editing("9 x 1 km easy, oops", limit: 3, size: size)
+  screen.press(" {ctrl_r} ")
+  (screen.app.workout.has_conflict, screen.app.runners.has_conflict) = conflicts
+  (screen.app.notice, screen.app.dialog, screen.app.page) = (notice, dialog, page)
+  screen.press("")
+  expect screen.shows("Something else changed") == (conflicts.0 or conflicts.1)
+}
+
+test "from eight rows up, the text and every message can be seen at once" {
+  var screen = editing("2 x 1 km easy, oops", limit: 1, size: (80, each(8..=30)))
+  screen.press(" ")
+  (screen.app.workout.has_conflict, screen.app.notice) = (true, :failed("Not saved."))
+  screen.press("")
+  for text in ["oops", "2 steps", "overflows", "Expected a length", "overwrite", "Not saved."] {
+    expect screen.shows(text)
+  }
 }
 
 const key_presses: List<Text> = [
