@@ -37,12 +37,12 @@
   lights the steps that take that length.
 - A round such as 2/4 is that of the innermost repeat.
 - With more steps than columns, a bar stands for several steps, and shows the hardest. On a screen
-  under 76 columns wide, the list of steps is left out.
+  under 76 columns wide, the list of steps is left out, and under 13 rows, so is the strip.
 - A pace needs its unit, and is under an hour. Runners' names differ by more than their capitals,
   and have no slash. The first runner is chosen at the start, and while the chosen name is missing.
 - A missing pace doesn't stop an export, since a watch only needs the written lengths.
 - An export is of the text on the screen, saved or not, and replaces that runner's last export of a
   workout with the same file name. One that's refused leaves the last one as it was.
 - If a file has changed since it was opened, the first save is refused, and the next overwrites it.
-  Until then a warning stays on the bottom line. A file that has appeared counts as changed, and one
-  that has been removed is just written again.
+  Until then a warning stays on the top line, and in any dialog. A file that has appeared counts as
+  changed, and one that has been removed is just written again.

@@ -28,7 +28,7 @@ pub fn show(edit app: App) -> Request? {
   if app.dialog == :confirm_quit { quit_dialog(edit app) else request } else { request }
 }
 
-// On a small screen, the list of steps and the height of the bars give way to the text.
+// On a small screen, the list of steps and the strip give way to the text and the messages.
 fn main_screen(edit app: App, columns: Size, rows: Size) {
   plan = app.plan()
   lit_words = if app.page == :workout {
@@ -37,6 +37,7 @@ fn main_screen(edit app: App, columns: Size, rows: Size) {
     none
   }
 
+  conflict_warning(app)
   ui.row(height: :fill, () => {
     match app.page {
       :workout => text_panel(app.title, edit app.workout, example, workout_styles(plan, lit_words))
@@ -49,7 +50,10 @@ fn main_screen(edit app: App, columns: Size, rows: Size) {
     if columns >= 2 * step_list_width { step_list(plan, lit_words) }
   })
 
-  effort_strip(plan, lit_words, columns, bar_rows: if rows >= 20 { 4 } else { 1 })
+  if rows >= 13 {
+    effort_strip(plan, lit_words, columns, bar_rows: if rows >= 20 { 4 } else { 1 })
+  }
+
   totals_line(plan)
   warnings(app, plan)
   bottom_line(app)
@@ -83,6 +87,7 @@ fn shortcuts(edit app: App) -> Request? {
 
 fn help_dialog(edit app: App) {
   ui.dialog("help", "Shorthand", width: :at_most(78), () => {
+    conflict_warning(app)
     help.show()
     if ui.is_pressed(:escape) { app.dialog = none }
   })
@@ -93,6 +98,7 @@ fn help_dialog(edit app: App) {
 fn quit_dialog(edit app: App) -> Request? {
   var request: Request? = none
   ui.dialog("quit", "Save your changes?", width: :at_most(60), () => {
+    conflict_warning(app)
     if ui.is_pressed(:char('s'), mods: :ctrl, help: "save and quit") {
       (request, app.dialog) = (:save_and_quit, none)
     }
@@ -109,7 +115,6 @@ fn bottom_line(app: App) {
   match app.notice {
     some(:done(message)) => ui.text(" {message}", style: Style { color: :green })
     some(:failed(message)) => ui.text(" {message}", style: styles.wrong)
-    none if conflict_warning(app) is some(warning) => ui.text(" {warning}", style: styles.wrong)
     none => {
       other_page = if app.page == :workout { "edit paces" } else { "edit workout" }
       ui.label(
@@ -121,13 +126,15 @@ fn bottom_line(app: App) {
 }
 
 // The notice of a refused save goes at the next key, so someone who's typing may never see it. This
-// stays for as long as a save would overwrite.
-fn conflict_warning(app: App) -> Text? {
+// stays for as long as a save would overwrite. It comes first on the screen and in each dialog,
+// since a short screen loses its last rows.
+fn conflict_warning(app: App) {
   var names = List<Text>()
   if app.workout.would_overwrite() { names.push(app.title) }
   if app.runners.would_overwrite() { names.push("the runners' file") }
-  if names.is_empty() { return none }
-  "Something else changed {names.join(" and ")}. Saving will overwrite that."
+  if names.is_empty() { return }
+  warning = "Something else changed {names.join(" and ")}. Saving will overwrite that."
+  ui.text(" {warning}", style: styles.wrong)
 }
 
 fn text_panel(title: Str, edit document: Document, placeholder: Str, ranges: [StyledRange]) {
