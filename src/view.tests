@@ -173,6 +173,12 @@ test "a long text only scrolls when the caret leaves the screen" {
   expect screen.frame.text().lines()[1].starts_with("│18 m easy") and screen.frame.cursor?.1 == 1
 }
 
+test "a word processor's soft line break ends a comment, and counts as a line" {
+  var screen = editing("")
+  screen.press("\x1b[200~1 km easy # warm up\x0b2 km hard\u{2028}oops\x1b[201~")
+  expect screen.shows("3,000 m, 2 steps") and screen.shows("Line 3: Expected a length")
+}
+
 test "a line that wraps keeps its styles" {
   screen = editing("{"1 km easy, ".repeat(9)}1 km oops, 1 km easy")
   expect screen.text_in(styles.wrong_words).join("|") == "oops"
