@@ -1,7 +1,8 @@
 // A Session runs the view with no terminal.
 import ./app { Dialog, Notice, Page }
 import ./plan { StepLimit }
-import ./samples { roster_text }
+import ./runners { Roster }
+import ./samples { plan_for_ann, roster_text }
 
 const ctrl_r = "\x12"
 const up = "\x1b[A"
@@ -177,6 +178,28 @@ test "a word processor's soft line break ends a comment, and counts as a line" {
   var screen = editing("")
   screen.press("\x1b[200~1 km easy # warm up\x0b2 km hard\u{2028}oops\x1b[201~")
   expect screen.shows("3,000 m, 2 steps") and screen.shows("Line 3: Expected a length")
+}
+
+// Returns the line that the editor shows the end of the text on, if nothing wraps.
+fn last_line_shown(text: Str) -> Int { Document.new(text).editor.rows(1000).0.size }
+
+test "both texts are read in the lines that are shown, whatever character is in them" {
+  var gaps: List<Text> = ["\r\n", "\n\r", "\r\r\n"]
+  for code in 0..0x3000 {
+    gaps.push("{Char.of(u32(code)) else panic("it's no surrogate")}")
+  }
+
+  for gap in gaps {
+    text = "1 km easy #{gap}2 km hard\noops"
+    line_count = last_line_shown(text)
+    parts = if line_count > 2 { 2 } else { 1 }
+    plan = plan_for_ann(text, limit: 1)
+    expect plan.steps.size == parts and Roster.parse("Ann: #{gap}Ben:").runners.size == parts
+    expect wording.mistake(plan.mistakes[0], text).starts_with("Line {line_count}:")
+    if wording.overflow(plan, text) is some(flag) {
+      expect flag.starts_with("Line {line_count - 1}:")
+    }
+  }
 }
 
 test "a line that wraps keeps its styles" {
