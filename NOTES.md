@@ -26,6 +26,7 @@
   most three decimals. Only miles are rounded, to the nearest meter.
 - Each estimate is rounded before it's added up, and a half is rounded up.
 - A rest is standing still. It has to be given as a time, and covers exactly 0 m.
+- A line ends wherever the editor shows a line break, even a word processor's soft one.
 - Brackets close on the line that opens them, and repeats nest less than 200 deep.
 - A `between` recovery belongs to the brackets that it's in, and comes after the work in them. So
   in `3 x (4 x 400 m hard, 3 min easy between)` it separates the three sets.

@@ -24,11 +24,25 @@ pub fn Span.contains(self, other: Span) -> Bool { @start <= other.start and othe
 
 // Calls `handle` with each line of the text, without its comment, and with the line's offset.
 pub fn each_line(text: Str, handle: fn(Str, Size)) {
-  var start: Size = 0
-  for line in text.split('\n') {
+  var input = scan.new(text)
+  loop {
+    start = input.offset()
+    line = input.eat_chars_while(char => not is_line_break(char))
     handle(line.cut('#').0, start)
-    start += line.size + 1
+    if not input.eat("\r\n") and input.next() is none { return }
   }
+}
+
+// The editor starts a new row at each of these, and a word processor uses some of the rare ones.
+fn is_line_break(char: Char) -> Bool {
+  char is '\n' | '\r' | '\u{b}' | '\u{c}' | '\u{85}' | '\u{2028}' | '\u{2029}'
+}
+
+// Returns which line of the text the span begins on, counting from 1.
+pub fn Span.line_number(self, text: Str) -> Int {
+  var number = 0
+  each_line(text, (_, offset) => if offset <= @start { number += 1 })
+  number
 }
 
 // Splits a line that begins at `offset` in the whole text. Returns none if it's blank.

@@ -1,5 +1,4 @@
 // The sentences that describe a plan.
-import scan
 import ./plan { Plan }
 import ./source { Mistake }
 import ./workout { Step, max_steps }
@@ -20,14 +19,14 @@ pub fn round(step: Step) -> Text {
 }
 
 pub fn mistake(found: Mistake, text: Str) -> Text {
-  "Line {scan.position(text, found.words.start).line}: {found.message}"
+  "Line {found.words.line_number(text)}: {found.message}"
 }
 
 // `text` is the shorthand that the plan was read from.
 pub fn overflow(plan: Plan, text: Str) -> Text? {
   index = try plan.overflow()
   step = plan.steps[index].step
-  line = scan.position(text, step.words.start).line
+  line = step.words.line_number(text)
   place = if step.round is some(each) { ", round {each.number} of {each.count}" } else { "" }
   "Line {line}{place}: step {index + 1} overflows the watch, which holds {plan.limit}."
 }
