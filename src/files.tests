@@ -228,6 +228,24 @@ test "an export reads back as every step, in order, at the chosen runner's pace"
     == rows + ["Total|~{total_meters.with_commas()} m|{clock_text(total_seconds)}"]
 }
 
+// Exports a workout of this name for a runner of this name, and returns what the user is told.
+fn export_as(file_name: Str, runner: Str, shorthand: Str) -> Text {
+  var app = open_app(), places = sample_places()
+  places.workout.name = file_name
+  app.workout.add(shorthand)
+  app.runners.editor.set_text("{runner}:", "")
+  export(places, edit app)
+  app.told()
+}
+
+test "Ann's export doesn't replace Mary-Ann's" {
+  expect export_as("tuesday.txt", "Mary-Ann", "1 km easy").starts_with("Exported")
+  hers = file_text("exports/tuesday-Mary-Ann.steps")
+  told = export_as("tuesday-Mary.txt", "Ann", "9 km hard")
+  expect file_text("exports/tuesday-Mary-Ann.steps") == hers
+  expect told.starts_with("Not exported, because exports/tuesday-Mary-Ann.steps")
+}
+
 test "an export replaces the last one, unless it's refused or the disk is full" {
   var app = open_app()
   for more in ["1 s rest", ", 2 s rest"] {
