@@ -246,6 +246,29 @@ test "Ann's export doesn't replace Mary-Ann's" {
   expect told.starts_with("Not exported, because exports/tuesday-Mary-Ann.steps")
 }
 
+type Name = Int where 0 <= it < 4
+
+test "an export only replaces its own, and is only refused if another has its file" (
+  exports: List<(Name, Name)>,
+) {
+  // Each path has the workout and the runner that it was first exported for, and their last length.
+  var model = Map<Text, (Text, Text, Int)>()
+  for index, (workout, runner) in exports {
+    (title, name) = (["a", "a-a", "a-a-a", "a, for a"][workout], ["a", "a-a", "a-a-a", "b"][runner])
+    told = export_as("{title}.txt", name, "{index + 1} m easy")
+    edit owner = model.get_or_insert("exports/{title}-{name}.steps", (title, name, 0))
+    is_own = owner.0 == title and owner.1 == name
+    if is_own { owner.2 = index + 1 }
+    expect told.starts_with("Exported") == is_own
+  }
+
+  for path, (title, name, meters) in model {
+    expect file_text(path) is some(text)
+      and text.starts_with("{title}, for {name}\n")
+      and text.contains(" {meters.with_commas()} m ")
+  }
+}
+
 test "an export replaces the last one, unless it's refused or the disk is full" {
   var app = open_app()
   for more in ["1 s rest", ", 2 s rest"] {
