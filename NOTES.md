@@ -44,6 +44,8 @@
 - A missing pace doesn't stop an export, since a watch only needs the written lengths.
 - An export is of the text on the screen, saved or not, and replaces that runner's last export of a
   workout with the same file name. One that's refused leaves the last one as it was.
+- An export is refused if its file's first line names another workout or runner, as when
+  tuesday.txt for Mary-Ann meets tuesday-Mary.txt for Ann.
 - If a file has changed since it was opened, the first save is refused, and the next overwrites it.
   Until then a warning stays on the top line, and in any dialog. A file that has appeared counts as
   changed, and one that has been removed is just written again.

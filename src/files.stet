@@ -1,5 +1,6 @@
 // Opens and saves the workout and the runners, and writes exports. No other module uses files.
 import io
+import unicode
 import ./app { App }
 import ./document { Document }
 import ./export as exporting
@@ -11,6 +12,8 @@ pub data Places { workout: Place, runners: Place }
 
 // What the file holds now.
 data ChangedOnDisk { contents: List<u8> }
+
+data ExportNameTaken {}
 
 pub fn open(place: Place, starter: Str = "") -> Document {
   claim never uses files except [io.read_text]
@@ -90,12 +93,13 @@ fn replacement(found: [u8]?, document: Document) -> List<u8> {
 // Writes the chosen runner's steps to a file of their own, and tells the user how that went.
 pub fn export(places: Places, edit app: App) {
   // All that's written is the sequence for the text on the screen and the chosen runner.
-  claim never uses files except [io.make_folders, io.save]
+  claim never uses files except [io.make_folders, io.read, io.save]
   claim before exporting.sequence(exported, _) { identical(exported, (old app).plan()) }
   claim before io.save(_, saved) {
     last exporting.sequence returned text and saved == text.bytes
   }
 
+  claim before io.save(target, _) { check_is_own_export(path: target) returned _ }
   claim (app.notice is some(:done(_))) == (io.save returned _)
 
   plan = app.plan()
@@ -105,10 +109,13 @@ pub fn export(places: Places, edit app: App) {
   {
     text = exporting.sequence(plan, title)
     io.make_folders("exports")
+    check_is_own_export(path, text)
     io.save(path, text)
   } catch e {
     app.notice = :failed(match e {
       exporting.Refusal(refusal) => "Not exported, because {refusal.message}."
+      ExportNameTaken(_) =>
+        "Not exported, because {path.display()} is for another workout or runner. Move it first."
       io.Error(problem) => "Not exported: {problem}."
     })
 
@@ -116,6 +123,15 @@ pub fn export(places: Places, edit app: App) {
   }
 
   app.notice = :done("Exported {plan.steps.size.with_noun("step", "steps")} to {path.display()}")
+}
+
+// Names with hyphens can run together, as tuesday for Mary-Ann and tuesday-Mary for Ann do. The
+// first line of an export tells them apart. Capitals don't count, since some disks ignore them.
+fn check_is_own_export(path: Path, text: Str) {
+  found = io.read(path) catch io.Error { reason: :missing, .. } { return }
+  if unicode.name_key(found.cut('\n').0.utf8_lossy()) != unicode.name_key(text.cut('\n').0) {
+    fail ExportNameTaken {}
+  }
 }
 
 // Keeps a copy of a text when there's no chance to ask about saving it, and returns the copy's
