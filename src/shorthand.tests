@@ -72,6 +72,12 @@ test "a mistake points at its words" {
   expect_mistake("1.5 x 1 km hard", "1.5", "whole times")
 }
 
+test "a comma that can't be between thousands is a mistake" {
+  expect_mistake("0,400 km hard", "0,400", "comma")
+  expect_mistake("1200,800 m hard", "1200,800", "comma")
+  expect_mistake("0,004 x 1 km hard", "0,004", "comma")
+}
+
 test "a recovery between repeats needs a repeat, and has to follow some work" {
   expect_mistake("4 x 800 m hard, 2 min easy between", "2 min easy between", "Put this in a repeat")
   expect_mistake("2 x (1 min easy between, 1 km hard)", "1 km hard", "Put this before")
