@@ -78,6 +78,14 @@ test "a comma that can't be between thousands is a mistake" {
   expect_mistake("0,004 x 1 km hard", "0,004", "comma")
 }
 
+test "a length or a count with commas is read exactly when that's how its number is written" {
+  number = each("0", "00", "000", "01", "1", "12", "012", "100", "1200")
+    + each(",000", ",400", ",040,400", ",40", ",4000")
+  value = number.replace(",", "").to_int() else panic("it has only digits")
+  text = each("{number} m hard", "{number}.0 s hard", "{number} x 1 m hard", "1-{number} m hard")
+  expect parse(text).mistakes.is_empty() == (value.with_commas() == number)
+}
+
 test "a recovery between repeats needs a repeat, and has to follow some work" {
   expect_mistake("4 x 800 m hard, 2 min easy between", "2 min easy between", "Put this in a repeat")
   expect_mistake("2 x (1 min easy between, 1 km hard)", "1 km hard", "Put this before")
