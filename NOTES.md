@@ -5,7 +5,8 @@
   another, and it counts unfolded steps, as if the watch had no repeat step of its own.
 - **Should a workout that overflows be exported?** It isn't, since a watch couldn't follow it.
 - **Which watch is the export for?** None is named, so it's a numbered list in plain text.
-- **Can a comma be a decimal point?** It never is, so `0,400 km` is read as 400 km, with no mistake.
+- **Can a comma be a decimal point?** It never is. `0,400 km` is a mistake, but `1,500 km` is read
+  as 1500 km. The alternative is to refuse a comma in km and miles.
 
 ## Rules that must always hold
 1. The total time and distance are exactly the sums of the steps, in whole seconds and meters.

@@ -89,7 +89,7 @@ pub fn clock_seconds(text: Str) -> Int? {
 }
 
 fn thousandths(number: Token) -> Size {
-  digits = number.text.replace(",", "")
+  digits = number.without_commas()
   (whole, fraction) = digits.cut('.')
   places = (fraction else "").pad_end(3, '0')
   if places.size > 3 or places.has('.') {

@@ -132,7 +132,7 @@ fn takes_rung(items: [Item]) -> Bool {
 }
 
 fn repeat_count(number: Token) -> Amount {
-  if number.text.replace(",", "").to_int() is some(count) and Amount.of(count) is some(amount) {
+  if number.without_commas().to_int() is some(count) and Amount.of(count) is some(amount) {
     return amount
   }
 

@@ -80,6 +80,15 @@ fn continues_number(rest: [u8]) -> Bool {
   if mark == ',' { digit_count == 3 } else { mark is '.' | ':' and digit_count > 0 }
 }
 
+// Returns a number without its thousands commas. The one in 0,400 is something else.
+pub fn Token.without_commas(self) -> Text {
+  if @text.find(',') is some(at) and (at > 3 or @text.starts_with("0")) {
+    fail Mistake { words: @words, message: "A comma is only for thousands. Write 1,200 or 0.4." }
+  }
+
+  @text.replace(",", "")
+}
+
 pub fn Line.is_at_end(self) -> Bool { @position >= @tokens.size }
 
 pub fn Line.is_at(self, text: Str) -> Bool { @tokens.get(@position)?.text == text }
