@@ -116,6 +116,11 @@ test "a ladder lists its rungs, or gives a range" {
   expect_steps("1 to 3 mi by 1 steady", "1609m steady, 3219m steady, 4828m steady")
 }
 
+test "a time such as 1:00 can be a rung beside any unit" {
+  expect_steps("1:00-90 s hard", "1:00 hard, 1:30 hard")
+  expect_steps("30 s to 90 s by 0:30 hard", "0:30 hard, 1:00 hard, 1:30 hard")
+}
+
 test "a range's rise takes the unit that's just before it" {
   expect_steps("1000 m to 2 km by 1 hard", "1000m hard, 2000m hard")
 }
