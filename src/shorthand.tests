@@ -121,6 +121,27 @@ test "a time such as 1:00 can be a rung beside any unit" {
   expect_steps("30 s to 90 s by 0:30 hard", "0:30 hard, 1:00 hard, 1:30 hard")
 }
 
+test "lengths that can stand alone mean the same in a ladder" {
+  lengths = ["1:30", "1:30 min", "1:05:00", "45 s", "2 min", "400 m", "1 km", "1 mi"]
+  (first, second, third) = (each(lengths), each(lengths), each(lengths))
+  expect_steps(
+    "{first}-{second}-{third} hard",
+    outline("{first} hard, {second} hard, {third} hard"),
+  )
+}
+
+test "so do those of a range" {
+  first = each("1:00", "60 s", "1 min")
+  last = each("3:00", "180 s", "3 min")
+  rise = each("1:00", "60 s", "1 min")
+  expect_steps("{first} to {last} by {rise} hard", "1:00 hard, 2:00 hard, 3:00 hard")
+}
+
+test "beside hours, 1:30 isn't taken for a minute and a half" {
+  expect not parse(each("1:30-2 h easy", "1:00 to 2 h by 0:30 easy")).mistakes.is_empty()
+  expect_steps("1:30:00-2 h easy", "1:30:00 easy, 2:00:00 easy")
+}
+
 test "a range's rise takes the unit that's just before it" {
   expect_steps("1000 m to 2 km by 1 hard", "1000m hard, 2000m hard")
 }
