@@ -3,7 +3,7 @@
 //     lengths = quantity { "-" quantity } | quantity "to" quantity "by" quantity
 //
 // A number with no unit takes the next one that's written, as in "400-800 m". The size of a range's
-// rise takes the one before it, as in "400 to 1200 m by 400".
+// rise takes the one before it, as in "400 to 1200 m by 400". A time such as 1:30 needs none.
 import ./quantity { Quantity, Unit, is_nearest, unit_named }
 import ./source { Line, Mistake, Span, Token }
 import ./workout { WrittenLength, max_steps }
@@ -20,7 +20,7 @@ pub fn read_lengths(edit line: Line) -> List<WrittenLength> {
   var lengths = List<WrittenLength>(), unit: Unit? = none
   for rung in reverse written {
     unit = rung.unit else unit
-    length = Quantity.of(rung.number, unit).length()
+    length = rung.quantity(unit).length()
     lengths.push(WrittenLength { value: length, words: rung.number.words })
   }
 
@@ -32,6 +32,17 @@ fn read_written(edit line: Line) -> Written {
   Written { number, unit: line.eat_word(unit_named) }
 }
 
+fn Written.needs_unit(self) -> Bool { @unit is none and not @number.text.has(':') }
+
+// `shared_unit` is the one that's written elsewhere in the ladder.
+fn Written.quantity(self, shared_unit: Unit?) -> Quantity {
+  if @unit is none and shared_unit == :hour and @number.text.count(":") == 1 {
+    fail Mistake { words: @number.words, message: "Beside hours, write 1:30 min or 1:30:00." }
+  }
+
+  Quantity.of(@number, if @needs_unit() { shared_unit } else { @unit })
+}
+
 fn read_range(edit line: Line, first: Written, start: Size) -> List<WrittenLength> {
   last = read_written(edit line)
   if not line.eat("by") {
@@ -40,9 +51,9 @@ fn read_range(edit line: Line, first: Written, start: Size) -> List<WrittenLengt
 
   rise = read_written(edit line)
   range_rungs(
-    Quantity.of(first.number, first.unit else last.unit),
-    Quantity.of(last.number, last.unit),
-    Quantity.of(rise.number, rise.unit else last.unit),
+    first.quantity(last.unit),
+    last.quantity(none),
+    rise.quantity(last.unit),
     line.words_since(start),
   )
 }
