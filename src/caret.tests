@@ -37,6 +37,13 @@ test "a rung lights up the steps that take its length" {
   expect lit("400-800 m (|hard, 1 min rest)") == [1, 3]
 }
 
+test "a rung's unit is part of it, unless earlier rungs take that unit too" {
+  expect lit(each("1 km-2 k|m-3 km hard", "1 km-2 km|-3 km hard")) == [2]
+  expect lit("400-800 m-1 k|m hard") == [3]
+  expect lit("1:00-90 s| hard") == [2]
+  expect lit(each("1-2-3 k|m hard", "1-1:30-2 m|in hard")) == [1, 2, 3]
+}
+
 test "words that produce no steps light up nothing" {
   expect lit(each("1 km easy\n|\n1 km easy", "1 km easy # no|te", "1 km easy, oo|ps")).is_empty()
   expect lit("1 x (1 km hard, 1 min re|st between)").is_empty()
