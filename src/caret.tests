@@ -64,12 +64,14 @@ test "the steps that light up are those that change with the effort at the caret
 // has each step list the numbers that it came from, so it never compares two ranges of the text.
 type Few = Int where 1 <= it <= 2
 
+type Rungs = range | shared_unit | own_units
+
 type Sketch =
   | leg
   | rung_leg
   | repeat(Few, Sketch, Sketch?)
   | bare_repeat(Few, Sketch)
-  | ladder(is_range: Bool, Sketch?, Sketch?)
+  | ladder(Rungs, Sketch?, Sketch?)
   | bare_ladder
 
 type Separator = comma | tight_comma | new_line | comment | mistake
@@ -108,9 +110,9 @@ fn Writer.item(edit self, sketch: Sketch, in_ladder: Bool, suffix: Str = "") -> 
       @text.add("{count}×")
       List.filled(count, @item(work, in_ladder)).join([])
     }
-    :ladder(is_range, more, recovery) => @ladder(is_range, more, recovery)
+    :ladder(style, more, recovery) => @ladder(style, more, recovery)
     :bare_ladder => {
-      rungs = @rungs(is_range: false)
+      rungs = @rungs(:shared_unit)
       effort = @add_part("tempo")
       rungs.map(((rung, meters)) => ModelStep { parts: [effort, rung], meters })
     }
@@ -141,16 +143,26 @@ fn Writer.recovery(edit self, recovery: Sketch?, in_ladder: Bool) -> List<ModelS
 }
 
 // Returns each rung's number and meters. A range's words are one part.
-fn Writer.rungs(edit self, is_range: Bool) -> List<(Size, Int)> {
-  first = @add_part(if is_range { "200 to 400 m by 200" } else { "200" })
-  if not is_range { @text.add("-") }
-  second = if is_range { first } else { @add_part("400") }
-  @text.add(if is_range { " " } else { " m " })
+fn Writer.rungs(edit self, style: Rungs) -> List<(Size, Int)> {
+  first = @add_part(match style {
+    :range => "200 to 400 m by 200"
+    :shared_unit => "200"
+    :own_units => "200 m"
+  })
+
+  if style != :range { @text.add("-") }
+  second = match style {
+    :range => first
+    :shared_unit => @add_part("400")
+    :own_units => @add_part("0.4km")
+  }
+
+  @text.add(if style == :shared_unit { " m " } else { " " })
   [(first, 200), (second, 400)]
 }
 
-fn Writer.ladder(edit self, is_range: Bool, more: Sketch?, recovery: Sketch?) -> List<ModelStep> {
-  rungs = @rungs(is_range)
+fn Writer.ladder(edit self, style: Rungs, more: Sketch?, recovery: Sketch?) -> List<ModelStep> {
+  rungs = @rungs(style)
   @text.add("(")
   var work = @item(:rung_leg, in_ladder: true)
   if more is some(sketch) {
