@@ -37,8 +37,8 @@
 - A mistake is underlined, and only loses its own part of the line. The rest is still drawn and
   added up. A bracket that's still open is read as if it closed at the end of the line.
 - Only the first 10,001 steps are unfolded, so `--limit` goes up to 10,000.
-- The caret lights a whole repeat from its count, a bracket or a gap. From a ladder's rung, it
-  lights the steps that take that length.
+- The caret lights a whole repeat from its count, a bracket, a gap or a unit that rungs share. From
+  a ladder's rung, it lights the steps that take that length.
 - A round such as 2/4 is that of the innermost repeat.
 - With more steps than columns, a bar stands for several steps, and shows the hardest. On a screen
   under 76 columns wide, the list of steps is left out, and under 13 rows, so is the strip.

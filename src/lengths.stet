@@ -8,7 +8,7 @@ import ./quantity { Quantity, Unit, is_nearest, unit_named }
 import ./source { Line, Mistake, Span, Token }
 import ./workout { WrittenLength, max_steps }
 
-data Written { number: Token, unit: Unit? }
+data Written { number: Token, unit: Unit?, words: Span }
 
 // Only a ladder has more than one length.
 pub fn read_lengths(edit line: Line) -> List<WrittenLength> {
@@ -18,18 +18,34 @@ pub fn read_lengths(edit line: Line) -> List<WrittenLength> {
   while line.eat("-") or line.eat("–") { written.push(read_written(edit line)) }
 
   var lengths = List<WrittenLength>(), unit: Unit? = none
-  for rung in reverse written {
+  for index, rung in reverse written {
     unit = rung.unit else unit
     length = rung.quantity(unit).length()
-    lengths.push(WrittenLength { value: length, words: rung.number.words })
+
+    // A unit that earlier rungs take too isn't just this rung's word.
+    is_shared = rung.unit is not none and awaits_unit(written[..index])
+    words = if is_shared { rung.number.words } else { rung.words }
+    lengths.push(WrittenLength { value: length, words })
   }
 
   lengths.reversed()
 }
 
+// Returns whether any of these rungs takes the next unit that's written after them.
+fn awaits_unit(rungs: [Written]) -> Bool {
+  for rung in reverse rungs {
+    if rung.unit is not none { return false }
+    if rung.needs_unit() { return true }
+  }
+
+  false
+}
+
 fn read_written(edit line: Line) -> Written {
+  start = line.position
   number = line.eat_number() else fail line.mistake("Expected a length, as in 800 m or 2 min.")
-  Written { number, unit: line.eat_word(unit_named) }
+  unit = line.eat_word(unit_named)
+  Written { number, unit, words: line.words_since(start) }
 }
 
 fn Written.needs_unit(self) -> Bool { @unit is none and not @number.text.has(':') }
