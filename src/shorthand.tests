@@ -156,6 +156,13 @@ test "in a ladder's brackets, an effort with no length takes the rung's" {
   expect_steps("200-400 m (2 x hard)", "200m hard, 200m hard, 400m hard, 400m hard")
 }
 
+test "so does the recovery of a repeat in them" {
+  expect_steps(
+    "200-400 m (2 x (1 min hard, easy between))",
+    "1:00 hard, 200m easy, 1:00 hard, 1:00 hard, 400m easy, 1:00 hard",
+  )
+}
+
 test "ladders and repeats nest in each other" {
   expect_steps(
     "2 x (1-2 km tempo, 1 min walk between)",
