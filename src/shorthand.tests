@@ -163,6 +163,17 @@ test "so does the recovery of a repeat in them" {
   )
 }
 
+test "a ladder is accepted exactly when its last rung would be run" {
+  parts = ["easy", "1 s easy", "2 x easy", "1-2 s easy", "2 x (1 s easy, easy between)"]
+  inner = "{each("1 x", "2 x", "1-2 s")} ({each(parts)}, {each(parts)}{each("", " between")})"
+  body = each(inner, "1 s hard, {inner} between")
+
+  // With a sprint to take the rungs, the outer ladder is sound whatever follows.
+  with_sprint = "200-400 m (sprint, {body})"
+  is_run = parse(with_sprint).mistakes.is_empty() and outline(with_sprint).contains("400m easy")
+  expect parse("200-400 m ({body})").mistakes.is_empty() == is_run
+}
+
 test "ladders and repeats nest in each other" {
   expect_steps(
     "2 x (1-2 km tempo, 1 min walk between)",
