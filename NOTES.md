@@ -33,6 +33,7 @@
   in `3 x (4 x 400 m hard, 3 min easy between)` it separates the three sets.
 - A rung with no unit takes the next one that's written, and a range's rise takes the one before it.
   A time such as `1:30` takes none, and is a mistake where it would take hours, as in `1:30-2 h`.
+- Some step has to take a ladder's last rung, so its own `between` recovery can't be the only one.
 - A ladder that's written as a range has to land on its last length, within 10,000 rungs.
 - A mistake is underlined, and only loses its own part of the line. The rest is still drawn and
   added up. A bracket that's still open is read as if it closed at the end of the line.

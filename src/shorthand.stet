@@ -127,7 +127,8 @@ fn Parser.ladder(edit self, rungs: [WrittenLength], start: Size) -> Item {
 fn takes_rung(items: [Item]) -> Bool {
   items.any(item => match item {
     :leg(leg) => leg.length is none
-    :repeat(repeat) => repeat.rounds is :times(_) and takes_rung(repeat.work)
+    :repeat(repeat) => repeat.rounds is :times(count)
+      and (takes_rung(repeat.work) or count > 1 and takes_rung(repeat.between))
   })
 }
 
