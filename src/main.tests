@@ -76,6 +76,15 @@ test "a runner who's added is saved" with scenarios {
   })
 }
 
+test "the runner who's chosen at the start stays chosen when another is added above"
+    with scenarios {
+  with_files(() => {
+    editor = start("tuesday.txt")
+    press(editor, "{ctrl_r}\x1b[A\x1b[HAl: easy 9:00/km\r{ctrl_e}", "Exported")
+    expect screen(editor).contains("exports/tuesday-Ann.steps")
+  })
+}
+
 test "quitting asks about unsaved changes" with scenarios {
   with_files(() => {
     (answer, saved) = each((ctrl_s, "1 km easy, 1 s rest"), (ctrl_d, "1 km easy"))
