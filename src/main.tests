@@ -12,6 +12,7 @@ const ctrl_e = "\x05"
 const ctrl_q = "\x11"
 const ctrl_r = "\x12"
 const ctrl_s = "\x13"
+const up = "\x1b[A"
 
 fn with_files(scene: fn()) {
   starting: List<(Str, [u8])> = [("runners.txt", roster_text), ("tuesday.txt", "1 km easy")]
@@ -80,8 +81,19 @@ test "the runner who's chosen at the start stays chosen when another is added ab
     with scenarios {
   with_files(() => {
     editor = start("tuesday.txt")
-    press(editor, "{ctrl_r}\x1b[A\x1b[HAl: easy 9:00/km\r{ctrl_e}", "Exported")
+    press(editor, "{ctrl_r}{up}\x1b[HAl: easy 9:00/km\r{ctrl_e}", "Exported")
     expect screen(editor).contains("exports/tuesday-Ann.steps")
+  })
+}
+
+test "whoever is chosen stays chosen, wherever a runner is added" with scenarios {
+  with_files(() => {
+    (tabs, place) = (each(0..=2), each(0..=2))
+    chosen = ["Ann", "Ben", "Ann"][tabs]
+    write_file("runners.txt", "Ann:\nBen:\n")
+    editor = start("tuesday.txt")
+    press(editor, "{"\t".repeat(tabs)}{ctrl_r}{up.repeat(place)}Al:\r{ctrl_e}", "Exported")
+    expect screen(editor).contains("exports/tuesday-{chosen}.steps")
   })
 }
 
