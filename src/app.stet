@@ -22,10 +22,21 @@ pub data App {
   runners: Document,
   limit: StepLimit,
   // The runner who was chosen. The first runner stands in while nobody has this name.
-  runner_name: Text = "",
+  runner_name: Text,
   page: Page = :workout,
   notice: Notice? = none,
   dialog: Dialog? = none,
+}
+
+// The first runner is chosen.
+pub fn App.new(
+  title: Str,
+  take workout: Document,
+  take runners: Document,
+  limit: StepLimit,
+) -> App {
+  runner_name = Roster.parse(runners.text()).runners.first()?.name else ""
+  App { title, workout, runners, limit, runner_name }
 }
 
 pub fn App.has_unsaved_changes(self) -> Bool { @workout.is_modified() or @runners.is_modified() }

@@ -14,12 +14,7 @@ fn sample_places() -> Places {
 
 fn open_app() -> App {
   places = sample_places()
-  App {
-    title: places.workout.name,
-    workout: open(places.workout),
-    runners: open(places.runners, "Example:"),
-    limit: 50,
-  }
+  App.new(places.workout.name, open(places.workout), open(places.runners, "Example:"), limit: 50)
 }
 
 fn Document.add(edit self, text: Str) { @editor.set_text(@text() + text, "") }

@@ -49,12 +49,8 @@ fn places_of(options: Options) -> Places {
 }
 
 fn open(places: Places, limit: StepLimit) -> App {
-  App {
-    title: places.workout.name,
-    workout: files.open(places.workout),
-    runners: files.open(places.runners, starter_runners),
-    limit,
-  }
+  workout = files.open(places.workout)
+  App.new(places.workout.name, workout, files.open(places.runners, starter_runners), limit)
 }
 
 fn carry_out(request: view.Request, places: Places, edit app: App) {

@@ -14,12 +14,7 @@ type Editing { app: App, session: ui.Session, frame: tui.Frame }
 
 fn editing(text: Str, limit: StepLimit = 50, size: (Int, Int) = (80, 24)) -> Editing {
   var started = Editing {
-    app: App {
-      title: "tuesday.txt",
-      workout: Document.new(text),
-      runners: Document.new(roster_text),
-      limit,
-    },
+    app: App.new("tuesday.txt", Document.new(text), Document.new(roster_text), limit),
     session: ui.Session.new(size),
     frame: tui.Frame.new(size),
   }
@@ -84,7 +79,7 @@ test "Tab and Shift-Tab choose the runner" {
 
 test "Shift-Tab goes back through the runners" {
   var screen = editing("")
-  screen.app.runners = Document.new("Ann Lee:\nAnn:\nCy:")
+  screen.app = App.new("", Document.new(""), Document.new("Ann Lee:\nAnn:\nCy:"), limit: 50)
   for name in ["Cy", "Ann", "Ann Lee"] {
     screen.press(shift_tab)
     expect screen.shows("{name}: 0:00")
