@@ -155,6 +155,19 @@ test "the list scrolls to the first step that's lit" {
   expect editing("40 x 1 km easy\n1 km hard").lit_steps() == [41]
 }
 
+test "the first lit step stays in the list when that loses rows" {
+  var screen = editing("40 x 1 km easy")
+  screen.press("\r1 km hard")
+  match each(0..3) {
+    0 => screen.app.workout.has_conflict = true
+    1 => screen.app.limit = 40
+    else => screen.session.resize((80, 20))
+  }
+
+  screen.press("")
+  expect screen.lit_steps() == [41]
+}
+
 test "the effort strip is drawn under the text" {
   expect editing("1 km hard").shows("▲▲▲") and editing("1 km hard").shows("███")
   expect editing("100 x 1 km hard").shows("Effort, as the hardest of every 2 steps")
