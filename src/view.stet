@@ -169,11 +169,11 @@ fn step_list(plan: Plan, lit_words: Span?) {
       ui.styled_text(step_row(plan, index, lit_words), wraps: false)
     })
 
-    // The list follows the caret, but only as it moves, so that it can still be scrolled by hand.
+    // The list follows the caret, but only as that moves or the list changes height, so that it can
+    // still be scrolled by hand.
     first_lit = plan.steps.find_where(paced => caret.produces(lit_words, paced.step))
     (top, end) = ui.visible_items("steps")
-    is_laid_out = end > 0
-    if ui.has_changed("first lit step", "{first_lit else -1} {is_laid_out}")
+    if ui.has_changed("first lit step", "{first_lit else -1} {end - top}")
         and first_lit is some(index)
         and not top <= index < end {
       ui.scroll_to("steps", index)
