@@ -7,6 +7,18 @@
 - **Which watch is the export for?** None is named, so it's a numbered list in plain text.
 - **Can a comma be a decimal point?** It never is. `0,400 km` is a mistake, but `1,500 km` is read
   as 1500 km. The alternative is to refuse a comma in km and miles.
+- **Should a ladder's shared unit be second-guessed?** It isn't, so `400-800-1k hard` begins with
+  400 km, with no mistake. The alternative is to need a unit on every rung when one is far larger.
+- **Should overwriting someone else's change take a key of its own?** A second Ctrl-S does it, so a
+  quick double press overwrites before the warning can be read.
+- **Should Ctrl-S bring back a file that was removed?** Only if the text has been changed. Otherwise
+  it says that there are no changes to save, and quitting doesn't ask.
+- **Should an export's name have the workout's folder?** It hasn't, so week2/tuesday.txt replaces
+  the export of week1/tuesday.txt.
+- **Should a mistake in the runners stop an export?** It doesn't. A pace that can't be read is `?`,
+  and if the chosen runner's name is broken, the export is for the first runner.
+- **Should a rescue have a second place to go?** If unsaved/ can't be written, the text is printed,
+  and so it's lost if the terminal has closed.
 
 ## Rules that must always hold
 1. The total time and distance are exactly the sums of the steps, in whole seconds and meters.
@@ -52,4 +64,4 @@
   tuesday.txt for Mary-Ann meets tuesday-Mary.txt for Ann.
 - If a file has changed since it was opened, the first save is refused, and the next overwrites it.
   Until then a warning stays on the top line, and in any dialog. A file that has appeared counts as
-  changed, and one that has been removed is just written again.
+  changed, and one that has been removed is just written again, if the text has been changed.

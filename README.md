@@ -65,7 +65,8 @@ Until that exists, there's one called Example. Each has a line:
 | F1 | Shows the shorthand |
 | Ctrl-Q | Quits, and asks first if there are unsaved changes |
 
-If the terminal closes or a signal stops the editor, unsaved changes go to a new file in unsaved/.
+If the terminal closes, or SIGTERM, SIGINT or SIGQUIT stops the editor, unsaved changes go to a new
+file in unsaved/. After `kill -9` or a power cut, they're lost.
 
 ## What's proved
 
@@ -79,7 +80,7 @@ steps. A longer one has no totals, and always overflows.
   last, with each rung at the nearest meter or second. Reading its three numbers is only tested.
 - Estimating never changes a step's written length. Its other measure is an estimate, which is the
   nearest second or meter at the runner's pace for that effort. With no such pace it's unknown, and
-  a rest covers exactly 0 m.
+  a rest covers exactly 0 m. The size of each unit is only tested.
 - Each total is the sum of the steps' whole seconds or meters. It's unknown if any of them is, and
   otherwise it's an estimate if any of them is.
 - A time or a distance is worded with `~` exactly when it's an estimate, and as `?` exactly when
@@ -89,15 +90,17 @@ steps. A longer one has no totals, and always overflows.
 
 **The caret and the strip**
 - The caret picks the smallest step, rung or repeat that it touches in the text. That lights every
-  step that comes from it, and no other. This holds if each part was read with words of its own,
-  inside its repeat's, which is only tested.
+  step that comes from it, and no other. Which words belong to each part is only tested, and so is
+  that they don't overlap, which the proof relies on.
 - Every step is in exactly one bar. A bar has the hardest effort of its steps, and counts as lit, or
   as overflowing, exactly when any of them does. The bars' widths are at least a column each, and
   fit in the strip together. Drawing them is only tested.
 
 **Exports**
-- An export is refused exactly when a mistake was found, or the workout overflows or is empty. Then
-  no export is written. Finding the mistakes is only tested.
+- A workout is fit to export exactly when no mistake was found in it, and it neither overflows nor
+  is empty. No other is written. Finding the mistakes is only tested.
+- An export is only written after a check that its file isn't another workout's or runner's. That
+  the check tells them apart is only tested.
 - An export is of the text in the editor, for the runner with the chosen name, or else the first.
   It has one row for each step, in order, with its number, effort, written length, distance and
   time, and then the totals. Lining the rows up as text, their paces and rounds, and the file's name
