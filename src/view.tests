@@ -323,7 +323,10 @@ test "whatever else is on the screen, it warns exactly when a save would overwri
   (screen.app.workout.has_conflict, screen.app.runners.has_conflict) = conflicts
   (screen.app.notice, screen.app.dialog, screen.app.page) = (notice, dialog, page)
   screen.press("")
-  expect screen.shows("Something else changed") == (conflicts.0 or conflicts.1)
+
+  // A tall dialog covers the top line, and has the warning just under its border.
+  top = screen.frame.text().lines().first_items(2).join("\n")
+  expect top.contains("Something else changed") == (conflicts.0 or conflicts.1)
 }
 
 test "from eight rows up, the text and every message can be seen at once" {
