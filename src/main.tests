@@ -9,6 +9,7 @@ import ./samples { roster_text }
 const ctrl_c = "\x03"
 const ctrl_d = "\x04"
 const ctrl_e = "\x05"
+const ctrl_o = "\x0f"
 const ctrl_q = "\x11"
 const ctrl_r = "\x12"
 const ctrl_s = "\x13"
@@ -35,6 +36,12 @@ fn start(arguments: Str) -> HostProcess {
   process = start_command(arguments, has_terminal: true)
   press(process, "", "Effort")
   process
+}
+
+// Types the keys, and gives them time to act, for when the screen needn't change.
+fn tap(process: HostProcess, keys: Str) {
+  process.type_text(keys)
+  wait(1s)
 }
 
 fn exit_code(process: HostProcess, keys: Str) -> Int? {
@@ -152,6 +159,41 @@ test "of two editors that save at once, one is warned, and can then overwrite" w
     expect read_file("tuesday.txt") == "1 km easy, {theirs} s rest"
     press(warned, ctrl_s, "Saved.")
     expect read_file("tuesday.txt") == "1 km easy, {ours} s rest"
+  })
+}
+
+test "Ctrl-S never overwrites someone else's change, and Ctrl-O does after the warning"
+    with scenarios {
+  with_files(() => {
+    editor = start("tuesday.txt")
+    press(editor, ", 2 km hard", "2 steps")
+    write_file("tuesday.txt", "theirs")
+    for keys in [ctrl_o, ctrl_s, ctrl_s, ctrl_s, ctrl_q, ctrl_s] {
+      tap(editor, keys)
+      expect read_file("tuesday.txt") == "theirs"
+    }
+
+    expect editor.wait_for_exit(1s) is none
+    expect screen(editor).contains("Something else changed tuesday.txt. Ctrl-O overwrites that.")
+    press(editor, ctrl_o, "Saved.")
+    expect read_file("tuesday.txt") == "1 km easy, 2 km hard"
+    expect not screen(editor).contains("overwrite")
+  })
+}
+
+test "Ctrl-O is refused if the file has changed yet again" with scenarios {
+  with_files(() => {
+    editor = start("tuesday.txt")
+    press(editor, ", 2 km hard", "2 steps")
+    write_file("tuesday.txt", "theirs")
+    press(editor, ctrl_s, "Not saved")
+    write_file("tuesday.txt", "theirs again")
+    tap(editor, ctrl_o)
+    expect screen(editor).contains("Not saved")
+      and screen(editor).contains("Something else changed")
+    expect read_file("tuesday.txt") == "theirs again"
+    press(editor, ctrl_o, "Saved.")
+    expect read_file("tuesday.txt") == "1 km easy, 2 km hard"
   })
 }
 
