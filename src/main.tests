@@ -13,6 +13,8 @@ const ctrl_o = "\x0f"
 const ctrl_q = "\x11"
 const ctrl_r = "\x12"
 const ctrl_s = "\x13"
+const escape = "\x1b"
+const f1 = "\x1bOP"
 const up = "\x1b[A"
 
 fn with_files(scene: fn()) {
@@ -194,6 +196,65 @@ test "Ctrl-O is refused if the file has changed yet again" with scenarios {
     expect read_file("tuesday.txt") == "theirs again"
     press(editor, ctrl_o, "Saved.")
     expect read_file("tuesday.txt") == "1 km easy, 2 km hard"
+  })
+}
+
+// Each file's name, and what the warning calls it.
+const shared_files: List<(Text, Text)> = [
+  ("tuesday.txt", "tuesday.txt"),
+  ("runners.txt", "the runners' file"),
+]
+
+type FileNumber = Int where 0 <= it < 2
+type OtherKey = quit | help | go_back | switch_page | add | delete
+type Turn = save | overwrite | key(OtherKey) | they_write(FileNumber)
+type Turns = List<Turn> where it.size <= 12
+
+table keys_of(turn: Turn) -> Str {
+  :save              => ctrl_s
+  :overwrite         => ctrl_o
+  :key(:quit)        => ctrl_q
+  :key(:help)        => f1
+  :key(:go_back)     => escape
+  :key(:switch_page) => ctrl_r
+  :key(:add)         => "#"
+  :key(:delete)      => "\x7f"
+  :they_write(_)     => ""
+}
+
+// This goes only by the screen and the disk, so it doesn't share the editor's idea of what's seen.
+test "someone else's change is overwritten exactly at a Ctrl-O after a warning of that change" (
+  turns: Turns,
+) with scenarios {
+  with_files(() => {
+    editor = start("tuesday.txt")
+    tap(editor, "#{ctrl_r}#")
+    for (name, _) in shared_files { write_file(name, "# theirs") }
+
+    // What each file held when the screen last said that its save was refused.
+    var reported = Map<Text, Text>(), shown = screen(editor)
+    for index, turn in turns {
+      if turn is :they_write(file) { write_file(shared_files[file].0, "# theirs {index}") }
+      held = shared_files.map(file => read_file(file.0) else panic("nothing removes it"))
+      in_dialog = shown.contains("Save your changes?") or shown.contains("Esc goes back.")
+      warning = shown.lines().first_where(line => line.contains("Something else changed")) else ""
+      warns_of = shared_files.map(file => warning.contains(file.1))
+
+      tap(editor, keys_of(turn))
+      shown = screen(editor)
+      for file, (name, _) in shared_files {
+        if not held[file].starts_with("# theirs") { continue }
+        is_warned = warns_of[file] and reported.get(name) == held[file]
+        expect (read_file(name) != held[file])
+          == (turn == :overwrite and is_warned and not in_dialog)
+        if turn is :save | :overwrite
+            and shown.words().list().join(" ").contains("something else changed {name}") {
+          reported[name] = held[file]
+        }
+      }
+
+      if editor.wait_for_exit(1ms) is not none { return }
+    }
   })
 }
 
