@@ -9,8 +9,6 @@
   as 1500 km. The alternative is to refuse a comma in km and miles.
 - **Should a ladder's shared unit be second-guessed?** It isn't, so `400-800-1k hard` begins with
   400 km, with no mistake. The alternative is to need a unit on every rung when one is far larger.
-- **Should overwriting someone else's change take a key of its own?** A second Ctrl-S does it, so a
-  quick double press overwrites before the warning can be read.
 - **Should Ctrl-S bring back a file that was removed?** Only if the text has been changed. Otherwise
   it says that there are no changes to save, and quitting doesn't ask.
 - **Should an export's name have the workout's folder?** It hasn't, so week2/tuesday.txt replaces
@@ -30,8 +28,8 @@
    that fits is never flagged.
 5. An export is the whole workout. Nothing is exported while it has a mistake or overflows.
 6. The steps that light up are the ones that the words at the caret produced.
-7. What I typed isn't thrown away unless I say so, and saving doesn't silently overwrite someone
-   else's changes.
+7. What I typed isn't thrown away unless I say so.
+8. Someone else's change is only overwritten when I press Ctrl-O after being warned of it.
 
 ## Other rules
 - `m` is always meters, and never minutes. `1,200` is twelve hundred. Capitals don't matter.
@@ -62,6 +60,9 @@
   workout with the same file name. One that's refused leaves the last one as it was.
 - An export is refused if its file's first line names another workout or runner, as when
   tuesday.txt for Mary-Ann meets tuesday-Mary.txt for Ann.
-- If a file has changed since it was opened, the first save is refused, and the next overwrites it.
-  Until then a warning stays on the top line, and in any dialog. A file that has appeared counts as
-  changed, and one that has been removed is just written again, if the text has been changed.
+- If a file has changed since it was opened or last saved, Ctrl-S and "save and quit" are refused,
+  however often they're pressed. A warning stays on the top line, and in any dialog, while that text
+  has unsaved changes. A file that has appeared counts as changed, and one that has been removed is
+  just written again, if the text has been changed.
+- Ctrl-O is refused if the file has changed again since the last refusal, even back to what it first
+  held. With no warning, or in a dialog, it does nothing.

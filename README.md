@@ -58,7 +58,8 @@ Until that exists, there's one called Example. Each has a line:
 |-|-|
 | Tab, Shift-Tab | Chooses the next or the previous runner |
 | Ctrl-R | Switches between editing the workout and the runners |
-| Ctrl-S | Saves both |
+| Ctrl-S | Saves both, but never over someone else's change. That's refused, with a warning |
+| Ctrl-O | While that warning shows, saves both, and overwrites each file that it names |
 | Ctrl-E | Exports for the chosen runner, to a file such as exports/tuesday-Ann.steps |
 | Ctrl-Z, Ctrl-Y | Undoes and redoes |
 | Page Up, Page Down | Scrolls the steps |
@@ -109,9 +110,11 @@ steps. A longer one has no totals, and always overflows.
 **Saving**
 - A text counts as unsaved exactly when it differs from what was opened or last saved. Saving never
   changes it. Opening a file is only tested.
-- Changes only count as saved after a write, and a check that the file was missing or held the very
-  bytes that the editor had last seen. Someone else's change only counts as seen along with a
-  warning. Showing that warning, and which bytes reach which file, are only tested.
+- Changes only count as saved after a write, and a check of the file. For a plain save, or "save and
+  quit", it has to be missing, or hold the very bytes that were opened or last saved.
+- Only a request to overwrite passes that check with other bytes, and only with those that a refused
+  save last found, while their warning is due. That only Ctrl-O makes the request, showing the
+  warning, and which bytes reach which file, are only tested.
 - "Save and quit" only quits if nothing is left unsaved.
 - If the editor is interrupted or can't use the terminal, it runs a rescue. That writes each text
   with unsaved changes to a new file, or else prints it. That a signal leads there, with the latest
@@ -125,6 +128,8 @@ drawn.
   that light up at every place of the caret. Generated exports are read back.
 - Saves are compared with a plain model while someone else writes and removes the files. They also
   meet a second editor, a failing disk, a power cut and a signal.
+- Generated keys are pressed while someone else writes the files, and what's overwritten is compared
+  with what the screen had warned of.
 - Scripts run the built program on a real terminal, with the longest export.
 
 The check for someone else's change is made as the file is saved. Two of these editors take turns,

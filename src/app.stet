@@ -41,6 +41,8 @@ pub fn App.new(
 
 pub fn App.has_unsaved_changes(self) -> Bool { @workout.is_modified() or @runners.is_modified() }
 
+pub fn App.has_warning(self) -> Bool { @workout.has_warning() or @runners.has_warning() }
+
 pub fn App.document(self) -> edit Document {
   match @page {
     :workout => @workout

@@ -7,18 +7,16 @@ pub data Document {
   top_row: Size = 0,
   // The text as it was opened or last saved.
   clean: Text,
-  // What the file held when it was last looked at, or none if it wasn't there. Someone else may
-  // have left bytes there that aren't UTF-8.
-  on_disk: List<u8>?,
-  // Whether that's someone else's change, which a refused save has found.
-  has_conflict: Bool = false,
+  // Whether the file was there then.
+  had_file: Bool,
+  // Someone else's change, as the last refused save found it. It needn't be UTF-8.
+  conflict: List<u8>? = none,
 }
 
 // `starter` is the text to begin with if there's no file.
 pub fn Document.new(file_text: Text?, starter: Str = "") -> Document {
   clean = file_text else Text(starter)
-  on_disk = file_text.map(text => copy text.bytes)
-  Document { editor: tui.Editor.with_text(clean, []), clean, on_disk }
+  Document { editor: tui.Editor.with_text(clean, []), clean, had_file: file_text is not none }
 }
 
 pub fn Document.text(self) -> Text {
@@ -36,4 +34,5 @@ pub fn Document.is_modified(self) -> Bool {
   @text() != @clean
 }
 
-pub fn Document.would_overwrite(self) -> Bool { @has_conflict and @is_modified() }
+// Returns whether the warning about someone else's change names this file.
+pub fn Document.has_warning(self) -> Bool { @conflict is not none and @is_modified() }

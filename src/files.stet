@@ -10,6 +10,9 @@ pub data Place { path: Path, name: Text }
 
 pub data Places { workout: Place, runners: Place }
 
+// What a save does with someone else's change that the user has been warned of.
+pub type OnConflict = refuse | overwrite
+
 // What the file holds now.
 data ChangedOnDisk { contents: List<u8> }
 
@@ -26,67 +29,86 @@ pub fn open(place: Place, starter: Str = "") -> Document {
 }
 
 // Saves whatever has been changed, and tells the user how that went.
-pub fn save_all(places: Places, edit app: App) {
+pub fn save_all(places: Places, edit app: App, on_conflict: OnConflict) {
   if not app.has_unsaved_changes() {
     app.notice = :done("There are no changes to save.")
     return
   }
 
   problems = [
-    save(places.workout, edit app.workout),
-    save(places.runners, edit app.runners),
+    save(places.workout, edit app.workout, on_conflict),
+    save(places.runners, edit app.runners, on_conflict),
   ].filter_map(problem => problem)
   app.notice = if problems.is_empty() { :done("Saved.") } else { :failed(problems.join(" ")) }
 }
 
 // Returns why it wasn't saved, if it wasn't.
-fn save(place: Place, edit document: Document) -> Text? {
+fn save(place: Place, edit document: Document, on_conflict: OnConflict) -> Text? {
   // Saving never changes what was typed. That only counts as saved once it has been written.
   claim identical(document.editor, old document.editor)
   claim if result is none {
     not document.is_modified()
   } else {
-    document.clean == old document.clean
+    document.clean == old document.clean and document.had_file == old document.had_file
   }
 
   claim if result is none and (old document).is_modified() {
-    io.update returned _ and document.on_disk == document.text().bytes
+    io.update returned _ and document.had_file and document.conflict is none
   }
 
   // Someone else's change only counts as seen along with a warning.
-  claim if result is not none and document.on_disk != old document.on_disk {
-    document.would_overwrite()
+  claim if result is not none and document.conflict != old document.conflict {
+    document.has_warning()
   }
 
   // It writes in no other way, so nothing gets past the check in `replacement`.
   claim never uses files except [io.update]
-  claim before replacement(_, checked) { identical(checked, old document) }
+  claim before replacement(_, checked, asked) {
+    identical(checked, old document) and asked == on_conflict
+  }
+
   claim if result is none and (old document).is_modified() { last replacement returned _ }
 
   if not document.is_modified() { return none }
 
-  io.update(place.path, found => replacement(found, document)) catch e {
+  io.update(place.path, found => replacement(found, document, on_conflict)) catch e {
     match e {
       io.Error(problem) => return "Not saved: {problem}."
       ChangedOnDisk(changed) => {
-        (document.on_disk, document.has_conflict) = (changed.contents, true)
-        return "Not saved: something else changed {place.name}. Save again to overwrite that."
+        document.conflict = changed.contents
+        return "Not saved: something else changed {place.name}."
       }
     }
   }
 
-  document.clean = document.text()
-  (document.on_disk, document.has_conflict) = (copy document.clean.bytes, false)
+  (document.clean, document.had_file, document.conflict) = (document.text(), true, none)
   none
 }
 
 // Returns what to write over the file's contents. `found` is none if there's no file.
-fn replacement(found: [u8]?, document: Document) -> List<u8> {
-  // Only contents that the editor has seen are replaced, and those always are.
-  claim succeeds == (found is none or found == document.on_disk)
+fn replacement(found: [u8]?, document: Document, on_conflict: OnConflict) -> List<u8> {
+  // A file is replaced exactly when it's still ours, or the user overwrites what they're warned of.
+  claim succeeds
+    == (found is none
+      or document.conflict is none and document.had_file and found == document.clean.bytes
+      or on_conflict == :overwrite and document.has_warning() and found == document.conflict)
   claim if succeeds { result == document.text().bytes }
 
-  if found is some(bytes) and document.on_disk != bytes { fail ChangedOnDisk { contents: bytes } }
+  // However many saves came before, a plain one destroys nothing but what we opened or saved.
+  claim if succeeds and on_conflict == :refuse and found is some(lost) {
+    lost == document.clean.bytes
+  }
+
+  if found is some(bytes) {
+    may_replace = if document.conflict is some(theirs) {
+      on_conflict == :overwrite and document.has_warning() and bytes == theirs
+    } else {
+      document.had_file and bytes == document.clean.bytes
+    }
+
+    if not may_replace { fail ChangedOnDisk { contents: bytes } }
+  }
+
   copy document.text().bytes
 }
 

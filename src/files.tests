@@ -20,8 +20,8 @@ fn open_app() -> App {
 fn Document.add(edit self, text: Str) { @editor.set_text(@text() + text, "") }
 
 // Saves, and returns what the user is told.
-fn App.save(edit self) -> Text {
-  save_all(sample_places(), edit self)
+fn App.save(edit self, on_conflict: OnConflict = :refuse) -> Text {
+  save_all(sample_places(), edit self, on_conflict)
   @told()
 }
 
@@ -59,15 +59,17 @@ test "a file that someone else created after the editor opened isn't silently ov
   app.workout.add("1 km easy")
   expect app.save().contains("something else changed tuesday.txt")
   expect file_text("tuesday.txt") == theirs and app.has_unsaved_changes()
-  expect app.save() == "Saved." and file_text("tuesday.txt") == "1 km easy"
+  expect app.save(:overwrite) == "Saved." and file_text("tuesday.txt") == "1 km easy"
 }
 
 test "a file that changes again after the warning gets another" {
   var app = open_app()
   app.workout.add("1 km easy")
+  on_conflict = each(OnConflict.all)
   for theirs in ["2 km hard", "3 km hard"] {
     put_file("tuesday.txt", theirs)
-    expect app.save().contains("something else changed") and file_text("tuesday.txt") == theirs
+    expect app.save(on_conflict).contains("something else changed")
+      and file_text("tuesday.txt") == theirs
   }
 }
 
@@ -75,13 +77,15 @@ test "so does one that changes only in bytes that aren't UTF-8" {
   put_file("tuesday.txt", "# \u{fffd}")
   var app = open_app()
   app.workout.add("\n1 km easy")
+  on_conflict = each(OnConflict.all)
   for latin_letter in [u8(0xe9), 0xe8] {
     theirs = concat(["# ", [latin_letter]])
     put_file("tuesday.txt", theirs)
-    expect app.save().contains("something else changed") and Fs.files.get("tuesday.txt") == theirs
+    expect app.save(on_conflict).contains("something else changed")
+      and Fs.files.get("tuesday.txt") == theirs
   }
 
-  expect app.save() == "Saved."
+  expect app.save(:overwrite) == "Saved."
 }
 
 test "a file that's refused doesn't hold up the other" {
@@ -112,21 +116,28 @@ test "wherever a save fails, the file is whole and the text is still unsaved" {
 
 // What can happen to either file. The texts are few, so that ours and theirs are often the same.
 type Which = workout | runners
-type Action = write(Which, Bool) | save | they_write(Which, Bool) | they_remove(Which)
+type Action = write(Which, Bool) | save(OnConflict) | they_write(Which, Bool) | they_remove(Which)
 
 // `saved` is the text that we last opened or saved, and `known` is what we were last shown or
-// warned of.
-data ModelFile { name: Text, text: Text, saved: Text, known: Text? = none, disk: Text? = none }
+// warned of. `is_theirs` says which.
+data ModelFile {
+  name: Text,
+  text: Text,
+  saved: Text,
+  known: Text? = none,
+  is_theirs: Bool = false,
+  disk: Text? = none,
+}
 
 // Returns whether the save is refused.
-fn ModelFile.save(edit self) -> Bool {
+fn ModelFile.save(edit self, on_conflict: OnConflict) -> Bool {
   if @text == @saved { return false }
-  if @disk is not none and @disk != @known {
-    @known = @disk
+  if @disk is not none and (@disk != @known or @is_theirs and on_conflict == :refuse) {
+    (@known, @is_theirs) = (@disk, true)
     return true
   }
 
-  (@saved, @known, @disk) = (@text, @text, @text)
+  (@saved, @known, @is_theirs, @disk) = (@text, @text, false, @text)
   false
 }
 
@@ -146,10 +157,10 @@ test "saves agree with a plain model, whatever someone else does between them" (
         document.editor.set_text("{text}", "")
         model[Int(which)].text = "{text}"
       }
-      :save => {
-        message = app.save()
+      :save(on_conflict) => {
+        message = app.save(on_conflict)
         for edit file in model {
-          expect message.contains("changed {file.name}") == file.save()
+          expect message.contains("changed {file.name}") == file.save(on_conflict)
         }
       }
       :they_write(which, text) => {

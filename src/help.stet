@@ -27,5 +27,6 @@ pub fn show() {
   ui.text("A runner is a line such as Ann: easy 5:40/km, hard 6:35/mi")
   ui.label("")
   ui.text("Ctrl-Z undoes and Ctrl-Y redoes. Page Up and Page Down scroll the steps.")
+  ui.text("Ctrl-O overwrites someone else's change, once you've been warned of it.")
   ui.label("Esc goes back.", style: Style { bold: true })
 }

@@ -58,11 +58,17 @@ fn carry_out(request: view.Request, places: Places, edit app: App) {
     not app.workout.is_modified() and not app.runners.is_modified()
   }
 
+  // No other request can overwrite someone else's change.
+  claim before files.save(_, _, on_conflict) {
+    (on_conflict == :overwrite) == (request == :overwrite)
+  }
+
   match request {
-    :save => files.save_all(places, edit app)
+    :save => files.save_all(places, edit app, :refuse)
+    :overwrite => files.save_all(places, edit app, :overwrite)
     :export => files.export(places, edit app)
     :save_and_quit => {
-      files.save_all(places, edit app)
+      files.save_all(places, edit app, :refuse)
       if not app.has_unsaved_changes() { ui.quit() }
     }
   }

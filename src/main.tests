@@ -159,7 +159,7 @@ test "of two editors that save at once, one is warned, and can then overwrite" w
     }
 
     expect read_file("tuesday.txt") == "1 km easy, {theirs} s rest"
-    press(warned, ctrl_s, "Saved.")
+    press(warned, ctrl_o, "Saved.")
     expect read_file("tuesday.txt") == "1 km easy, {ours} s rest"
   })
 }
@@ -258,26 +258,26 @@ test "someone else's change is overwritten exactly at a Ctrl-O after a warning o
   })
 }
 
-test "someone who types on past a refused save is still warned before the next" with scenarios {
+test "someone who types on past a refused save is still warned" with scenarios {
   with_files(() => {
     (page, name) = each(("", "tuesday.txt"), (ctrl_r, "the runners' file"))
     editor = start("tuesday.txt")
     for file in ["tuesday.txt", "runners.txt"] { write_file(file, "# theirs") }
     press(editor, "{page} #{ctrl_s}typing", "typing")
-    press(editor, "", "Something else changed {name}. Saving will overwrite that.")
-    press(editor, ctrl_s, "Saved.")
+    press(editor, "", "Something else changed {name}. Ctrl-O overwrites that.")
+    press(editor, ctrl_o, "Saved.")
     press(editor, "\rmore", "more")
     expect not screen(editor).contains("overwrite")
   })
 }
 
-test "the warning that a save would overwrite outlasts an export" with scenarios {
+test "the warning of someone else's change outlasts an export" with scenarios {
   with_files(() => {
     editor = start("tuesday.txt")
     write_file("tuesday.txt", "# theirs")
     press(editor, ", 1 s rest{ctrl_s}", "Not saved")
     press(editor, ctrl_e, "Exported 2 steps")
-    expect screen(editor).contains("Saving will overwrite that.")
+    expect screen(editor).contains("Ctrl-O overwrites that.")
   })
 }
 

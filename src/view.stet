@@ -18,7 +18,7 @@ const runner_example = "Ann: easy 5:40/km, hard 4:05/km"
 const step_list_width = 38
 
 // What the user asked for that needs files.
-pub type Request = save | export | save_and_quit
+pub type Request = save | overwrite | export | save_and_quit
 
 // This runs again after every key, so the state is only changed inside a handler.
 pub fn show(edit app: App) -> Request? {
@@ -73,6 +73,9 @@ fn shortcuts(edit app: App) -> Request? {
       :key(:char('y'), :ctrl) => _ = app.document().editor.redo()
       :key(:function(1), :plain) => app.dialog = if app.dialog is none { :help } else { none }
       :key(:char('s'), :ctrl) => request = :save
+      :key(:char('o'), :ctrl) => if app.dialog is none and app.has_warning() {
+        request = :overwrite
+      }
       :key(:char('e'), :ctrl) => request = :export
       :key(:char('q' | 'c'), :ctrl) if app.has_unsaved_changes() => app.dialog = :confirm_quit
       :key(:char('q'), :ctrl) => ui.quit()
@@ -126,14 +129,15 @@ fn bottom_line(app: App) {
 }
 
 // The notice of a refused save goes at the next key, so someone who's typing may never see it. This
-// stays for as long as a save would overwrite. It comes first on the screen and in each dialog,
+// stays for as long as Ctrl-O would overwrite. It comes first on the screen and in each dialog,
 // since a short screen loses its last rows.
 fn conflict_warning(app: App) {
   var names = List<Text>()
-  if app.workout.would_overwrite() { names.push(app.title) }
-  if app.runners.would_overwrite() { names.push("the runners' file") }
+  if app.workout.has_warning() { names.push(app.title) }
+  if app.runners.has_warning() { names.push("the runners' file") }
   if names.is_empty() { return }
-  warning = "Something else changed {names.join(" and ")}. Saving will overwrite that."
+  keys = if app.dialog is none { "Ctrl-O" } else { "Esc, then Ctrl-O" }
+  warning = "Something else changed {names.join(" and ")}. {keys} overwrites that."
   ui.text(" {warning}", style: styles.wrong)
 }
 

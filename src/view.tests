@@ -46,6 +46,8 @@ fn Editing.text_in(self, style: Style) -> List<Text> {
   @frame.runs().flat_map(row => row.filter(run => run.style == style).map(run => run.text))
 }
 
+fn their_change() -> List<u8> { copy "theirs".bytes }
+
 test "an empty editor shows an example and the keys" {
   screen = editing("")
   expect screen.shows(example) and screen.shows("quit") and screen.shows("Ann: 0:00, 0 m, 0 steps")
@@ -159,7 +161,7 @@ test "the first lit step stays in the list when that loses rows" {
   var screen = editing("40 x 1 km easy")
   screen.press("\r1 km hard")
   match each(0..3) {
-    0 => screen.app.workout.has_conflict = true
+    0 => screen.app.workout.conflict = their_change()
     1 => screen.app.limit = 40
     else => screen.session.resize((80, 20))
   }
@@ -248,7 +250,7 @@ test "with no runners, only what was written is known" {
 test "F1 shows the shorthand until Esc" {
   var screen = editing("")
   screen.press("\x1bOP")
-  expect screen.shows("400-800-1200 m hard a ladder")
+  expect screen.shows("400-800-1200 m hard a ladder") and screen.shows("Ctrl-O overwrites")
   screen.press("\x1b")
   screen.press("1 km easy")
   expect not screen.shows("a ladder") and screen.shows("1 step")
@@ -301,17 +303,24 @@ test "a small screen keeps room for the text" {
 test "a pane of nine rows has room for the text, an overflow and a refused save" {
   var screen = editing("2 x 1 km easy", limit: 1, size: (80, 9))
   screen.press(" ")
-  screen.app.workout.has_conflict = true
+  screen.app.workout.conflict = their_change()
   screen.app.notice = :failed("Not saved.")
   screen.press("")
-  expect screen.shows("Not saved.") and screen.shows("Saving will overwrite that.")
+  expect screen.shows("Not saved.") and screen.shows("Ctrl-O overwrites that.")
   expect screen.shows("2 x 1 km easy") and screen.shows("step 2 overflows")
+}
+
+test "in a dialog, the warning says to leave it before Ctrl-O" {
+  var screen = editing("1 km easy")
+  screen.app.workout.conflict = their_change()
+  screen.press(" {each("\x1bOP", "\x11")}")
+  expect screen.shows("Something else changed tuesday.txt. Esc, then Ctrl-O")
 }
 
 type Columns = Int where 30 <= it <= 120
 type Rows = Int where 5 <= it <= 30
 
-test "whatever else is on the screen, it warns exactly when a save would overwrite" (
+test "whatever else is on the screen, it warns exactly when there's a change to overwrite" (
   size: (Columns, Rows),
   conflicts: (Bool, Bool),
   notice: Notice?,
@@ -320,7 +329,8 @@ test "whatever else is on the screen, it warns exactly when a save would overwri
 ) {
   var screen = editing("9 x 1 km easy, oops", limit: 3, size: size)
   screen.press(" {ctrl_r} ")
-  (screen.app.workout.has_conflict, screen.app.runners.has_conflict) = conflicts
+  if conflicts.0 { screen.app.workout.conflict = their_change() }
+  if conflicts.1 { screen.app.runners.conflict = their_change() }
   (screen.app.notice, screen.app.dialog, screen.app.page) = (notice, dialog, page)
   screen.press("")
 
@@ -332,7 +342,7 @@ test "whatever else is on the screen, it warns exactly when a save would overwri
 test "from eight rows up, the text and every message can be seen at once" {
   var screen = editing("2 x 1 km easy, oops", limit: 1, size: (80, each(8..=30)))
   screen.press(" ")
-  (screen.app.workout.has_conflict, screen.app.notice) = (true, :failed("Not saved."))
+  (screen.app.workout.conflict, screen.app.notice) = (their_change(), :failed("Not saved."))
   screen.press("")
   for text in ["oops", "2 steps", "overflows", "Expected a length", "overwrite", "Not saved."] {
     expect screen.shows(text)
