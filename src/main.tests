@@ -223,9 +223,7 @@ table keys_of(turn: Turn) -> Str {
 }
 
 // This goes only by the screen and the disk, so it doesn't share the editor's idea of what's seen.
-test "someone else's change is overwritten exactly at a Ctrl-O after a warning of that change" (
-  turns: Turns,
-) with scenarios {
+fn check_overwrites(turns: [Turn]) {
   with_files(() => {
     editor = start("tuesday.txt")
     tap(editor, "#{ctrl_r}#")
@@ -256,6 +254,19 @@ test "someone else's change is overwritten exactly at a Ctrl-O after a warning o
       if editor.wait_for_exit(1ms) is not none { return }
     }
   })
+}
+
+test "someone else's change is overwritten exactly at a Ctrl-O after a warning of that change" (
+  turns: Turns,
+) with scenarios {
+  check_overwrites(turns)
+}
+
+// Few of the drawn runs get as far as this.
+test "that holds whatever two things come between the warning and Ctrl-O" with scenarios {
+  turns =
+    OtherKey.all.map(key => Turn.key(key)) + [Turn.save, :overwrite, :they_write(0), :they_write(1)]
+  check_overwrites([:save, each(turns), each(turns), :overwrite])
 }
 
 test "someone who types on past a refused save is still warned" with scenarios {
