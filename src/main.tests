@@ -390,6 +390,19 @@ test "each runner's export has a file of its own, with the text as it is on the 
   })
 }
 
+test "400-800-1k is shown as a mistake, is left out of the totals, and isn't exported"
+    with scenarios {
+  with_files(() => {
+    write_file("runners.txt", "Ann: easy 5:40/km, hard 4:05/km")
+    editor = start("new.txt")
+    press(editor, "1 km easy, 400-800-1k hard, 2 km easy", "Ann: ~17:00, 3,000 m, 2 steps")
+    press(editor, ctrl_e, "Not exported, because it has a mistake.")
+    expect screen(editor).contains("Line 1: ") and read_file("exports/new-Ann.steps") is none
+    press(editor, "\x15400-800 m-1k hard", "Ann: ~8:59, 2,200 m, 3 steps")
+    press(editor, ctrl_e, "Exported 3 steps")
+  })
+}
+
 test "an export that's refused or fails says so" with scenarios {
   with_files(() => {
     write_file("exports", "a file is in the way")

@@ -142,6 +142,21 @@ test "beside hours, 1:30 isn't taken for a minute and a half" {
   expect_steps("1:30:00-2 h easy", "1:30:00 easy, 2:00:00 easy")
 }
 
+test "a rung that's over ten times the number with its unit needs a unit of its own" {
+  expect_mistake("400-800-1k hard", "800", "its own unit")
+  expect_mistake("30-60-2 min hard", "60", "its own unit")
+  expect_mistake("11-5-1 min hard", "11", "its own unit")
+  expect_mistake("400-800-1200-1 mi hard", "1200", "its own unit")
+  for ladder in ["400-800-1k", "30-60-2 min", "11-5-1 min", "400-800-1200-1 mi"] {
+    expect outline("{ladder} hard") == ""
+  }
+
+  expect_steps("400-800 m-1k hard", "400m hard, 800m hard, 1000m hard")
+  expect_steps("10-5-1 min hard", "10:00 hard, 5:00 hard, 1:00 hard")
+  expect_steps("30-60 s-2 min hard", "0:30 hard, 1:00 hard, 2:00 hard")
+  expect_steps("1600-800-100 m hard", "1600m hard, 800m hard, 100m hard")
+}
+
 test "a range's rise takes the unit that's just before it" {
   expect_steps("1000 m to 2 km by 1 hard", "1000m hard, 2000m hard")
 }
