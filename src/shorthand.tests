@@ -157,6 +157,51 @@ test "a rung that's over ten times the number with its unit needs a unit of its 
   expect_steps("1600-800-100 m hard", "1600m hard, 800m hard, 100m hard")
 }
 
+const rung_numbers: List<Int> = [1, 2, 10, 11, 20, 21, 110, 111]
+const rung_units: List<Text> = ["m", "km", "mi", "s", "min", "h"]
+
+type RungNumber = Int where 0 <= it < 8
+type RungUnit = Int where 0 <= it < 6
+type Rungs = List<(RungNumber, RungUnit?)> where it.size <= 4
+
+test "a ladder is read as its rungs are alone, unless one takes a large unit from a tenth its size" (
+  earlier: Rungs,
+  last: (RungNumber, RungUnit),
+) {
+  rungs = earlier + [(last.0, some(last.1))]
+  var written = List<Text>(), alone = List<Text>(), is_slip = false
+  for index, (number, own_unit) in rungs {
+    some((giver, some(unit))) =
+      rungs[index..].first_where(rung => rung.1 is not none) else panic("the last rung has a unit")
+    length = "{rung_numbers[number]} {rung_units[unit]}"
+    written.push(if own_unit is none { "{rung_numbers[number]}" } else { length })
+    alone.push("{length} hard")
+    if rung_units[unit] is not "m" | "s" and rung_numbers[number] > 10 * rung_numbers[giver] {
+      is_slip = true
+    }
+  }
+
+  text = "{written.join("-")} hard"
+  expect parse(text).mistakes.map(found => found.message.contains("its own unit"))
+    == if is_slip { [true] } else { [] }
+  expect outline(text) == if is_slip { "" } else { outline(alone.join(", ")) }
+}
+
+test "ten times is the most, in any large unit, and however the two numbers are written" {
+  (most, too_many, giver) = each(("10", "10.05", "1"), ("15", "16", "1.5"), ("2.5", "3", "0.25"))
+  unit = each("k", "km", "mi", "min", "h")
+  expect_steps("{most}-{giver} {unit} hard", outline("{most} {unit} hard, {giver} {unit} hard"))
+  expect_mistake("{too_many}-{giver} {unit} hard", too_many, "its own unit")
+  expect_mistake("2 x ({too_many}-1:00:00-{giver} {unit} (hard, easy))", too_many, "its own unit")
+  expect_mistake("{too_many} to {giver} {unit} by 1 hard", too_many, "its own unit")
+}
+
+test "1:30 min counts as a minute and a half, and a rung such as 30:00 takes no unit" {
+  expect_steps("15-1:30 min hard", "15:00 hard, 1:30 hard")
+  expect_mistake("16-1:30 min hard", "16", "its own unit")
+  expect_steps("30:00-2 min hard", "30:00 hard, 2:00 hard")
+}
+
 test "a range's rise takes the unit that's just before it" {
   expect_steps("1000 m to 2 km by 1 hard", "1000m hard, 2000m hard")
 }
