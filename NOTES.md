@@ -7,8 +7,6 @@
 - **Which watch is the export for?** None is named, so it's a numbered list in plain text.
 - **Can a comma be a decimal point?** It never is. `0,400 km` is a mistake, but `1,500 km` is read
   as 1500 km. The alternative is to refuse a comma in km and miles.
-- **Should a ladder's shared unit be second-guessed?** It isn't, so `400-800-1k hard` begins with
-  400 km, with no mistake. The alternative is to need a unit on every rung when one is far larger.
 - **Should Ctrl-S bring back a file that was removed?** Only if the text has been changed. Otherwise
   it says that there are no changes to save, and quitting doesn't ask.
 - **Should an export's name have the workout's folder?** It hasn't, so week2/tuesday.txt replaces
@@ -41,8 +39,9 @@
 - Brackets close on the line that opens them, and repeats nest less than 200 deep.
 - A `between` recovery belongs to the brackets that it's in, and comes after the work in them. So
   in `3 x (4 x 400 m hard, 3 min easy between)` it separates the three sets.
-- A rung with no unit takes the next one that's written, and a range's rise takes the one before it.
-  A time such as `1:30` takes none, and is a mistake where it would take hours, as in `1:30-2 h`.
+- A range's rise takes the unit before it. A time such as `1:30` takes none, and is a mistake where
+  it would take hours, as in `1:30-2 h`.
+- The rule of ten times holds for a range's first length too. In it, `1:30 min` counts as 1.5 min.
 - Some step has to take a ladder's last rung, so its own `between` recovery can't be the only one.
 - A ladder that's written as a range has to land on its last length, within 10,000 rungs.
 - A mistake is underlined, and only loses its own part of the line. The rest is still drawn and

@@ -46,6 +46,11 @@ the watch has no room for.
 
 The efforts are rest, walk, easy (or jog), steady, tempo, hard and sprint.
 
+A rung with no unit takes the next one that's written, so `400-800 m-1k` is 2,200 m. If that's km,
+mi, min or h, and the rung's number is more than ten times the one that the unit is written on, it's
+a mistake, and the rung needs its own unit. That catches `400-800-1k` and `30-60-2 min`. A slip
+within ten times goes unnoticed, so `20-2 min` begins with 20 minutes, even if you meant seconds.
+
 The runners are kept in runners.txt in the current folder, or in the file that `--runners` names.
 Until that exists, there's one called Example. Each has a line:
 

@@ -17,10 +17,10 @@ pub fn read_lengths(edit line: Line) -> List<WrittenLength> {
   if line.eat("to") { return read_range(edit line, written[0], start) }
   while line.eat("-") or line.eat("–") { written.push(read_written(edit line)) }
 
-  var lengths = List<WrittenLength>(), unit: Unit? = none
+  var lengths = List<WrittenLength>(), giver = written.size - 1
   for index, rung in reverse written {
-    unit = rung.unit else unit
-    length = rung.quantity(unit).length()
+    if rung.unit is not none { giver = index }
+    length = rung.rung_quantity(written[giver]).length()
 
     // A unit that earlier rungs take too isn't just this rung's word.
     is_shared = rung.unit is not none and awaits_unit(written[..index])
@@ -59,6 +59,19 @@ fn Written.quantity(self, shared_unit: Unit?) -> Quantity {
   Quantity.of(@number, if @needs_unit() { shared_unit } else { @unit })
 }
 
+// `giver` is the rung whose unit this one takes, if it needs one. In 400-800-1k, the first two
+// surely aren't kilometers, but what they are would be a guess.
+fn Written.rung_quantity(self, giver: Written) -> Quantity {
+  quantity = @quantity(giver.unit)
+  if @needs_unit()
+      and giver.unit is some(:kilometer | :mile | :minute | :hour)
+      and quantity.millionths > 10 * giver.quantity(none).millionths {
+    fail Mistake { words: @words, message: "Give this rung its own unit, as in 400-800 m-1 km." }
+  }
+
+  quantity
+}
+
 fn read_range(edit line: Line, first: Written, start: Size) -> List<WrittenLength> {
   last = read_written(edit line)
   if not line.eat("by") {
@@ -67,7 +80,7 @@ fn read_range(edit line: Line, first: Written, start: Size) -> List<WrittenLengt
 
   rise = read_written(edit line)
   range_rungs(
-    first.quantity(last.unit),
+    first.rung_quantity(last),
     last.quantity(none),
     rise.quantity(last.unit),
     line.words_since(start),
