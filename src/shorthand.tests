@@ -78,6 +78,24 @@ test "a comma that can't be between thousands is a mistake" {
   expect_mistake("0,004 x 1 km hard", "0,004", "comma")
 }
 
+test "a length only has a comma if it's in meters and under 100,000" {
+  for (number, unit, advice) in [
+    ("400,800", "m", "400-800 m"),
+    ("200,400,800", "m", "400-800 m"),
+    ("200,400,600,800", "m", "400-800 m"),
+    ("100,000", "m", "leave out the comma"),
+    ("1,500", "km", "1.5 with a point"),
+    ("1,200", "s", "with none"),
+  ] {
+    expect_mistake("{number} {unit} hard", number, advice)
+    expect outline("{number} {unit} hard") == ""
+  }
+
+  expect_steps("99,999 m easy", "99999m easy")
+  expect_steps("100000 m easy", "100000m easy")
+  expect_steps("1,200-800 m hard", "1200m hard, 800m hard")
+}
+
 test "a length or a count with commas is read exactly when that's how its number is written" {
   number = each("0", "00", "000", "01", "1", "12", "012", "100", "1200")
     + each(",000", ",400", ",040,400", ",40", ",4000")
