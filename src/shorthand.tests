@@ -96,12 +96,36 @@ test "a length only has a comma if it's in meters and under 100,000" {
   expect_steps("1,200-800 m hard", "1200m hard, 800m hard")
 }
 
-test "a length or a count with commas is read exactly when that's how its number is written" {
-  number = each("0", "00", "000", "01", "1", "12", "012", "100", "1200")
-    + each(",000", ",400", ",040,400", ",40", ",4000")
+// Returns a number that has commas, its value, and whether that's how the value is written.
+fn each_number_with_commas() -> (Text, Int, Bool) {
+  number = each("0", "00", "000", "01", "1", "12", "99", "012", "100", "1200")
+    + each(",000", ",400", ",999", ",040,400", ",40", ",4000")
   value = number.replace(",", "").to_int() else panic("it has only digits")
-  text = each("{number} m hard", "{number}.0 s hard", "{number} x 1 m hard", "1-{number} m hard")
-  expect parse(text).mistakes.is_empty() == (value.with_commas() == number)
+  (number, value, value.with_commas() == number)
+}
+
+test "a count with commas is read exactly when that's how its number is written" {
+  (number, _, is_well_written) = each_number_with_commas()
+  expect parse("{number} x 1 m hard").mistakes.is_empty() == is_well_written
+}
+
+test "so is a length, wherever it stands, but only in meters and under 100,000" {
+  (number, value, is_well_written) = each_number_with_commas()
+  unit = each("m", "metres", "km", "mi", "s", "min", "h")
+  is_allowed = is_well_written and unit is "m" | "metres" and value < 100_000
+  for lengths in [
+    "{number} {unit}",
+    "{number}.0 {unit}",
+    "1-{number} {unit}",
+    "{number}-{value} {unit}",
+    "{number} to {2 * value} {unit} by {value}",
+    "{value} to {2 * value} {unit} by {number}",
+    "1 to {number} {unit} by {value - 1}",
+  ] {
+    text = "{lengths} hard"
+    expect parse(text).mistakes.is_empty() == is_allowed
+    if is_allowed { expect outline(text) == outline(text.replace(",", "")) }
+  }
 }
 
 test "a recovery between repeats needs a repeat, and has to follow some work" {
