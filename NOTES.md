@@ -5,8 +5,6 @@
   another, and it counts unfolded steps, as if the watch had no repeat step of its own.
 - **Should a workout that overflows be exported?** It isn't, since a watch couldn't follow it.
 - **Which watch is the export for?** None is named, so it's a numbered list in plain text.
-- **Can a comma be a decimal point?** It never is. `0,400 km` is a mistake, but `1,500 km` is read
-  as 1500 km. The alternative is to refuse a comma in km and miles.
 - **Should Ctrl-S bring back a file that was removed?** Only if the text has been changed. Otherwise
   it says that there are no changes to save, and quitting doesn't ask.
 - **Should an export's name have the workout's folder?** It hasn't, so week2/tuesday.txt replaces
@@ -28,9 +26,13 @@
 6. The steps that light up are the ones that the words at the caret produced.
 7. What I typed isn't thrown away unless I say so.
 8. Someone else's change is only overwritten when I press Ctrl-O after being warned of it.
+9. A length that the rules on shared units or commas refuse is shown as a mistake, and never reaches
+   an export.
 
 ## Other rules
-- `m` is always meters, and never minutes. `1,200` is twelve hundred. Capitals don't matter.
+- `m` is always meters, and never minutes. Capitals don't matter.
+- A count of repeats may have commas between its thousands, whatever its size. `0,400` is a mistake,
+  as a count or as a length.
 - A length has to come to whole meters or seconds, from 1 to 999,999,999, and is written with at
   most three decimals. Only miles are rounded, to the nearest meter.
 - Each estimate is rounded before it's added up, and a half is rounded up.

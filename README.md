@@ -51,6 +51,10 @@ mi, min or h, and the rung's number is more than ten times the one that the unit
 a mistake, and the rung needs its own unit. That catches `400-800-1k` and `30-60-2 min`. A slip
 within ten times goes unnoticed, so `20-2 min` begins with 20 minutes, even if you meant seconds.
 
+A comma is never a decimal point. A length may have one between its thousands only if it's in meters
+and under 100,000, as in `1,200 m`. So `1,500 km` and `400,800 m` are mistakes. Write `1.5 km` and
+`400-800 m`.
+
 The runners are kept in runners.txt in the current folder, or in the file that `--runners` names.
 Until that exists, there's one called Example. Each has a line:
 

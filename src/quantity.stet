@@ -42,6 +42,7 @@ pub fn Quantity.of(number: Token, unit: Unit?) -> Quantity {
   }
 
   known = unit else fail Mistake { words, message: "This needs a unit: m, km, mi, s, min or h." }
+  check_comma(number, known)
   exact = thousandths(number) * known.thousandths
   if exact > max_amount * million { fail too_large(words) }
 
@@ -86,6 +87,25 @@ pub fn clock_seconds(text: Str) -> Int? {
   }
 
   if seconds <= max_amount { seconds } else { none }
+}
+
+// Any other comma is likely a decimal point, as in 1,500 km, or parts two steps, as in 400,800 m.
+fn check_comma(number: Token, unit: Unit) {
+  if not number.text.has(',') { return }
+  words = number.words
+  if unit != :meter {
+    fail Mistake {
+      words,
+      message: "Only meters take a comma. Write 1500 with none, or 1.5 with a point.",
+    }
+  }
+
+  if number.text.cut('.').0.size > "99,999".size {
+    fail Mistake {
+      words,
+      message: "From 100,000 m, leave out the comma. For two steps, write 400-800 m.",
+    }
+  }
 }
 
 fn thousandths(number: Token) -> Size {

@@ -25,7 +25,7 @@ test "times are read in seconds" {
 test "every spelling of a unit has its size" {
   expect length("7", each("m", "meter", "meters", "metre", "metres")) == :meters(7)
   expect length("7", each("k", "km")) == :meters(7000)
-  expect length("1,000", each("mi", "mile", "miles")) == :meters(1_609_344)
+  expect length("1000", each("mi", "mile", "miles")) == :meters(1_609_344)
   expect length("7", each("s", "sec", "secs", "second", "seconds")) == :seconds(7)
   expect length("7", each("min", "mins", "minute", "minutes")) == :seconds(420)
   expect length("7", each("h", "hr", "hour", "hours")) == :seconds(25_200)
@@ -33,7 +33,13 @@ test "every spelling of a unit has its size" {
 
 test "any length reads back as it was written" (amount: Amount) {
   expect length("{amount}", "m") == :meters(amount)
-  expect length(amount.with_commas(), "s") == :seconds(amount)
+  expect length("{amount}", "s") == :seconds(amount)
+  if amount < 100_000 {
+    expect length(amount.with_commas(), "m") == :meters(amount)
+  } else {
+    expect refusal(amount.with_commas(), "m").contains("comma")
+  }
+
   expect length("{amount / 1000}.{(amount % 1000).zero_pad(3)}", "km") == :meters(amount)
   expect length("{amount / 60}:{(amount % 60).zero_pad(2)}") == :seconds(amount)
   expect length(clock_text(amount)) == :seconds(amount)
