@@ -358,6 +358,36 @@ test "a workout in another folder is exported and rescued under its own name" wi
   })
 }
 
+// Exports the workout at this path in an editor of its own, and returns what that then shows.
+fn export_from(path: Str, shorthand: Str) -> Text {
+  write_file(path, shorthand)
+  editor = start(path)
+  press(editor, ctrl_e, "xported")
+  shown = screen(editor)
+  expect exit_code(editor, ctrl_q) == 0
+  shown
+}
+
+test "each week's tuesday has an export of its own, which week1-tuesday.txt can't replace"
+    with scenarios {
+  with_files(() => {
+    write_file("runners.txt", "Ann: easy 5:40/km, hard 4:05/km")
+    _ = export_from("week1/tuesday.txt", "1 km easy")
+    _ = export_from("week2/tuesday.txt", "2 km hard")
+    _ = export_from("./tuesday.txt", "4 km easy")
+    expect export_from("week1-tuesday.txt", "3 km easy").contains("Not exported")
+    for (name, heading, totals) in [
+      ("week1-tuesday", "week1/tuesday", "Total 1,000 m ~5:40"),
+      ("week2-tuesday", "week2/tuesday", "Total 2,000 m ~8:10"),
+      ("tuesday", "tuesday", "Total 4,000 m ~22:40"),
+    ] {
+      expect read_file("exports/{name}-Ann.steps") is some(text)
+        and text.starts_with("{heading}, for Ann\n")
+        and text.words().list().join(" ").contains(totals)
+    }
+  })
+}
+
 test "Ctrl-C at the question about quitting isn't a way to lose changes" with scenarios {
   with_files(() => {
     editor = start("tuesday.txt")
