@@ -368,6 +368,12 @@ fn export_from(path: Str, shorthand: Str) -> Text {
   shown
 }
 
+fn expect_export(name: Str, title: Str, totals: Str) {
+  expect read_file("exports/{name}-Ann.steps") is some(text)
+    and text.starts_with("{title}, for Ann\n")
+    and text.words().list().join(" ").contains("Total {totals}")
+}
+
 test "each week's tuesday has an export of its own, which week1-tuesday.txt can't replace"
     with scenarios {
   with_files(() => {
@@ -376,15 +382,38 @@ test "each week's tuesday has an export of its own, which week1-tuesday.txt can'
     _ = export_from("week2/tuesday.txt", "2 km hard")
     _ = export_from("./tuesday.txt", "4 km easy")
     expect export_from("week1-tuesday.txt", "3 km easy").contains("Not exported")
-    for (name, heading, totals) in [
-      ("week1-tuesday", "week1/tuesday", "Total 1,000 m ~5:40"),
-      ("week2-tuesday", "week2/tuesday", "Total 2,000 m ~8:10"),
-      ("tuesday", "tuesday", "Total 4,000 m ~22:40"),
-    ] {
-      expect read_file("exports/{name}-Ann.steps") is some(text)
-        and text.starts_with("{heading}, for Ann\n")
-        and text.words().list().join(" ").contains(totals)
-    }
+    expect_export("week1-tuesday", "week1/tuesday", "1,000 m ~5:40")
+    expect_export("week2-tuesday", "week2/tuesday", "2,000 m ~8:10")
+    expect_export("tuesday", "tuesday", "4,000 m ~22:40")
+  })
+}
+
+// Each is a path, and what its export calls the workout. Their hyphens are made to collide.
+const workout_paths: List<(Text, Text)> = [
+  ("a.txt", "a"),
+  ("./a.txt", "a"),
+  ("w/../a.txt", "a"),
+  ("w/a.txt", "w/a"),
+  ("./w//a.txt", "w/a"),
+  ("x/w/a.txt", "w/a"),
+  ("w/x/a.txt", "x/a"),
+  ("w.txt/a", "w.txt/a"),
+  ("w-a.txt", "w-a"),
+  ("w/a-a.txt", "w/a-a"),
+  ("w-a/a.txt", "w-a/a"),
+]
+
+test "an export only replaces one whose workout has the same name and innermost folder"
+    with scenarios {
+  with_files(() => {
+    write_file("w/a.txt", "")
+    ((first_path, first), (second_path, second)) = (each(workout_paths), each(workout_paths))
+    (first_file, second_file) = (first.replace("/", "-"), second.replace("/", "-"))
+    _ = export_from(first_path, "111 m easy")
+    is_refused = export_from(second_path, "222 m easy").contains("Not exported")
+    expect is_refused == (first != second and first_file == second_file)
+    if first != second { expect_export(first_file, first, "111 m") }
+    if not is_refused { expect_export(second_file, second, "222 m") }
   })
 }
 
