@@ -7,8 +7,6 @@
 - **Which watch is the export for?** None is named, so it's a numbered list in plain text.
 - **Should Ctrl-S bring back a file that was removed?** Only if the text has been changed. Otherwise
   it says that there are no changes to save, and quitting doesn't ask.
-- **Should an export's name have the workout's folder?** It hasn't, so week2/tuesday.txt replaces
-  the export of week1/tuesday.txt.
 - **Should a mistake in the runners stop an export?** It doesn't. A pace that can't be read is `?`,
   and if the chosen runner's name is broken, the export is for the first runner.
 - **Should a rescue have a second place to go?** If unsaved/ can't be written, the text is printed,
@@ -28,6 +26,7 @@
 8. Someone else's change is only overwritten when I press Ctrl-O after being warned of it.
 9. A length that the rules on shared units or commas refuse is shown as a mistake, and never reaches
    an export.
+10. One week's export never replaces that of a week whose folder has another name.
 
 ## Other rules
 - `m` is always meters, and never minutes. Capitals don't matter.
@@ -58,9 +57,11 @@
   and have no slash. The first runner is chosen at the start, and while the chosen name is missing.
 - A missing pace doesn't stop an export, since a watch only needs the written lengths.
 - An export is of the text on the screen, saved or not, and replaces that runner's last export of a
-  workout with the same file name. One that's refused leaves the last one as it was.
+  workout with the same file name and innermost folder. One that's refused leaves the last one as it
+  was.
 - An export is refused if its file's first line names another workout or runner, as when
-  tuesday.txt for Mary-Ann meets tuesday-Mary.txt for Ann.
+  tuesday.txt for Mary-Ann meets tuesday-Mary.txt for Ann, or week1/tuesday.txt meets
+  week1-tuesday.txt.
 - If a file has changed since it was opened or last saved, Ctrl-S and "save and quit" are refused,
   however often they're pressed. A warning stays on the top line, and in any dialog, while that text
   has unsaved changes. A file that has appeared counts as changed, and one that has been removed is

@@ -75,6 +75,11 @@ Until that exists, there's one called Example. Each has a line:
 | F1 | Shows the shorthand |
 | Ctrl-Q | Quits, and asks first if there are unsaved changes |
 
+If the workout's path names a folder, that goes into the export. So week2/tuesday.txt is exported to
+exports/week2-tuesday-Ann.steps, which begins `week2/tuesday, for Ann`. Only the innermost folder
+counts, as it's written on the command line, and not if it's `.` or `..`. So spring/week2/tuesday.txt
+and fall/week2/tuesday.txt share an export.
+
 If the terminal closes, or SIGTERM, SIGINT or SIGQUIT stops the editor, unsaved changes go to a new
 file in unsaved/. After `kill -9` or a power cut, they're lost.
 

@@ -5,8 +5,8 @@ import ./app { App }
 import ./document { Document }
 import ./export as exporting
 
-// A file, and its name without the folder.
-pub data Place { path: Path, name: Text }
+// A file, its name without the folder, and the name of the innermost folder if its path gives one.
+pub data Place { path: Path, name: Text, folder: Text? = none }
 
 pub data Places { workout: Place, runners: Place }
 
@@ -125,8 +125,8 @@ pub fn export(places: Places, edit app: App) {
   claim (app.notice is some(:done(_))) == (io.save returned _)
 
   plan = app.plan()
-  title = places.workout.name.trim_suffix(".txt")
-  name = "{title}-{plan.runner.name}.steps"
+  title = export_title(places.workout)
+  name = "{title.replace("/", "-")}-{plan.runner.name}.steps"
   path: Path = "exports/{name}"
   {
     text = exporting.sequence(plan, title)
@@ -147,8 +147,15 @@ pub fn export(places: Places, edit app: App) {
   app.notice = :done("Exported {plan.steps.size.with_noun("step", "steps")} to {path.display()}")
 }
 
-// Names with hyphens can run together, as tuesday for Mary-Ann and tuesday-Mary for Ann do. The
-// first line of an export tells them apart. Capitals don't count, since some disks ignore them.
+// Returns a title such as "tuesday" or "week2/tuesday".
+fn export_title(workout: Place) -> Text {
+  name = workout.name.trim_suffix(".txt")
+  if workout.folder is some(folder) { "{folder}/{name}" } else { name }
+}
+
+// Names with hyphens can run together, as tuesday for Mary-Ann and tuesday-Mary for Ann do, or
+// week1/tuesday and week1-tuesday. The first line of an export tells them apart. Capitals don't
+// count, since some disks ignore them.
 fn check_is_own_export(path: Path, text: Str) {
   found = io.read(path) catch io.Error { reason: :missing, .. } { return }
   if unicode.name_key(found.cut('\n').0.utf8_lossy()) != unicode.name_key(text.cut('\n').0) {

@@ -34,8 +34,14 @@ const starter_runners = """
 const time_to_stop = 5s
 
 fn place_of(file: cli.File) -> Place {
-  (whole, name) = file.text().cut_last('/')
-  Place { path: file.path(), name: name else whole }
+  path = file.path()
+  (folders, some(name)) = file.text().cut_last('/') else return Place { path, name: file.text() }
+  Place { path, name, folder: innermost_folder(folders) }
+}
+
+fn innermost_folder(folders: Str) -> Text? {
+  name = try folders.split('/').filter(part => part != "").last()
+  if name is "." | ".." { none } else { name }
 }
 
 fn places_of(options: Options) -> Places {

@@ -347,11 +347,12 @@ test "a signal in the middle of a save loses neither text" with scenarios {
   })
 }
 
-test "a workout in another folder is exported and rescued under its own name" with scenarios {
+test "a workout in another folder is exported with that folder's name, and rescued without"
+    with scenarios {
   with_files(() => {
     write_file("plans/friday.txt", "1 km easy")
     editor = start("plans/friday.txt")
-    press(editor, ", 1 s rest{ctrl_e}", "Exported 2 steps to exports/friday-Ann.steps")
+    press(editor, ", 1 s rest{ctrl_e}", "Exported 2 steps to exports/plans-friday-Ann.steps")
     editor.signal(:term)
     _ = editor.wait_for_exit(10s)
     expect read_file("unsaved/1-friday.txt") == "1 km easy, 1 s rest"
