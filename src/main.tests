@@ -1,8 +1,8 @@
 // These tests run the real main on a simulated machine with a terminal.
 import extra/tui
 import server/scenarios {
-  HostProcess, becomes_true, read_file, run_command, set_disk_fault, start_command, wait,
-  write_file,
+  HostProcess, becomes_true, read_file, remove_file, run_command, set_disk_fault, start_command,
+  wait, write_file,
 }
 import ./samples { roster_text }
 
@@ -69,6 +69,31 @@ test "a first run needs no files, and makes none that weren't edited" with scena
     press(editor, ctrl_s, "step 3 overflows")
     expect exit_code(editor, ctrl_q) == 0
     expect read_file("new.txt") == "3 x 1 km easy" and read_file("club.txt") is none
+  })
+}
+
+test "Ctrl-S brings back a file that was removed, though its text is unchanged" with scenarios {
+  with_files(() => {
+    (name, text) = each(("tuesday.txt", "1 km easy"), ("runners.txt", roster_text))
+    editor = start("tuesday.txt")
+    remove_file(name)
+    press(editor, ctrl_s, "Saved.")
+    expect read_file(name) == text
+  })
+}
+
+test "but it doesn't make one that never existed" with scenarios {
+  scenarios.run(main, autostart: false, () => {
+    press(start("new.txt"), ctrl_s, "There are no changes to save.")
+    expect read_file("new.txt") is none and read_file("runners.txt") is none
+  })
+}
+
+test "quitting doesn't ask about a file that was removed" with scenarios {
+  with_files(() => {
+    editor = start("tuesday.txt")
+    remove_file("tuesday.txt")
+    expect exit_code(editor, ctrl_q) == 0 and read_file("tuesday.txt") is none
   })
 }
 
