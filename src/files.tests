@@ -119,37 +119,46 @@ type Which = workout | runners
 type Action = write(Which, Bool) | save(OnConflict) | they_write(Which, Bool) | they_remove(Which)
 
 // `saved` is the text that we last opened or saved, and `known` is what we were last shown or
-// warned of. `is_theirs` says which.
+// warned of. `is_theirs` says which. `existed` is whether we've ever opened or saved the file.
 data ModelFile {
   name: Text,
   text: Text,
   saved: Text,
   known: Text? = none,
   is_theirs: Bool = false,
+  existed: Bool = false,
   disk: Text? = none,
 }
 
 // Returns whether the save is refused.
 fn ModelFile.save(edit self, on_conflict: OnConflict) -> Bool {
-  if @text == @saved { return false }
+  if @text == @saved and not (@existed and @disk is none) { return false }
   if @disk is not none and (@disk != @known or @is_theirs and on_conflict == :refuse) {
     (@known, @is_theirs) = (@disk, true)
     return true
   }
 
-  (@saved, @known, @is_theirs, @disk) = (@text, @text, false, @text)
+  (@saved, @known, @is_theirs, @existed, @disk) = (@text, @text, false, true, @text)
   false
 }
 
 test "saves agree with a plain model, whatever someone else does between them" (
+  are_there: [Bool; 2],
   actions: List<Action>,
 ) {
-  var app = open_app()
   var model: List<ModelFile> = [
     ModelFile { name: "tuesday.txt", text: "", saved: "" },
     ModelFile { name: "runners.txt", text: "Example:", saved: "Example:" },
   ]
 
+  for index, edit file in model {
+    if not are_there[index] { continue }
+    put_file(file.name, "true")
+    (file.text, file.saved, file.known, file.disk) = ("true", "true", "true", "true")
+    file.existed = true
+  }
+
+  var app = open_app()
   for action in actions {
     match action {
       :write(which, text) => {
@@ -159,8 +168,14 @@ test "saves agree with a plain model, whatever someone else does between them" (
       }
       :save(on_conflict) => {
         message = app.save(on_conflict)
+        is_idle =
+          model.all(file => file.text == file.saved and (file.disk is not none or not file.existed))
+        expect (message == "There are no changes to save.") == is_idle
         for edit file in model {
           expect message.contains("changed {file.name}") == file.save(on_conflict)
+
+          // Whatever it says, a save never leaves us without a file that we've had.
+          expect not file.existed or file_text(file.name) is not none
         }
       }
       :they_write(which, text) => {
