@@ -5,8 +5,6 @@
   another, and it counts unfolded steps, as if the watch had no repeat step of its own.
 - **Should a workout that overflows be exported?** It isn't, since a watch couldn't follow it.
 - **Which watch is the export for?** None is named, so it's a numbered list in plain text.
-- **Should Ctrl-S bring back a file that was removed?** Only if the text has been changed. Otherwise
-  it says that there are no changes to save, and quitting doesn't ask.
 - **Should a mistake in the runners stop an export?** It doesn't. A pace that can't be read is `?`,
   and if the chosen runner's name is broken, the export is for the first runner.
 - **Should a rescue have a second place to go?** If unsaved/ can't be written, the text is printed,
@@ -64,7 +62,9 @@
   week1-tuesday.txt.
 - If a file has changed since it was opened or last saved, Ctrl-S and "save and quit" are refused,
   however often they're pressed. A warning stays on the top line, and in any dialog, while that text
-  has unsaved changes. A file that has appeared counts as changed, and one that has been removed is
-  just written again, if the text has been changed.
+  has unsaved changes. A file that has appeared counts as changed.
 - Ctrl-O is refused if the file has changed again since the last refusal, even back to what it first
   held. With no warning, or in a dialog, it does nothing.
+- A file that was there when it was opened or last saved, and is now missing, is written again by
+  any save, even if its text is unchanged. If that fails, "save and quit" doesn't quit. A file that
+  never existed is only written once its text has changed. Quitting only asks about changed text.

@@ -67,7 +67,7 @@ Until that exists, there's one called Example. Each has a line:
 |-|-|
 | Tab, Shift-Tab | Chooses the next or the previous runner |
 | Ctrl-R | Switches between editing the workout and the runners |
-| Ctrl-S | Saves both, but never over someone else's change. That's refused, with a warning |
+| Ctrl-S | Saves both, but never over someone else's change. That's refused, with a warning. It also brings back a file that was removed |
 | Ctrl-O | While that warning shows, saves both, and overwrites each file that it names |
 | Ctrl-E | Exports for the chosen runner, to a file such as exports/tuesday-Ann.steps |
 | Ctrl-Z, Ctrl-Y | Undoes and redoes |
@@ -129,7 +129,9 @@ steps. A longer one has no totals, and always overflows.
 - Only a request to overwrite passes that check with other bytes, and only with those that a refused
   save last found, while their warning is due. That only Ctrl-O makes the request, showing the
   warning, and which bytes reach which file, are only tested.
-- "Save and quit" only quits if nothing is left unsaved.
+- A file that was there when it was opened or last saved is only passed over once it's been found on
+  the disk. Any other is only written once its text has changed.
+- "Save and quit" only quits if nothing is left unsaved, and neither save failed.
 - If the editor is interrupted or can't use the terminal, it runs a rescue. That writes each text
   with unsaved changes to a new file, or else prints it. That a signal leads there, with the latest
   text, is only tested.

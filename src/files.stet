@@ -13,6 +13,9 @@ pub data Places { workout: Place, runners: Place }
 // What a save does with someone else's change that the user has been warned of.
 pub type OnConflict = refuse | overwrite
 
+// How one file's save went.
+type Outcome = not_needed | saved | not_saved(Text)
+
 // What the file holds now.
 data ChangedOnDisk { contents: List<u8> }
 
@@ -28,61 +31,69 @@ pub fn open(place: Place, starter: Str = "") -> Document {
   Document.new(text)
 }
 
-// Saves whatever has been changed, and tells the user how that went.
-pub fn save_all(places: Places, edit app: App, on_conflict: OnConflict) {
-  if not app.has_unsaved_changes() {
-    app.notice = :done("There are no changes to save.")
-    return
+// Saves whatever has been changed or removed, and tells the user how that went. Returns false if
+// either file couldn't be saved.
+pub fn save_all(places: Places, edit app: App, on_conflict: OnConflict) -> Bool {
+  workout = save(places.workout, edit app.workout, on_conflict)
+  runners = save(places.runners, edit app.runners, on_conflict)
+  app.notice = match (workout, runners) {
+    (:not_saved(first), :not_saved(second)) => :failed("{first} {second}")
+    (:not_saved(problem), _) | (_, :not_saved(problem)) => :failed(problem)
+    (:not_needed, :not_needed) => :done("There are no changes to save.")
+    else => :done("Saved.")
   }
 
-  problems = [
-    save(places.workout, edit app.workout, on_conflict),
-    save(places.runners, edit app.runners, on_conflict),
-  ].filter_map(problem => problem)
-  app.notice = if problems.is_empty() { :done("Saved.") } else { :failed(problems.join(" ")) }
+  app.notice is some(:done(_))
 }
 
-// Returns why it wasn't saved, if it wasn't.
-fn save(place: Place, edit document: Document, on_conflict: OnConflict) -> Text? {
+fn save(place: Place, edit document: Document, on_conflict: OnConflict) -> Outcome {
   // Saving never changes what was typed. That only counts as saved once it has been written.
   claim identical(document.editor, old document.editor)
-  claim if result is none {
-    not document.is_modified()
+  claim if result is not :not_saved(_) { not document.is_modified() }
+  claim if result is :saved {
+    io.update returned _ and document.had_file and document.conflict is none
   } else {
     document.clean == old document.clean and document.had_file == old document.had_file
   }
 
-  claim if result is none and (old document).is_modified() {
-    io.update returned _ and document.had_file and document.conflict is none
-  }
-
   // Someone else's change only counts as seen along with a warning.
-  claim if result is not none and document.conflict != old document.conflict {
+  claim if result is not :saved and document.conflict != old document.conflict {
     document.has_warning()
   }
 
   // It writes in no other way, so nothing gets past the check in `replacement`.
-  claim never uses files except [io.update]
+  claim never uses files except [io.stat, io.update]
   claim before replacement(_, checked, asked) {
     identical(checked, old document) and asked == on_conflict
   }
 
-  claim if result is none and (old document).is_modified() { last replacement returned _ }
+  claim if result is :saved { last replacement returned _ }
 
-  if not document.is_modified() { return none }
+  // A file that we've had is never skipped while it's missing, and no other is made unasked.
+  claim if result is :not_needed and document.had_file {
+    io.stat returned some(_) or replacement failed _
+  }
 
-  io.update(place.path, found => replacement(found, document, on_conflict)) catch e {
+  claim if not (old document).is_modified() and not old document.had_file { io.update never called }
+
+  {
+    is_due = document.is_modified() or document.had_file and io.stat(place.path) is none
+    if not is_due { return :not_needed }
+    io.update(place.path, found => replacement(found, document, on_conflict))
+  } catch e {
     match e {
-      io.Error(problem) => return "Not saved: {problem}."
+      io.Error(problem) => return :not_saved("Not saved: {problem}.")
+      // Someone else has just put the missing file back, and we have no changes to set against it.
+      ChangedOnDisk(_) if not document.is_modified() => return :not_needed
       ChangedOnDisk(changed) => {
         document.conflict = changed.contents
-        return "Not saved: something else changed {place.name}."
+        return :not_saved("Not saved: something else changed {place.name}.")
       }
     }
   }
 
   (document.clean, document.had_file, document.conflict) = (document.text(), true, none)
-  none
+  :saved
 }
 
 // Returns what to write over the file's contents. `found` is none if there's no file.

@@ -21,7 +21,7 @@ fn Document.add(edit self, text: Str) { @editor.set_text(@text() + text, "") }
 
 // Saves, and returns what the user is told.
 fn App.save(edit self, on_conflict: OnConflict = :refuse) -> Text {
-  save_all(sample_places(), edit self, on_conflict)
+  _ = save_all(sample_places(), edit self, on_conflict)
   @told()
 }
 

@@ -61,7 +61,9 @@ fn open(places: Places, limit: StepLimit) -> App {
 
 fn carry_out(request: view.Request, places: Places, edit app: App) {
   claim if ui.quit called {
-    not app.workout.is_modified() and not app.runners.is_modified()
+    not app.workout.is_modified()
+      and not app.runners.is_modified()
+      and not (files.save returned :not_saved(_))
   }
 
   // No other request can overwrite someone else's change.
@@ -70,13 +72,10 @@ fn carry_out(request: view.Request, places: Places, edit app: App) {
   }
 
   match request {
-    :save => files.save_all(places, edit app, :refuse)
-    :overwrite => files.save_all(places, edit app, :overwrite)
+    :save => _ = files.save_all(places, edit app, :refuse)
+    :overwrite => _ = files.save_all(places, edit app, :overwrite)
     :export => files.export(places, edit app)
-    :save_and_quit => {
-      files.save_all(places, edit app, :refuse)
-      if not app.has_unsaved_changes() { ui.quit() }
-    }
+    :save_and_quit => if files.save_all(places, edit app, :refuse) { ui.quit() }
   }
 }
 

@@ -1,8 +1,9 @@
 // These tests run the real main on a simulated machine with a terminal.
+import sim
 import extra/tui
 import server/scenarios {
-  HostProcess, becomes_true, read_file, remove_file, run_command, set_disk_fault, start_command,
-  wait, write_file,
+  HostProcess, becomes_true, main_host, read_file, remove_file, run_command, set_disk_fault,
+  start_command, wait, write_file,
 }
 import ./samples { roster_text }
 
@@ -89,6 +90,24 @@ test "but it doesn't make one that never existed" with scenarios {
   })
 }
 
+test "nor does it replace one that someone else puts back as the save begins" with scenarios {
+  with_files(() => {
+    editor = start("tuesday.txt")
+    remove_file("tuesday.txt")
+
+    // The save looks for the file in its first operation, and is far from its rename by the fifth.
+    _ = sim.pause_at_file_operation(
+      each(1..=5),
+      1m,
+      () => press(editor, ctrl_s, "There are no changes to save."),
+      _ => write_file("tuesday.txt", "theirs"),
+    )
+
+    tap(editor, "#{ctrl_o}")
+    expect read_file("tuesday.txt") == "theirs"
+  })
+}
+
 test "quitting doesn't ask about a file that was removed" with scenarios {
   with_files(() => {
     editor = start("tuesday.txt")
@@ -161,6 +180,18 @@ test "nor does one that's refused, even if the other file is saved" with scenari
     press(editor, ctrl_s, "something else changed runners.txt")
     expect editor.wait_for_exit(1s) is none
     expect read_file("tuesday.txt") == "1 km easy, 1 s rest" and read_file("runners.txt") == "Cy:"
+  })
+}
+
+test "nor does one that can't bring back a removed file" with scenarios {
+  with_files(() => {
+    write_file("tuesday.txt", "#".repeat(2000))
+    editor = start("tuesday.txt")
+    remove_file("tuesday.txt")
+    main_host().edit_disk(disk => { disk.max_file_size = 1000 })
+    press(editor, "{ctrl_r} #slower{ctrl_q}", "Save your changes?")
+    press(editor, ctrl_s, "Not saved")
+    expect editor.wait_for_exit(1s) is none and read_file("runners.txt") == "{roster_text} #slower"
   })
 }
 
