@@ -1,14 +1,11 @@
 # Notes
 
 ## Open questions
-- **What is the watch's step limit?** SPEC.md gives no number. It's 50 unless `--limit` sets
-  another, and it counts unfolded steps, as if the watch had no repeat step of its own.
-- **Should a workout that overflows be exported?** It isn't, since a watch couldn't follow it.
-- **Which watch is the export for?** None is named, so it's a numbered list in plain text.
-- **Should a mistake in the runners stop an export?** It doesn't. A pace that can't be read is `?`,
-  and if the chosen runner's name is broken, the export is for the first runner.
-- **Should a rescue have a second place to go?** If unsaved/ can't be written, the text is printed,
-  and so it's lost if the terminal has closed.
+- **Should Ctrl-S make a removed folder again?** It doesn't, since the editor may only touch the
+  file that it was given. It says "Not saved", and works once the folder is back. If the text is
+  unchanged, quitting doesn't ask.
+- **Should week1/./tuesday.txt count as being in week1?** Its innermost folder is `.`, so it's
+  exported as plain tuesday, and week2/./tuesday.txt would replace that, despite rule 10.
 
 ## Rules that must always hold
 1. The total time and distance are exactly the sums of the steps, in whole seconds and meters.
@@ -45,6 +42,7 @@
 - A ladder that's written as a range has to land on its last length, within 10,000 rungs.
 - A mistake is underlined, and only loses its own part of the line. The rest is still drawn and
   added up. A bracket that's still open is read as if it closed at the end of the line.
+- The watch's limit counts unfolded steps, and is 50 by default.
 - Only the first 10,001 steps are unfolded, so `--limit` goes up to 10,000.
 - The caret lights a whole repeat from its count, a bracket, a gap or a unit that rungs share. From
   a ladder's rung, it lights the steps that take that length.
@@ -53,7 +51,9 @@
   under 76 columns wide, the list of steps is left out, and under 13 rows, so is the strip.
 - A pace needs its unit, and is under an hour. Runners' names differ by more than their capitals,
   and have no slash. The first runner is chosen at the start, and while the chosen name is missing.
-- A missing pace doesn't stop an export, since a watch only needs the written lengths.
+- A missing pace doesn't stop an export, since a watch only needs the written lengths. Nor does a
+  mistake in the runners. If the chosen runner's name is broken, the export is for the first runner.
+- An export is a numbered list in plain text, and isn't for any one make of watch.
 - An export is of the text on the screen, saved or not, and replaces that runner's last export of a
   workout with the same file name and innermost folder. One that's refused leaves the last one as it
   was.
@@ -68,3 +68,4 @@
 - A file that was there when it was opened or last saved, and is now missing, is written again by
   any save, even if its text is unchanged. If that fails, "save and quit" doesn't quit. A file that
   never existed is only written once its text has changed. Quitting only asks about changed text.
+- A rescue that can't be written to unsaved/ is printed, so it's lost if the terminal has closed.

@@ -77,8 +77,8 @@ Until that exists, there's one called Example. Each has a line:
 
 If the workout's path names a folder, that goes into the export. So week2/tuesday.txt is exported to
 exports/week2-tuesday-Ann.steps, which begins `week2/tuesday, for Ann`. Only the innermost folder
-counts, as it's written on the command line, and not if it's `.` or `..`. So spring/week2/tuesday.txt
-and fall/week2/tuesday.txt share an export.
+counts, as it's written on the command line, and not if it's `.` or `..`. So 2026/week2/tuesday.txt
+and 2027/week2/tuesday.txt share an export.
 
 If the terminal closes, or SIGTERM, SIGINT or SIGQUIT stops the editor, unsaved changes go to a new
 file in unsaved/. After `kill -9` or a power cut, they're lost.
@@ -126,9 +126,9 @@ steps. A longer one has no totals, and always overflows.
   changes it. Opening a file is only tested.
 - Changes only count as saved after a write, and a check of the file. For a plain save, or "save and
   quit", it has to be missing, or hold the very bytes that were opened or last saved.
-- Only a request to overwrite passes that check with other bytes, and only with those that a refused
-  save last found, while their warning is due. That only Ctrl-O makes the request, showing the
-  warning, and which bytes reach which file, are only tested.
+- Only a request to overwrite passes that check with other bytes, and only with those that a warning
+  is due for. That they're what the last refused save found is only tested. So are showing the
+  warning, that only Ctrl-O makes the request, and which bytes reach which file.
 - A file that was there when it was opened or last saved is only passed over once it's been found on
   the disk. Any other is only written once its text has changed.
 - "Save and quit" only quits if nothing is left unsaved, and neither save failed.

@@ -519,6 +519,15 @@ test "400-800-1k is shown as a mistake, is left out of the totals, and isn't exp
   })
 }
 
+test "a mistake in the runners doesn't stop an export" with scenarios {
+  with_files(() => {
+    write_file("runners.txt", "Ann: easy 5:40\noops")
+    editor = start("tuesday.txt")
+    press(editor, ctrl_e, "Exported 1 step to exports/tuesday-Ann.steps")
+    expect_export("tuesday", "tuesday", "1,000 m ?")
+  })
+}
+
 test "an export that's refused or fails says so" with scenarios {
   with_files(() => {
     write_file("exports", "a file is in the way")

@@ -206,7 +206,7 @@ type RungNumber = Int where 0 <= it < 8
 type RungUnit = Int where 0 <= it < 6
 type Rungs = List<(RungNumber, RungUnit?)> where it.size <= 4
 
-test "a ladder is read as its rungs are alone, unless one takes a large unit from a tenth its size" (
+test "a ladder is read as its rungs are alone, unless one breaks the rule of ten times" (
   earlier: Rungs,
   last: (RungNumber, RungUnit),
 ) {
