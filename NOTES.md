@@ -1,27 +1,27 @@
 # Notes
 
 ## Open questions
-- **Should Ctrl-S make a removed folder again?** It doesn't, since the editor may only touch the
-  file that it was given. It says "Not saved", and works once the folder is back. If the text is
-  unchanged, quitting doesn't ask.
-- **Should week1/./tuesday.txt count as being in week1?** Its innermost folder is `.`, so it's
-  exported as plain tuesday, and week2/./tuesday.txt would replace that, despite rule 10.
+None.
 
 ## Rules that must always hold
 1. The total time and distance are exactly the sums of the steps, in whole seconds and meters.
-2. A length that I wrote is never changed. The other one comes from the chosen runner's pace, and
-   is marked as an estimate, as is any total that includes it.
+2. A length that I wrote is never changed. Unless I wrote both, the other one comes from the step's
+   target, or else the chosen runner's pace. It's marked as an estimate, as is any total with it.
 3. Repeats and ladders unfold in the order that I wrote them, and a recovery marked `between` comes
    after every round but the last.
 4. A workout that's too long for the watch is flagged at the first step that doesn't fit, and one
    that fits is never flagged.
-5. An export is the whole workout. Nothing is exported while it has a mistake or overflows.
+5. An export is the whole workout. Nothing is exported while it has a mistake or overflows, or has a
+   race pace for a runner with no results.
 6. The steps that light up are the ones that the words at the caret produced.
 7. What I typed isn't thrown away unless I say so.
 8. Someone else's change is only overwritten when I press Ctrl-O after being warned of it.
 9. A length that the rules on shared units or commas refuse is shown as a mistake, and never reaches
    an export.
-10. One week's export never replaces that of a week whose folder has another name.
+10. One week's export never replaces that of a week whose innermost folder, as it's written, has
+    another name. In week1/./tuesday.txt, that folder is `.`.
+11. A step with a target is never estimated or exported at any other pace, or without its target.
+12. A race pace comes only from the chosen runner's results, and is marked whenever it's predicted.
 
 ## Other rules
 - `m` is always meters, and never minutes. Capitals don't matter.
@@ -42,6 +42,13 @@
 - A ladder that's written as a range has to land on its last length, within 10,000 rungs.
 - A mistake is underlined, and only loses its own part of the line. The rest is still drawn and
   added up. A bracket that's still open is read as if it closed at the end of the line.
+- A step or repeat is left out if its target is wrong or out of place, as it is after `between`, a
+  closing bracket or a stray word. So is a result with anything after it but a comma, since
+  `half in 1 h 35 min` mustn't count as an hour.
+- A race in miles is rounded to the meter first, so `mile`, `1 mi` and `1609 m` are the same race.
+- A result that's left out doesn't make a later one at its distance a second one.
+- The limits of 1:30/km and 20:00/km are allowed, and are compared with the unrounded pace. They
+  don't apply to a predicted pace, or to a runner's pace for an effort.
 - The watch's limit counts unfolded steps, and is 50 by default.
 - Only the first 10,001 steps are unfolded, so `--limit` goes up to 10,000.
 - The caret lights a whole repeat from its count, a bracket, a gap or a unit that rungs share. From
@@ -49,11 +56,13 @@
 - A round such as 2/4 is that of the innermost repeat.
 - With more steps than columns, a bar stands for several steps, and shows the hardest. On a screen
   under 76 columns wide, the list of steps is left out, and under 13 rows, so is the strip.
+- The list of steps is ten columns wider while any step has a target.
 - A pace needs its unit, and is under an hour. Runners' names differ by more than their capitals,
   and have no slash. The first runner is chosen at the start, and while the chosen name is missing.
 - A missing pace doesn't stop an export, since a watch only needs the written lengths. Nor does a
   mistake in the runners. If the chosen runner's name is broken, the export is for the first runner.
 - An export is a numbered list in plain text, and isn't for any one make of watch.
+- In an export's Target column, a tab that I typed becomes a space.
 - An export is of the text on the screen, saved or not, and replaces that runner's last export of a
   workout with the same file name and innermost folder. One that's refused leaves the last one as it
   was.
@@ -68,4 +77,5 @@
 - A file that was there when it was opened or last saved, and is now missing, is written again by
   any save, even if its text is unchanged. If that fails, "save and quit" doesn't quit. A file that
   never existed is only written once its text has changed. Quitting only asks about changed text.
+- A removed folder isn't made again. A save says "Not saved", and works once the folder is back.
 - A rescue that can't be written to unsaved/ is printed, so it's lost if the terminal has closed.
