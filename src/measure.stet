@@ -22,6 +22,9 @@ pub type PaceSeconds = Int where 1 <= it < 3600
 // A pace keeps the unit that it was written in, so that an estimate is rounded only once.
 pub data Pace { seconds: PaceSeconds, per: PaceUnit }
 
+// A distance and the time that it takes. Unlike a Pace, it can hold a race's pace unrounded.
+pub data Speed { meters: Amount, seconds: Amount }
+
 // A number of seconds or meters, and how far it can be trusted. It's `unknown` if it needs a pace
 // that the runner doesn't have.
 pub type Figure = exact(Size) | estimated(Size) | unknown
@@ -31,18 +34,25 @@ pub fn Effort.from_word(word: Str) -> Effort? {
   if word == "jog" { :easy } else { Effort.from_name(word) }
 }
 
-pub fn Pace.seconds_for(self, meters: Amount) -> Size {
-  // It's within half a second of the true time.
-  claim 2 * (result * @per.millimeters - meters * 1000 * @seconds).abs() <= @per.millimeters
+// A mile isn't a whole number of meters, but a thousand miles are.
+pub fn Pace.speed(self) -> Speed {
+  claim result.seconds * @per.millimeters == result.meters * 1000 * @seconds
 
-  nearest(meters * 1000 * @seconds, @per.millimeters)
+  Speed { meters: @per.millimeters, seconds: 1000 * @seconds }
 }
 
-pub fn Pace.meters_in(self, seconds: Amount) -> Size {
-  // It's within half a meter of the true distance.
-  claim 2 * (result * 1000 * @seconds - seconds * @per.millimeters).abs() <= 1000 * @seconds
+pub fn Speed.seconds_for(self, meters: Amount) -> Size {
+  // It's within half a second of the true time.
+  claim 2 * (result * @meters - meters * @seconds).abs() <= @meters
 
-  nearest(seconds * @per.millimeters, 1000 * @seconds)
+  nearest(meters * @seconds, @meters)
+}
+
+pub fn Speed.meters_in(self, seconds: Amount) -> Size {
+  // It's within half a meter of the true distance.
+  claim 2 * (result * @seconds - seconds * @meters).abs() <= @seconds
+
+  nearest(seconds * @meters, @seconds)
 }
 
 pub fn Pace.text(self) -> Text { "{clock_text(@seconds)}/{@per.name}" }

@@ -1,5 +1,5 @@
-const four_per_km = Pace { seconds: 240, per: :km }
-const eight_per_mile = Pace { seconds: 480, per: :mi }
+const four_per_km = Pace { seconds: 240, per: :km }.speed()
+const eight_per_mile = Pace { seconds: 480, per: :mi }.speed()
 
 test "a distance becomes the nearest second" {
   expect four_per_km.seconds_for(800) == 192
@@ -15,13 +15,18 @@ test "a time becomes the nearest meter" {
 }
 
 test "a half is rounded up" {
-  expect Pace { seconds: 250, per: :km }.seconds_for(10) == 3
-  expect Pace { seconds: 400, per: :km }.meters_in(1) == 3
+  expect Pace { seconds: 250, per: :km }.speed().seconds_for(10) == 3
+  expect Pace { seconds: 400, per: :km }.speed().meters_in(1) == 3
+}
+
+test "a speed isn't rounded to a pace first" {
+  half = Speed { meters: 21_098, seconds: 5580 }
+  expect half.seconds_for(21_098) == 5580 and half.meters_in(5580) == 21_098
 }
 
 test "the largest lengths convert at the most extreme paces" {
-  expect Pace { seconds: 3599, per: :km }.seconds_for(max_amount) == 3_598_999_996
-  expect Pace { seconds: 1, per: :mi }.meters_in(max_amount) == 1_609_343_998_391
+  expect Pace { seconds: 3599, per: :km }.speed().seconds_for(max_amount) == 3_598_999_996
+  expect Pace { seconds: 1, per: :mi }.speed().meters_in(max_amount) == 1_609_343_998_391
 }
 
 test "only an estimate is marked" {

@@ -1,5 +1,5 @@
 // A workout as one runner would run it on one watch.
-import ./measure { Effort, Figure }
+import ./measure { Effort, Figure, Speed }
 import ./runners { Runner }
 import ./shorthand { Reading }
 import ./source { Mistake }
@@ -62,23 +62,22 @@ pub fn Plan.missing_paces(self) -> List<Effort> {
 fn pace_step(step: Step, runner: Runner) -> PacedStep {
   claim result.step == step and is_paced_for(result, runner)
 
+  if step.effort == :rest and step.length.value is :seconds(seconds) {
+    return PacedStep { step, seconds: :exact(seconds), meters: :exact(0) }
+  }
+
   pace = if step.effort == :rest { none } else { runner.paces.get(step.effort) }
+  estimate(step, pace?.speed())
+}
+
+fn estimate(step: Step, speed: Speed?) -> PacedStep {
   match step.length.value {
     :meters(meters) => {
-      seconds: Figure = if pace is some(known) {
-        :estimated(known.seconds_for(meters))
-      } else {
-        :unknown
-      }
-
+      seconds = speed.map(known => Figure.estimated(known.seconds_for(meters))) else :unknown
       PacedStep { step, seconds, meters: :exact(meters) }
     }
     :seconds(seconds) => {
-      meters: Figure = match pace {
-        some(known) => :estimated(known.meters_in(seconds))
-        none => if step.effort == :rest { :exact(0) } else { :unknown }
-      }
-
+      meters = speed.map(known => Figure.estimated(known.meters_in(seconds))) else :unknown
       PacedStep { step, seconds: :exact(seconds), meters }
     }
   }
@@ -100,22 +99,31 @@ pub fn total(figures: [Figure]) -> Figure {
   if is_estimated { :estimated(sum) } else { :exact(sum) }
 }
 
-// The length that the coach wrote is exact and unchanged. The other is marked as an estimate, and
-// comes from this runner's pace for this effort. A rest covers no ground.
+// A step is run at this runner's pace for its effort. A rest covers no ground.
 spec fn is_paced_for(paced: PacedStep, runner: Runner) -> Bool {
-  is_rest = paced.step.effort == :rest
+  if paced.step.effort != :rest {
+    return is_run_at(paced, runner.paces.get(paced.step.effort)?.speed())
+  }
+
+  match paced.step.length.value {
+    :meters(_) => is_run_at(paced, none)
+    :seconds(seconds) => paced.seconds == :exact(seconds) and paced.meters == :exact(0)
+  }
+}
+
+// The length that the coach wrote is exact and unchanged. The other is marked as an estimate, and
+// comes from this speed.
+spec fn is_run_at(paced: PacedStep, speed: Speed?) -> Bool {
   match paced.step.length.value {
     :meters(meters) => paced.meters == :exact(meters)
-      and if not is_rest and runner.paces.get(paced.step.effort) is some(pace) {
-        paced.seconds is :estimated(seconds) and seconds == pace.seconds_for(meters)
+      and if speed is some(known) {
+        paced.seconds is :estimated(seconds) and seconds == known.seconds_for(meters)
       } else {
         paced.seconds is :unknown
       }
     :seconds(seconds) => paced.seconds == :exact(seconds)
-      and if is_rest {
-        paced.meters == :exact(0)
-      } else if runner.paces.get(paced.step.effort) is some(pace) {
-        paced.meters is :estimated(meters) and meters == pace.meters_in(seconds)
+      and if speed is some(known) {
+        paced.meters is :estimated(meters) and meters == known.meters_in(seconds)
       } else {
         paced.meters is :unknown
       }
