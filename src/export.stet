@@ -2,6 +2,7 @@
 import unicode
 import ./measure { Figure }
 import ./plan { PacedStep, Plan }
+import ./target { Target }
 import ./wording
 
 pub table Refusal | message: Str {
@@ -38,7 +39,10 @@ fn rows_of(plan: Plan) -> List<List<Text>> {
     and distance == plan.meters.distance_text()
     and time == plan.seconds.time_text()
 
-  var rows: List<List<Text>> = [["Step", "Effort", "Until", "Distance", "Time", "Pace", "Round"]]
+  var headings: List<Text> = ["Step", "Effort", "Until", "Distance", "Time", "Pace", "Round"]
+  if plan.has_targets() { headings.push("Target") }
+
+  var rows: List<List<Text>> = [headings]
   for index, paced in plan.steps { rows.push(step_row(plan, index + 1, paced)) }
   rows.push(["", "Total", "", plan.meters.distance_text(), plan.seconds.time_text(), "", ""])
   rows
@@ -46,12 +50,17 @@ fn rows_of(plan: Plan) -> List<List<Text>> {
 
 // The watch ends a step by the measure that was written, and never by the estimate.
 spec fn describes(row: [Text], number: Int, paced: PacedStep) -> Bool {
-  [numeral, effort, until, distance, time, _, _] = row else return false
+  [numeral, effort, until, distance, time, pace, _, ..] = row else return false
   numeral == signed_decimal(number)
     and effort == paced.step.effort.name
     and distance == paced.meters.distance_text()
     and time == paced.seconds.time_text()
     and until == if paced.step.length.value is :meters(_) { distance } else { time }
+    and if paced.step.target is some(target) {
+      row.size == 8 and row[7] == target_cell(target) and pace == paced.target_pace?.text()
+    } else {
+      row.size == 7
+    }
 }
 
 fn step_row(plan: Plan, number: Int, paced: PacedStep) -> List<Text> {
@@ -61,8 +70,8 @@ fn step_row(plan: Plan, number: Int, paced: PacedStep) -> List<Text> {
     :seconds(seconds) => Figure.exact(seconds).time_text()
   }
 
-  pace = if plan.runner.paces.get(step.effort) is some(known) { known.text() } else { "" }
-  [
+  pace = paced.target_pace?.text() else plan.runner.paces.get(step.effort)?.text() else ""
+  var row: List<Text> = [
     "{number}",
     step.effort.name,
     length,
@@ -71,4 +80,10 @@ fn step_row(plan: Plan, number: Int, paced: PacedStep) -> List<Text> {
     pace,
     wording.round(step),
   ]
+
+  if step.target is some(target) { row.push(target_cell(target)) }
+  row
 }
+
+// The table would show a tab as a broken character.
+fn target_cell(target: Target) -> Text { target.typed.replace("\t", " ") }

@@ -1,4 +1,4 @@
-import ./samples { plan_for_ann }
+import ./samples { plan_for, plan_for_ann }
 
 test "the export numbers every step, and adds them up" {
   plan = plan_for_ann("2 x (800 m hard, 2 min easy between)\n30 s rest", limit: 4)
@@ -27,4 +27,34 @@ test "a workout that a watch couldn't follow isn't exported" {
   expect sequence(plan_for_ann("51 x 1 km easy"), "") fails :overflows
   expect sequence(plan_for_ann("99999 x 1 km easy", limit: 10_000), "") fails :overflows
   expect sequence(plan_for_ann("# to do"), "") fails :is_empty
+}
+
+test "a step's target gives its pace, and is exported as it was typed" {
+  text = "1 km easy\n2 x (1 km tempo AT  4:20/Km, 2 min @\t10:00/mi between) # @ 9:00/km"
+  expect sequence(plan_for("Cy", text), "tuesday") == """
+    tuesday, for Cy
+
+    Step  Effort    Until  Distance    Time      Pace  Round  Target
+       1  easy    1,000 m   1,000 m   ~6:00   6:00/km
+       2  tempo   1,000 m   1,000 m   ~4:20   4:20/km  1/2    AT  4:20/Km
+       3  hard       2:00    ~322 m    2:00  10:00/mi  1/2    @ 10:00/mi
+       4  tempo   1,000 m   1,000 m   ~4:20   4:20/km  2/2    AT  4:20/Km
+          Total            ~3,322 m  ~16:40
+
+    ~ Estimated from the runner's pace.
+
+    """
+}
+
+test "a workout with no targets has no column for them" {
+  expect sequence(plan_for("Ann", "1 km easy"), "tuesday") == """
+    tuesday, for Ann
+
+    Step  Effort    Until  Distance   Time     Pace  Round
+       1  easy    1,000 m   1,000 m  ~5:40  5:40/km
+          Total             1,000 m  ~5:40
+
+    ~ Estimated from the runner's pace.
+
+    """
 }

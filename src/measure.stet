@@ -29,6 +29,9 @@ pub data Speed { meters: Amount, seconds: Amount }
 // that the runner doesn't have.
 pub type Figure = exact(Size) | estimated(Size) | unknown
 
+// A target's pace as it's shown, to the nearest second.
+pub data PaceFigure { seconds: Figure, per: PaceUnit }
+
 // Returns the effort that a lower-case word names.
 pub fn Effort.from_word(word: Str) -> Effort? {
   if word == "jog" { :easy } else { Effort.from_name(word) }
@@ -83,6 +86,13 @@ pub fn Figure.distance_text(self) -> Text {
   claim is_marked(result, self)
 
   @marked(meters => "{meters.with_commas()} m")
+}
+
+// Returns a pace such as "4:00/km", "~7:43/mi" or "?".
+pub fn PaceFigure.text(self) -> Text {
+  claim is_marked(result, @seconds)
+
+  @seconds.marked(seconds => "{clock_text(seconds)}/{@per.name}")
 }
 
 // An estimate always has its mark, and nothing else does.

@@ -1,5 +1,5 @@
 // A workout as one runner would run it on one watch.
-import ./measure { Effort, Figure, Speed }
+import ./measure { Effort, Figure, PaceFigure, Speed }
 import ./runners { Runner }
 import ./shorthand { Reading }
 import ./source { Mistake }
@@ -8,7 +8,7 @@ import ./workout { Item, Step, max_steps, unfold }
 // How many steps the watch holds.
 pub type StepLimit = Int where 1 <= it <= max_steps
 
-pub data PacedStep { step: Step, seconds: Figure, meters: Figure }
+pub data PacedStep { step: Step, seconds: Figure, meters: Figure, target_pace: PaceFigure? = none }
 
 pub type Plan {
   pub readonly items: List<Item>,
@@ -50,18 +50,30 @@ pub fn Plan.overflow(self) -> Size? {
   if @steps.size > @limit { @limit } else { none }
 }
 
-// Returns the efforts in the workout that the runner has no pace for.
+pub fn Plan.has_targets(self) -> Bool { @steps.any(paced => paced.step.target is not none) }
+
+// Returns the efforts whose pace the workout needs, and the runner doesn't have.
 pub fn Plan.missing_paces(self) -> List<Effort> {
   Effort.all.filter(
     effort => effort != :rest
       and not @runner.paces.has(effort)
-      and @steps.any(paced => paced.step.effort == effort)
+      and @steps.any(paced => paced.step.effort == effort and paced.step.target is none)
   )
 }
 
 fn pace_step(step: Step, runner: Runner) -> PacedStep {
   claim result.step == step and is_paced_for(result, runner)
 
+  match step.target?.goal {
+    none => pace_by_effort(step, runner)
+    some(:pace(pace)) => {
+      target_pace = PaceFigure { seconds: :exact(pace.seconds), per: pace.per }
+      PacedStep { ..estimate(step, pace.speed()), target_pace }
+    }
+  }
+}
+
+fn pace_by_effort(step: Step, runner: Runner) -> PacedStep {
   if step.effort == :rest and step.length.value is :seconds(seconds) {
     return PacedStep { step, seconds: :exact(seconds), meters: :exact(0) }
   }
@@ -99,8 +111,19 @@ pub fn total(figures: [Figure]) -> Figure {
   if is_estimated { :estimated(sum) } else { :exact(sum) }
 }
 
-// A step is run at this runner's pace for its effort. A rest covers no ground.
+// A step with a target is run at that target's pace, and shows it.
 spec fn is_paced_for(paced: PacedStep, runner: Runner) -> Bool {
+  target = paced.step.target else return paced.target_pace is none and follows_effort(paced, runner)
+  shown = paced.target_pace else return false
+  match target.goal {
+    :pace(pace) => is_run_at(paced, pace.speed())
+      and shown.seconds == :exact(pace.seconds)
+      and shown.per == pace.per
+  }
+}
+
+// Any other is run at this runner's pace for its effort. A rest covers no ground.
+spec fn follows_effort(paced: PacedStep, runner: Runner) -> Bool {
   if paced.step.effort != :rest {
     return is_run_at(paced, runner.paces.get(paced.step.effort)?.speed())
   }

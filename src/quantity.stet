@@ -1,6 +1,6 @@
-// Reads numbers with units, such as "1.5 km", "90 s" and "1:30".
-import ./measure { Amount, Length, max_amount, nearest }
-import ./source { Mistake, Span, Token }
+// Reads numbers with units, such as "1.5 km", "90 s", "1:30" and "5:40/km".
+import ./measure { Amount, Length, Pace, PaceSeconds, PaceUnit, Speed, max_amount, nearest }
+import ./source { Line, Mistake, Span, Token }
 
 pub type Dimension = distance | time
 
@@ -74,8 +74,32 @@ pub spec fn is_nearest(length: Length, dimension: Dimension, millionths: Int) ->
   }
 }
 
+// The unit has no default, since a pace per mile that's taken as per km still looks plausible.
+pub fn read_pace(edit line: Line) -> Pace {
+  not_a_pace = line.mistake("Expected a pace, as in 5:40/km or 9:05/mi.")
+  number = line.eat_number() else fail not_a_pace
+  clock = clock_seconds(number.text) else fail not_a_pace
+  seconds = PaceSeconds.of(clock) else fail not_a_pace
+  if not line.eat("/") { fail not_a_pace }
+  per = line.eat_word(PaceUnit.from_name) else fail not_a_pace
+  Pace { seconds, per }
+}
+
+// A target or a result beyond these limits is surely a slip, such as 1:35 for 1:35:00.
+pub fn check_is_runnable(speed: Speed, words: Span) {
+  claim succeeds == (90 * speed.meters <= 1000 * speed.seconds <= 20 * 60 * speed.meters)
+
+  if 1000 * speed.seconds < 90 * speed.meters {
+    fail Mistake { words, message: "This is faster than 1:30/km. Write a longer time." }
+  }
+
+  if 1000 * speed.seconds > 1200 * speed.meters {
+    fail Mistake { words, message: "This is slower than 20:00/km. Write a shorter time." }
+  }
+}
+
 // Returns the seconds in a time such as "1:30" or "1:05:00".
-pub fn clock_seconds(text: Str) -> Int? {
+fn clock_seconds(text: Str) -> Int? {
   parts = text.split(':').list()
   if not 2 <= parts.size <= 3 { return none }
 

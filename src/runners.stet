@@ -1,7 +1,7 @@
 // Reads the runners and their paces, from lines such as "Ann: easy 5:40/km, hard 4:05/km".
 import unicode
-import ./measure { Effort, Pace, PaceSeconds, PaceUnit }
-import ./quantity { clock_seconds }
+import ./measure { Effort, Pace }
+import ./quantity { read_pace }
 import ./source { Line, Mistake, Span, each_line }
 
 // A runner only needs paces for the efforts that their workouts use.
@@ -58,7 +58,7 @@ fn Roster.add_line(edit self, line: Str, offset: Size, edit name_keys: Set<Text>
 
 fn read_paces(take line: Line, edit runner: Runner, edit mistakes: List<Mistake>) {
   while not line.is_at_end() {
-    read_pace(edit line, edit runner) catch mistake {
+    read_effort_pace(edit line, edit runner) catch mistake {
       mistakes.push(mistake)
       line.skip_to_comma(in_brackets: false)
     }
@@ -67,7 +67,7 @@ fn read_paces(take line: Line, edit runner: Runner, edit mistakes: List<Mistake>
   }
 }
 
-fn read_pace(edit line: Line, edit runner: Runner) {
+fn read_effort_pace(edit line: Line, edit runner: Runner) {
   start = line.position
   effort = line.eat_word(Effort.from_word)
     else fail line.mistake("Expected walk, easy, steady, tempo, hard or sprint.")
@@ -80,14 +80,6 @@ fn read_pace(edit line: Line, edit runner: Runner) {
     fail Mistake { words, message: "This effort already has a pace." }
   }
 
-  // The unit has no default, since a pace per mile that's taken as per km still looks plausible.
-  not_a_pace = line.mistake("Expected a pace, as in 5:40/km or 9:05/mi.")
-  number = line.eat_number() else fail not_a_pace
-  clock = clock_seconds(number.text) else fail not_a_pace
-  seconds = PaceSeconds.of(clock) else fail not_a_pace
-  if not line.eat("/") { fail not_a_pace }
-  per = line.eat_word(PaceUnit.from_name) else fail not_a_pace
-
-  runner.paces[effort] = Pace { seconds, per }
+  runner.paces[effort] = read_pace(edit line)
   if not line.is_at_end() and not line.is_at(",") { fail line.mistake("Expected a comma.") }
 }

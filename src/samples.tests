@@ -9,3 +9,15 @@ pub const roster_text =
 pub fn plan_for_ann(text: Str, limit: StepLimit = 50) -> Plan {
   Plan.new(shorthand.parse(text), Roster.parse(roster_text).runners[0], limit)
 }
+
+pub const racers_text = """
+  Ann: easy 5:40/km, hard 4:05/km
+  Ben: easy 9:00/mi
+  Cy: easy 6:00/km, hard 4:30/km
+  """
+
+pub fn plan_for(name: Str, text: Str, runners: Str = racers_text) -> Plan {
+  roster = Roster.parse(runners)
+  index = roster.find(name) else panic("{name} is a runner")
+  Plan.new(shorthand.parse(text), roster.runners[index], limit: 50)
+}

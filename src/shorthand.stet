@@ -4,13 +4,15 @@
 //     list  = entry { "," entry }
 //     entry = item [ "between" [ "repeats" ] ]
 //     item  = count "x" ( "(" list ")" | item )
-//           | length effort
-//           | rungs ( "(" list ")" | effort )
-//           | effort                              (inside a ladder, for the length of each rung)
+//           | length leg
+//           | rungs ( "(" list ")" | leg )
+//           | leg                                 (inside a ladder, for the length of each rung)
+//     leg   = effort [ target ] | target
 import ./layout { is_laid_out }
 import ./lengths { read_lengths }
 import ./measure { Amount, Effort }
 import ./source { Line, Mistake, Span, Token, each_line }
+import ./target { is_at_target, read_target }
 import ./workout { Item, Leg, Repeat, Rounds, WrittenLength }
 
 pub data Reading { items: List<Item> = [], mistakes: List<Mistake> = [] }
@@ -68,6 +70,7 @@ fn Parser.entry(edit self, edit body: Body, rungs: [WrittenLength], in_brackets:
   var item = @item(rungs)
   is_between = @line.eat("between")
   if is_between { _ = @line.eat("repeats") }
+  @check_no_stray_target(in_brackets)
 
   words = @line.words_since(start)
   item.set_words(words)
@@ -87,6 +90,21 @@ fn Parser.entry(edit self, edit body: Body, rungs: [WrittenLength], in_brackets:
   )
 }
 
+// Fails if a target comes in the words after a whole item, before another item could begin.
+// Otherwise that item would be kept, and estimated without its target.
+fn Parser.check_no_stray_target(edit self, in_brackets: Bool) {
+  start = @line.position
+  while not @is_at_list_end(in_brackets) and not @line.is_at(",") and @line.eat_number() is none {
+    if is_at_target(@line) {
+      fail @line.mistake("Put a target right after an effort, as in 4 x (400 m hard @ 4:00/km)")
+    }
+
+    @line.position += 1
+  }
+
+  @line.position = start
+}
+
 // `rungs` are those of the nearest ladder around the item, and are empty if there's none.
 fn Parser.item(edit self, rungs: [WrittenLength]) -> Item {
   max_depth 200
@@ -99,7 +117,9 @@ fn Parser.item(edit self, rungs: [WrittenLength]) -> Item {
   }
 
   @line.position = start
-  if not rungs.is_empty() and @line.is_at_word() { return @leg(none, rungs, start) }
+  if not rungs.is_empty() and (@line.is_at_word() or is_at_target(@line)) {
+    return @leg(none, rungs, start)
+  }
 
   lengths = read_lengths(edit @line)
   if lengths is [length] { @leg(length, rungs, start) } else { @ladder(lengths, start) }
@@ -140,10 +160,17 @@ fn repeat_count(number: Token) -> Amount {
   fail Mistake { words: number.words, message: "Repeat this from 1 to 999,999,999 whole times." }
 }
 
-// Reads the effort of a leg whose words began at `start`.
+// Reads the effort and the target of a leg whose words began at `start`.
 fn Parser.leg(edit self, length: WrittenLength?, rungs: [WrittenLength], start: Size) -> Item {
-  effort = @line.eat_word(Effort.from_word)
-    else fail @line.mistake("Expected rest, walk, easy, steady, tempo, hard or sprint.")
+  written_effort = @line.eat_word(Effort.from_word)
+  if written_effort == :rest and is_at_target(@line) {
+    fail @line.mistake("A rest is standing still. Leave out its target, or write walk.")
+  }
+
+  target = read_target(edit @line)
+  effort = written_effort
+    else target?.goal.effort()
+    else fail @line.mistake("Expected rest, walk, easy, steady, tempo, hard, sprint or a target.")
   words = @line.words_since(start)
   is_distance = if length is some(own) {
     own.value is :meters(_)
@@ -155,7 +182,7 @@ fn Parser.leg(edit self, length: WrittenLength?, rungs: [WrittenLength], start: 
     fail Mistake { words, message: "A rest is standing still, so give it a time, or write walk." }
   }
 
-  :leg(Leg { effort, length, words })
+  :leg(Leg { effort, length, target, words })
 }
 
 fn repeat_of(take rounds: Rounds, take body: Body, words: Span) -> Repeat {

@@ -12,8 +12,9 @@ pub type Kind = number | word | symbol
 // The text is in lower case.
 pub data Token { kind: Kind, text: Text, words: Span }
 
-// The tokens of one line, and how many of them have been read.
-pub type Line { tokens: List<Token>, pub position: Size = 0 } where tokens.size > 0
+// A line that begins at `offset` in the whole text, its tokens, and how many have been read.
+pub type Line { text: Text, offset: Size, tokens: List<Token>, pub position: Size = 0 }
+  where tokens.size > 0
 
 const digits = ascii_set("0123456789")
 
@@ -56,7 +57,7 @@ pub fn Line.of(text: Str, offset: Size) -> Line? {
     tokens.push(Token { kind, text: input.text_since(start).lower_ascii(), words })
   }
 
-  if tokens.is_empty() { none } else { Line { tokens } }
+  if tokens.is_empty() { none } else { Line { text, offset, tokens } }
 }
 
 fn eat_token(edit input: scan.Scanner) -> Kind? {
@@ -122,6 +123,9 @@ pub fn Line.words_since(self, start: Size) -> Span {
 
   Span { start: @tokens[start].words.start, end: @tokens[@position - 1].words.end }
 }
+
+// Returns these words with their own capitals and spaces.
+pub fn Line.typed(self, words: Span) -> Text { @text[words.start - @offset..words.end - @offset] }
 
 // Returns a mistake at the next token, or at the last if the line has ended too soon.
 pub fn Line.mistake(self, message: Str) -> Mistake {

@@ -1,6 +1,7 @@
 // A workout as it's written, and the steps that it unfolds into.
 import ./measure { Amount, Effort, Length }
 import ./source { Span }
+import ./target { Target }
 
 // A short line can stand for billions of steps, and it's unfolded again at every key. So unfolding
 // stops at the step after this many, which is enough to tell that there were more.
@@ -10,7 +11,7 @@ pub const max_steps = 10_000
 pub type Item = leg(Leg) | repeat(Repeat)
 
 // One stretch at one effort. It only lacks a length inside a ladder, where it takes the rung's.
-pub data Leg { effort: Effort, length: WrittenLength?, words: Span }
+pub data Leg { effort: Effort, length: WrittenLength?, target: Target? = none, words: Span }
 
 pub data WrittenLength { value: Length, words: Span }
 
@@ -25,7 +26,7 @@ pub type Rounds = times(Amount) | ladder(List<WrittenLength>)
 // Which round this is, counting from 1, of the innermost repeat.
 pub data Round { number: Size, count: Size }
 
-pub data Step { effort: Effort, length: WrittenLength, round: Round?, words: Span }
+pub data Step { effort: Effort, length: WrittenLength, target: Target?, round: Round?, words: Span }
 
 // What the repeats and ladders around an item tell it.
 pub data Context { rung: WrittenLength? = none, round: Round? = none }
@@ -102,7 +103,7 @@ fn Rounds.context(self, index: Int, outer: Context) -> Context {
 
 fn Leg.step(self, context: Context) -> Step? {
   length = try (@length else context.rung)
-  Step { effort: @effort, length, round: context.round, words: @words }
+  Step { effort: @effort, length, target: @target, round: context.round, words: @words }
 }
 
 // What the shorthand means, however many steps that comes to. These definitions call none of the
@@ -122,7 +123,7 @@ pub spec fn steps_of_leg(leg: Leg, context: Context) -> [Step] {
     (none, none) => return []
   }
 
-  [Step { effort: leg.effort, length, round: context.round, words: leg.words }]
+  [Step { effort: leg.effort, length, target: leg.target, round: context.round, words: leg.words }]
 }
 
 pub spec fn round_count(repeat: Repeat) -> Int {
@@ -156,6 +157,7 @@ pub proof fn a_repeat_ends_with_its_work(repeat: Repeat, last: Leg, outer: Conte
     and step.words == last.words
     and step.effort == last.effort
     and step.length == last.length
+    and step.target == last.target
 }
 
 // Nobody skips a rung or runs one twice: a ladder with one effort has a step for each, in order.
@@ -171,6 +173,7 @@ pub proof fn a_ladder_climbs_every_rung(
   claim first_rounds(ladder, done, outer).size == done
   claim every at, step in first_rounds(ladder, done, outer) {
     step.length == rungs[at]
+      and step.target == leg.target
       and step.round is some(round)
       and round.number == at + 1
       and round.count == rungs.size
