@@ -20,6 +20,11 @@ test "a leg lights up each time that it's run" {
   expect lit("1 km easy, |1 km easy, 1 km easy") == [2]
 }
 
+test "a target's words belong to its step" {
+  expect lit("2 x (800 m hard |@ 4:00/km, 2 min easy)") == [1, 3]
+  expect lit("2 x (800 m hard, 2 min at 6:00/k|m between)") == [2]
+}
+
 test "the caret counts at either end of the words" {
   expect lit(each("|1 km easy, 1 km hard", "1 km easy|, 1 km hard")) == [1]
   expect lit("2 x (1 km easy, 1 km hard|)") == [2, 4]
@@ -69,6 +74,7 @@ type Rungs = range | shared_unit | own_units
 type Sketch =
   | leg
   | rung_leg
+  | target_leg
   | repeat(Few, Sketch, Sketch?)
   | bare_repeat(Few, Sketch)
   | ladder(Rungs, Sketch?, Sketch?)
@@ -100,6 +106,8 @@ fn Writer.item(edit self, sketch: Sketch, in_ladder: Bool, suffix: Str = "") -> 
   start = @text.size
   var steps: List<ModelStep> = match sketch {
     :rung_leg if in_ladder => @leg("hard", none)
+    :target_leg if in_ladder => @leg("@ 4:00/km", none)
+    :target_leg => @leg("{start + 1} m easy at 6:00/mi", start + 1)
     :leg | :rung_leg => @leg("{start + 1} m easy", start + 1)
     :repeat(count, work, recovery) => {
       @text.add("{count} x ( ")

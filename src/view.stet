@@ -17,6 +17,9 @@ const runner_example = "Ann: easy 5:40/km, hard 4:05/km"
 
 const step_list_width = 38
 
+// The list grows by this much for its targets' paces, such as " ~10:44/mi".
+const pace_width = 10
+
 // What the user asked for that needs files.
 pub type Request = save | overwrite | export | save_and_quit
 
@@ -168,9 +171,11 @@ fn styled(words: Span, style: Style) -> StyledRange {
 }
 
 fn step_list(plan: Plan, lit_words: Span?) {
-  ui.panel("Steps", width: :fixed(step_list_width), height: :fill, () => {
+  shows_paces = plan.has_targets()
+  width = if shows_paces { step_list_width + pace_width } else { step_list_width }
+  ui.panel("Steps", width: :fixed(width), height: :fill, () => {
     ui.scroll_list("steps", plan.steps.size, takes_focus: false, index => {
-      ui.styled_text(step_row(plan, index, lit_words), wraps: false)
+      ui.styled_text(step_row(plan, index, lit_words, shows_paces), wraps: false)
     })
 
     // The list follows the caret, but only as that moves or the list changes height, so that it can
@@ -185,7 +190,7 @@ fn step_list(plan: Plan, lit_words: Span?) {
   })
 }
 
-fn step_row(plan: Plan, index: Size, lit_words: Span?) -> List<Run> {
+fn step_row(plan: Plan, index: Size, lit_words: Span?, shows_paces: Bool) -> List<Run> {
   paced = plan.steps[index]
   is_lit = caret.produces(lit_words, paced.step)
   fits = index < plan.limit
@@ -193,13 +198,14 @@ fn step_row(plan: Plan, index: Size, lit_words: Span?) -> List<Run> {
   effort = paced.step.effort
   meters = paced.meters.distance_text().pad_start(9)
   seconds = paced.seconds.time_text().pad_start(7)
+  pace = if shows_paces { (paced.target_pace?.text() else "").pad_start(pace_width) } else { "" }
   [
     if fits { Run { text: "{number} " } } else { Run { text: "{number}!", style: styles.wrong } },
     Run {
       text: "{if is_lit { "▶" } else { " " }}{effort.name.pad_end(6)}",
       style: Style { color: styles.effort_color(effort), reverse: is_lit },
     },
-    Run { text: " {meters} {seconds}", style: Style { bold: is_lit } },
+    Run { text: " {meters} {seconds}{pace}", style: Style { bold: is_lit } },
     Run { text: " {wording.round(paced.step)}", style: styles.muted },
   ]
 }

@@ -68,6 +68,19 @@ test "the steps and totals follow the typing" {
   expect screen.shows("6 easy ~333 m 2:00 3/4") and screen.shows("7 hard 800 m ~3:12 4/4")
 }
 
+test "on 80 columns, the list has room for a target's pace beside all the rest" {
+  screen = editing("12 x (10 km steady @ 10:44/mi, 2 min easy)")
+  expect screen.shows("1 steady 10,000 m ~1:06:42 10:44/mi 1/12")
+  expect screen.shows("2 easy ~333 m 2:00 1/12")
+}
+
+test "the list only takes that room from the text while there's a target" {
+  var screen = editing("1 km easy")
+  expect screen.frame.text().contains("│1 km easy{" ".repeat(31)}│")
+  screen.press(" @ 5:00/km")
+  expect screen.frame.text().contains("│1 km easy @ 5:00/km{" ".repeat(11)}│")
+}
+
 test "Tab and Shift-Tab choose the runner" {
   var screen = editing("1 mi hard, 1 km tempo")
   screen.press("\t")
