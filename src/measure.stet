@@ -58,6 +58,14 @@ pub fn Speed.meters_in(self, seconds: Amount) -> Size {
   nearest(seconds * @meters, @seconds)
 }
 
+// Returns the seconds that a km or a mile takes.
+pub fn Speed.seconds_per(self, unit: PaceUnit) -> Size {
+  // It's within half a second of the true pace.
+  claim 2 * (result * 1000 * @meters - unit.millimeters * @seconds).abs() <= 1000 * @meters
+
+  nearest(unit.millimeters * @seconds, 1000 * @meters)
+}
+
 pub fn Pace.text(self) -> Text { "{clock_text(@seconds)}/{@per.name}" }
 
 // Divides, and rounds a half up.

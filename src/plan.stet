@@ -1,5 +1,5 @@
 // A workout as one runner would run it on one watch.
-import ./measure { Effort, Figure, PaceFigure, Speed }
+import ./measure { Amount, Effort, Figure, PaceFigure, PaceUnit, Speed }
 import ./runners { Runner }
 import ./shorthand { Reading }
 import ./source { Mistake }
@@ -70,7 +70,14 @@ fn pace_step(step: Step, runner: Runner) -> PacedStep {
       target_pace = PaceFigure { seconds: :exact(pace.seconds), per: pace.per }
       PacedStep { ..estimate(step, pace.speed()), target_pace }
     }
+    some(:time(seconds)) => pace_by_time(step, seconds, runner.pace_unit())
   }
+}
+
+fn pace_by_time(step: Step, seconds: Amount, per: PaceUnit) -> PacedStep {
+  :meters(meters) = step.length.value else panic("a step with a time to meet has a distance")
+  target_pace = PaceFigure { seconds: :exact(Speed { meters, seconds }.seconds_per(per)), per }
+  PacedStep { step, seconds: :exact(seconds), meters: :exact(meters), target_pace }
 }
 
 fn pace_by_effort(step: Step, runner: Runner) -> PacedStep {
@@ -119,6 +126,11 @@ spec fn is_paced_for(paced: PacedStep, runner: Runner) -> Bool {
     :pace(pace) => is_run_at(paced, pace.speed())
       and shown.seconds == :exact(pace.seconds)
       and shown.per == pace.per
+    :time(seconds) => paced.step.length.value is :meters(meters)
+      and paced.meters == :exact(meters)
+      and paced.seconds == :exact(seconds)
+      and shown.seconds == :exact(Speed { meters, seconds }.seconds_per(shown.per))
+      and shown.per == runner.pace_unit()
   }
 }
 

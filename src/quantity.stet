@@ -85,6 +85,16 @@ pub fn read_pace(edit line: Line) -> Pace {
   Pace { seconds, per }
 }
 
+// Reads the time that follows "in".
+pub fn read_time(edit line: Line) -> Amount {
+  not_a_time = line.mistake("Expected a time, such as 90 s, 1:30 or 1:33:00.")
+  number = line.eat_number() else fail not_a_time
+  unit = line.eat_word(unit_named)
+  if unit is none and not number.text.has(':') { fail not_a_time }
+  :seconds(seconds) = Quantity.of(number, unit).length() else fail not_a_time
+  seconds
+}
+
 // A target or a result beyond these limits is surely a slip, such as 1:35 for 1:35:00.
 pub fn check_is_runnable(speed: Speed, words: Span) {
   claim succeeds == (90 * speed.meters <= 1000 * speed.seconds <= 20 * 60 * speed.meters)

@@ -1,6 +1,6 @@
 // Reads the runners and their paces, from lines such as "Ann: easy 5:40/km, hard 4:05/km".
 import unicode
-import ./measure { Effort, Pace }
+import ./measure { Effort, Pace, PaceUnit }
 import ./quantity { read_pace }
 import ./source { Line, Mistake, Span, each_line }
 
@@ -8,6 +8,9 @@ import ./source { Line, Mistake, Span, each_line }
 pub data Runner { name: Text, paces: Map<Effort, Pace> = Map() }
 
 pub data Roster { runners: List<Runner> = [], mistakes: List<Mistake> = [] }
+
+// The unit for a pace that wasn't written, which is that of the runner's first.
+pub fn Runner.pace_unit(self) -> PaceUnit { @paces.values().first()?.per else :km }
 
 pub fn Roster.parse(text: Str) -> Roster {
   var roster = Roster {}, name_keys = Set<Text>()

@@ -167,7 +167,7 @@ fn Parser.leg(edit self, length: WrittenLength?, rungs: [WrittenLength], start: 
     fail @line.mistake("A rest is standing still. Leave out its target, or write walk.")
   }
 
-  target = read_target(edit @line)
+  target = read_target(edit @line, length?.value)
   effort = written_effort
     else target?.goal.effort()
     else fail @line.mistake("Expected rest, walk, easy, steady, tempo, hard, sprint or a target.")

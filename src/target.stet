@@ -1,31 +1,58 @@
 // Reads a step's target.
 //
-//     target = ( "@" | "at" ) pace
-import ./measure { Effort, Pace }
-import ./quantity { check_is_runnable, read_pace }
+//     target = ( "@" | "at" ) pace | "in" time
+import ./measure { Amount, Effort, Length, Pace, Speed }
+import ./quantity { check_is_runnable, read_pace, read_time }
 import ./source { Line, Mistake }
 
-pub type Goal = pace(Pace)
+// A `time` is in seconds, and is only on a step that has its own distance.
+pub type Goal = pace(Pace) | time(Amount)
 
 // Every step that a repeat unfolds into shares the one copy of what was typed.
 pub data Target { goal: Goal, typed: Frozen<Text> }
 
 // The effort of a step that's written with only a target.
-pub table Goal.effort(self) -> Effort { :pace(_) => :hard }
+pub fn Goal.effort(self) -> Effort {
+  match self {
+    :pace(_) | :time(_) => :hard
+  }
+}
 
-pub fn is_at_target(line: Line) -> Bool { line.is_at("@") or line.is_at("at") }
+pub fn is_at_target(line: Line) -> Bool { line.is_at("@") or line.is_at("at") or line.is_at("in") }
 
-// Returns none if no target begins here.
-pub fn read_target(edit line: Line) -> Target? {
+// Returns none if no target begins here. `length` is none for a step that takes a rung.
+pub fn read_target(edit line: Line, length: Length?) -> Target? {
+  if not is_at_target(line) { return none }
+
   start = line.position
-  if not line.eat("@") and not line.eat("at") { return none }
+  goal = if line.is_at("in") {
+    read_time_goal(edit line, length)
+  } else {
+    read_pace_goal(edit line)
+  }
 
-  pace = read_pace(edit line)
-  words = line.words_since(start)
-  check_is_runnable(pace.speed(), words)
   if is_at_target(line) {
     fail line.mistake("A step has one target. Write just one of these.")
   }
 
-  Target { goal: :pace(pace), typed: Frozen.of(line.typed(words)) }
+  Target { goal, typed: Frozen.of(line.typed(line.words_since(start))) }
+}
+
+fn read_time_goal(edit line: Line, length: Length?) -> Goal {
+  some(:meters(meters)) = length
+    else fail line.mistake("Write a pace, as in @ 4:00/km, or one distance, as in 400 m in 90 s.")
+
+  start = line.position
+  _ = line.eat("in")
+  seconds = read_time(edit line)
+  check_is_runnable(Speed { meters, seconds }, line.words_since(start))
+  :time(seconds)
+}
+
+fn read_pace_goal(edit line: Line) -> Goal {
+  start = line.position
+  _ = line.eat("@") or line.eat("at")
+  pace = read_pace(edit line)
+  check_is_runnable(pace.speed(), line.words_since(start))
+  :pace(pace)
 }

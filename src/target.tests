@@ -83,3 +83,55 @@ test "a written pace is from 1:30/km to 20:00/km, in either unit" {
   expect_left_out("1 km @ {each("1:29/km", "2:24/mi")}", "faster than 1:30/km")
   expect_left_out("1 km @ {each("20:01/km", "32:12/mi")}", "slower than 20:00/km")
 }
+
+test "a step with a time to meet has no estimate" {
+  expect_plan(
+    "Cy",
+    "1 km tempo at 4:20/km, 10 min @ 7:00/mi, 400 m in 90 s",
+    [
+      "tempo 1,000 m ~4:20 at 4:20/km",
+      "hard ~2,299 m 10:00 at 7:00/mi",
+      "hard 400 m 1:30 at 3:45/km",
+    ],
+    "~15:50, ~3,699 m",
+  )
+
+  (name, pace) = each(("Ann", "3:45/km"), ("Ben", "6:02/mi"), ("Cy", "3:45/km"))
+  steps = List.filled(8, "hard 400 m 1:30 at {pace}")
+  expect_plan(name, "8 x 400 m in {each("1:30", "90 s", "1.5 min")}", steps, "12:00, 3,200 m")
+}
+
+test "its pace is in the unit of the runner's first, or else in km" {
+  (paces, shown) = each(
+    ("hard 6:00/mi, easy 6:00/km", "6:02/mi"),
+    ("hard 4:00/km, easy 9:00/mi", "3:45/km"),
+    ("", "3:45/km"),
+  )
+
+  expect outline(plan_for("Di", "400 m in 90 s", "Di: {paces}")) == ["hard 400 m 1:30 at {shown}"]
+}
+
+test "a ladder's recovery can have a time, if it has its own distance" {
+  expect outline(plan_for("Ann", "1-2 km (hard, 200 m easy in 1:10 between)"))[1]
+    == "easy 200 m 1:10 at 5:50/km"
+}
+
+test "a time can't be on a step that's timed or takes a rung" {
+  expect_left_out(
+    each("5 min hard in 90 s", "400-800 m in 90 s", "400-800 m (2 x hard in 90 s)"),
+    "400 m in 90 s",
+  )
+}
+
+test "nor can it be unfinished, a second target, on a rest or after a bracket" {
+  expect_left_out("400 m in {each("", "90", "90 m", "hard")}", "Expected a time")
+  expect_left_out(each("400 m @ 4:00/km in 90 s", "400 m in 90 s @ 4:00/km"), "just one")
+  expect_left_out("1 min rest in 90 s", "Leave out its target")
+  expect_left_out("4 x (400 m hard) in 90 s", "right after an effort")
+}
+
+test "a time has to come to a pace from 1:30/km to 20:00/km" {
+  expect plan_for("Ann", each("400 m in 36 s", "400 m in 8 min")).mistakes.is_empty()
+  expect_left_out(each("400 m in 35 s", "999999999 m in 1 s"), "faster than 1:30/km")
+  expect_left_out("400 m in {each("8:01", "9 min", "999999999 s")}", "slower than 20:00/km")
+}
