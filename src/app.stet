@@ -76,11 +76,11 @@ pub fn App.change_runner(edit self, places: Int) {
 
 fn App.runner_index(self, roster: Roster) -> Size { roster.find(@runner_name) else 0 }
 
-// It's the runner with this name, or else the first. With no runners, no pace is made up.
+// It's the runner with this name, or else the first. With no runners, no pace or result is made up.
 spec fn is_chosen(runner: Runner, runners: [Runner], name: Str) -> Bool {
   key = unicode.name_key(name)
   if runners.is_empty() {
-    runner.paces.is_empty()
+    runner.paces.is_empty() and runner.results.is_empty()
   } else if runners.any(other => unicode.name_key(other.name) == key) {
     runners.has(runner) and unicode.name_key(runner.name) == key
   } else {

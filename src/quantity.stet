@@ -100,7 +100,10 @@ pub fn check_is_runnable(speed: Speed, words: Span) {
   claim succeeds == (90 * speed.meters <= 1000 * speed.seconds <= 20 * 60 * speed.meters)
 
   if 1000 * speed.seconds < 90 * speed.meters {
-    fail Mistake { words, message: "This is faster than 1:30/km. Write a longer time." }
+    fail Mistake {
+      words,
+      message: "This is faster than 1:30/km. Write a longer time, with hours as 1:35:00.",
+    }
   }
 
   if 1000 * speed.seconds > 1200 * speed.meters {

@@ -1,11 +1,13 @@
-// Reads the runners and their paces, from lines such as "Ann: easy 5:40/km, hard 4:05/km".
+// Reads the runners with their paces and results, from lines such as "Ann: easy 5:40/km, 5k in
+// 20:00".
 import unicode
-import ./measure { Effort, Pace, PaceUnit }
-import ./quantity { read_pace }
+import ./measure { Effort, Pace, PaceUnit, Speed }
+import ./quantity { check_is_runnable, read_pace, read_time, unit_named }
+import ./race { Results, read_race }
 import ./source { Line, Mistake, Span, each_line }
 
 // A runner only needs paces for the efforts that their workouts use.
-pub data Runner { name: Text, paces: Map<Effort, Pace> = Map() }
+pub data Runner { name: Text, paces: Map<Effort, Pace> = Map(), results: Results = Map() }
 
 pub data Roster { runners: List<Runner> = [], mistakes: List<Mistake> = [] }
 
@@ -34,7 +36,9 @@ fn Roster.add_line(edit self, line: Str, offset: Size, edit name_keys: Set<Text>
   words = Span { start: offset, end: offset + max(before_colon.size, 1) }
 
   // If the colon is forgotten, the first one is in a pace, with digits on both sides.
-  is_in_pace = name.bytes.last() is some('0'..='9') and paces?.get(0) is some('0'..='9')
+  is_in_pace = name.bytes.last() is some('0'..='9')
+    and paces?.get(0) is some('0'..='9')
+    and not begins_with_result(paces else "")
   if paces is none or name.is_empty() or is_in_pace {
     fail Mistake { words, message: "Begin with a name and a colon, as in Ann: easy 5:40/km" }
   }
@@ -53,15 +57,21 @@ fn Roster.add_line(edit self, line: Str, offset: Size, edit name_keys: Set<Text>
 
   var runner = Runner { name }
   if Line.of(paces else "", offset + before_colon.size + 1) is some(tokens) {
-    read_paces(tokens, edit runner, edit @mistakes)
+    read_entries(tokens, edit runner, edit @mistakes)
   }
 
   @runners.push(runner)
 }
 
-fn read_paces(take line: Line, edit runner: Runner, edit mistakes: List<Mistake>) {
+// As in "Group 2:5k in 20:00".
+fn begins_with_result(text: Str) -> Bool {
+  var line = Line.of(text, 0) else return false
+  line.eat_number() is not none and line.eat_word(unit_named) is not none and line.is_at("in")
+}
+
+fn read_entries(take line: Line, edit runner: Runner, edit mistakes: List<Mistake>) {
   while not line.is_at_end() {
-    read_effort_pace(edit line, edit runner) catch mistake {
+    read_entry(edit line, edit runner) catch mistake {
       mistakes.push(mistake)
       line.skip_to_comma(in_brackets: false)
     }
@@ -70,10 +80,30 @@ fn read_paces(take line: Line, edit runner: Runner, edit mistakes: List<Mistake>
   }
 }
 
+fn read_entry(edit line: Line, edit runner: Runner) {
+  start = line.position
+  race = read_race(edit line) else return read_effort_pace(edit line, edit runner)
+  if not line.eat("in") {
+    fail Mistake { words: line.words_since(start), message: "Write a result as 5k in 20:00." }
+  }
+
+  seconds = read_time(edit line)
+  words = line.words_since(start)
+
+  // This comes first, so that "half in 1 h 35 min" doesn't count as an hour.
+  check_entry_ends(line)
+  check_is_runnable(Speed { meters: race, seconds }, words)
+  if runner.results.has(race) {
+    fail Mistake { words, message: "This distance already has a result. Write just one." }
+  }
+
+  runner.results[race] = seconds
+}
+
 fn read_effort_pace(edit line: Line, edit runner: Runner) {
   start = line.position
   effort = line.eat_word(Effort.from_word)
-    else fail line.mistake("Expected walk, easy, steady, tempo, hard or sprint.")
+    else fail line.mistake("Expected walk, easy, steady, tempo, hard, sprint or 5k in 20:00.")
   words = line.words_since(start)
   if effort == :rest {
     fail Mistake { words, message: "A rest is standing still, and has no pace." }
@@ -84,5 +114,9 @@ fn read_effort_pace(edit line: Line, edit runner: Runner) {
   }
 
   runner.paces[effort] = read_pace(edit line)
+  check_entry_ends(line)
+}
+
+fn check_entry_ends(line: Line) {
   if not line.is_at_end() and not line.is_at(",") { fail line.mistake("Expected a comma.") }
 }

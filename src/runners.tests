@@ -38,6 +38,56 @@ test "a pace that's wrong is left out, and the others are kept" {
   expect runner.paces.keys() == [Effort.hard]
 }
 
+fn results(line: Str) -> List<(Int, Int)> {
+  Roster.parse(line).runners[0].results.map((race, seconds) => (Int(race), Int(seconds)))
+}
+
+test "a line can have results among its paces" {
+  line = "Ann: 5K in 20:00, easy 5:40/km, half in 1:33:00, 400 m in 62 s, Marathon in 3.5 h"
+  expect Roster.parse(line).mistakes.is_empty() and Roster.parse(line).runners[0].paces.size == 1
+  expect results(line) == [(5000, 1200), (21_098, 5580), (400, 62), (42_195, 12_600)]
+}
+
+test "a result can come straight after a name that ends in a digit" {
+  expect results("Group 2:10k in 40:00") == [(10_000, 2400)]
+  expect_mistake("Ann 10k in 40:00", "Ann 10k in 40", "a name and a colon")
+}
+
+test "a race is from 400 m to 100 km" {
+  expect results("Di: 400 m in 1:00, 100 km in 9 h") == [(400, 60), (100_000, 32_400)]
+  race = each("399 m", "100.001 km")
+  expect_mistake("Di: {race} in 1:00", race, "from 400 m to 100 km")
+}
+
+test "a result that's unfinished or runs on is left out" {
+  (result, words, advice) = each(
+    ("5k", "5k", "5k in 20:00"),
+    ("5k 20:00", "5k", "5k in 20:00"),
+    ("5000 in 20:00", "5000", "5k in 20:00"),
+    ("20 min in 5k", "20", "5k in 20:00"),
+    ("5k in", "in", "Expected a time"),
+    ("5k in 20", "20", "Expected a time"),
+    ("half in 1 h 35 min", "35", "comma"),
+  )
+
+  expect_mistake("Di: {result}", words, advice)
+  expect results("Di: {result}, mile in 6:00") == [(1609, 360)]
+}
+
+test "a result's pace is from 1:30/km to 20:00/km" {
+  expect results("Di: 1k in 1:30, 2k in 40:00") == [(1000, 90), (2000, 2400)]
+  expect_mistake("Di: 1k in 1:29", "1k in 1:29", "faster")
+  expect_mistake("Di: 2k in 40:01", "2k in 40:01", "slower")
+}
+
+test "only the first good result at a distance counts" {
+  line = "Di: half in 1:35, 5k in 20:00, 5000 m in 19:00"
+  expect Roster.parse(line).mistakes.size == 2 and results(line) == [(5000, 1200)]
+  expect results("Di: half in 1:35, half in 1:35:00") == [(21_098, 5700)]
+  second = "{each("1 mi", "1 mile", "1609 m")} in 5:00"
+  expect_mistake("Di: mile in 6:00, {second}", second, "already has a result")
+}
+
 test "any text is read, and each mistake is within it" (name: Text, paces: Text) {
   text = "{name}:{paces}"
   for mistake in Roster.parse(text).mistakes {
