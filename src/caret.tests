@@ -23,6 +23,8 @@ test "a leg lights up each time that it's run" {
 test "a target's words belong to its step" {
   expect lit("2 x (800 m hard |@ 4:00/km, 2 min easy)") == [1, 3]
   expect lit("2 x (800 m hard, 2 min at 6:00/k|m between)") == [2]
+  expect lit("400-800-1200 m (@ 5|k pace, 2 min easy @ 6:00/km between)") == [1, 3, 5]
+  expect lit("400-8|00-1200 m (@ 5k pace, 2 min easy @ 6:00/km between)") == [3]
 }
 
 test "the caret counts at either end of the words" {

@@ -9,11 +9,13 @@ pub table Refusal | message: Str {
   has_mistakes    | "it has a mistake"
   overflows       | "it's too long for the watch"
   is_empty        | "it has no steps"
+  needs_result    | "the runner needs a race result"
 }
 
 pub fn sequence(plan: Plan, title: Str) -> Text {
-  // Only a whole workout that the watch can hold is exported, and every such workout is.
-  claim succeeds == (plan.mistakes.is_empty() and 1 <= plan.steps.size <= plan.limit)
+  // Only a whole workout that the watch can hold and follow is exported, and every such workout is.
+  claim succeeds
+    == (plan.mistakes.is_empty() and 1 <= plan.steps.size <= plan.limit and not plan.needs_result())
   claim if succeeds {
     result.starts_with("{title}, for {plan.runner.name}\n\n{table_text(rows_of(plan))}")
   }
@@ -21,10 +23,17 @@ pub fn sequence(plan: Plan, title: Str) -> Text {
   if not plan.mistakes.is_empty() { fail Refusal.has_mistakes }
   if plan.overflow() is not none { fail Refusal.overflows }
   if plan.steps.is_empty() { fail Refusal.is_empty }
+  if plan.needs_result() { fail Refusal.needs_result }
 
   steps = table_text(rows_of(plan))
   missing = if wording.missing_paces(plan) is some(sentence) { "? {sentence}\n" } else { "" }
-  "{title}, for {plan.runner.name}\n\n{steps}\n~ Estimated from the runner's pace.\n{missing}"
+  notes = "~ Estimated from the runner's pace.\n{prediction_note(plan)}{missing}"
+  "{title}, for {plan.runner.name}\n\n{steps}\n{notes}"
+}
+
+fn prediction_note(plan: Plan) -> Text {
+  if not plan.has_predicted_pace() { return "" }
+  "A pace with ~ is predicted from {plan.runner.name}'s result at the nearest distance.\n"
 }
 
 fn table_text(rows: [List<Text>]) -> Text {

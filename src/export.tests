@@ -58,3 +58,32 @@ test "a workout with no targets has no column for them" {
 
     """
 }
+
+const six_400s = "6 x (400 m @ 5k pace, 90 s rest between)"
+
+test "a predicted pace is marked and explained" {
+  text = sequence(plan_for("Ben", six_400s), "tuesday")
+  expect text.lines()[2..5].join("\n") == """
+    Step  Effort  Until  Distance    Time      Pace  Round  Target
+       1  hard    400 m     400 m   ~1:55  ~7:43/mi  1/6    @ 5k pace
+       2  rest     1:30       0 m    1:30            1/6
+    """
+  expect text.lines()[14..].join("\n") == """
+          Total           2,400 m  ~19:00
+
+    ~ Estimated from the runner's pace.
+    A pace with ~ is predicted from Ben's result at the nearest distance.
+    """
+}
+
+test "a pace from a result is neither" {
+  text = sequence(plan_for("Ann", six_400s), "tuesday")
+  expect text.lines()[3] == "   1  hard    400 m     400 m   ~1:36  4:00/km  1/6    @ 5k pace"
+  expect not text.contains("predicted")
+}
+
+test "a race pace needs a result, but no other target does" {
+  expect sequence(plan_for("Cy", each(six_400s, "9 min @ 5k pace")), "") fails :needs_result
+  text = sequence(plan_for("Cy", "1 km tempo at 4:20/km, 400 m in 90 s, 100 m sprint"), "")
+  expect text.contains("1:30  3:45/km") and text.ends_with("? There's no sprint pace for Cy.\n")
+}

@@ -1,5 +1,6 @@
 // A workout as one runner would run it on one watch.
 import ./measure { Amount, Effort, Figure, PaceFigure, PaceUnit, Speed }
+import ./race { Race, race_time }
 import ./runners { Runner }
 import ./shorthand { Reading }
 import ./source { Mistake }
@@ -52,6 +53,19 @@ pub fn Plan.overflow(self) -> Size? {
 
 pub fn Plan.has_targets(self) -> Bool { @steps.any(paced => paced.step.target is not none) }
 
+// Returns whether a step has a race pace, and the runner has no result to take it from.
+pub fn Plan.needs_result(self) -> Bool {
+  claim result
+    == (@runner.results.is_empty()
+      and @steps.any(paced => paced.step.target?.goal is some(:race(_))))
+
+  @steps.any(paced => paced.target_pace?.seconds is some(:unknown))
+}
+
+pub fn Plan.has_predicted_pace(self) -> Bool {
+  @steps.any(paced => paced.target_pace?.seconds is some(:estimated(_)))
+}
+
 // Returns the efforts whose pace the workout needs, and the runner doesn't have.
 pub fn Plan.missing_paces(self) -> List<Effort> {
   Effort.all.filter(
@@ -70,8 +84,22 @@ fn pace_step(step: Step, runner: Runner) -> PacedStep {
       target_pace = PaceFigure { seconds: :exact(pace.seconds), per: pace.per }
       PacedStep { ..estimate(step, pace.speed()), target_pace }
     }
+    some(:race(race)) => pace_by_race(step, race, runner)
     some(:time(seconds)) => pace_by_time(step, seconds, runner.pace_unit())
   }
+}
+
+fn pace_by_race(step: Step, race: Race, runner: Runner) -> PacedStep {
+  per = runner.pace_unit()
+  time = race_time(runner.results, race) else return PacedStep {
+    ..estimate(step, none),
+    target_pace: PaceFigure { seconds: :unknown, per },
+  }
+
+  speed = Speed { meters: race, seconds: time.seconds }
+  pace = speed.seconds_per(per)
+  seconds: Figure = if time.is_predicted { :estimated(pace) } else { :exact(pace) }
+  PacedStep { ..estimate(step, speed), target_pace: PaceFigure { seconds, per } }
 }
 
 fn pace_by_time(step: Step, seconds: Amount, per: PaceUnit) -> PacedStep {
@@ -126,6 +154,7 @@ spec fn is_paced_for(paced: PacedStep, runner: Runner) -> Bool {
     :pace(pace) => is_run_at(paced, pace.speed())
       and shown.seconds == :exact(pace.seconds)
       and shown.per == pace.per
+    :race(race) => follows_race(paced, shown, race, runner) and shown.per == runner.pace_unit()
     :time(seconds) => paced.step.length.value is :meters(meters)
       and paced.meters == :exact(meters)
       and paced.seconds == :exact(seconds)
@@ -134,7 +163,21 @@ spec fn is_paced_for(paced: PacedStep, runner: Runner) -> Bool {
   }
 }
 
-// Any other is run at this runner's pace for its effort. A rest covers no ground.
+// The estimate comes from the unrounded pace. What's shown is marked unless the race was run.
+spec fn follows_race(paced: PacedStep, shown: PaceFigure, race: Race, runner: Runner) -> Bool {
+  time =
+    race_time(runner.results, race) else return is_run_at(paced, none) and shown.seconds is :unknown
+  speed = Speed { meters: race, seconds: time.seconds }
+  pace = speed.seconds_per(shown.per)
+  is_run_at(paced, speed)
+    and if runner.results.has(race) {
+      shown.seconds == :exact(pace)
+    } else {
+      shown.seconds == :estimated(pace)
+    }
+}
+
+// A step with no target is run at this runner's pace for its effort. A rest covers no ground.
 spec fn follows_effort(paced: PacedStep, runner: Runner) -> Bool {
   if paced.step.effort != :rest {
     return is_run_at(paced, runner.paces.get(paced.step.effort)?.speed())

@@ -11,8 +11,8 @@ pub fn plan_for_ann(text: Str, limit: StepLimit = 50) -> Plan {
 }
 
 pub const racers_text = """
-  Ann: easy 5:40/km, hard 4:05/km
-  Ben: easy 9:00/mi
+  Ann: easy 5:40/km, hard 4:05/km, 5k in 20:00, half in 1:33:00
+  Ben: easy 9:00/mi, 10 km in 50:00
   Cy: easy 6:00/km, hard 4:30/km
   """
 

@@ -96,6 +96,11 @@ pub fn Line.is_at(self, text: Str) -> Bool { @tokens.get(@position)?.text == tex
 
 pub fn Line.is_at_word(self) -> Bool { @tokens.get(@position)?.kind == :word }
 
+// Returns whether the next token is a number such as 4:00.
+pub fn Line.is_at_clock(self) -> Bool {
+  @tokens.get(@position) is some(token) and token.kind == :number and token.text.has(':')
+}
+
 // Reads the next token if it has this text, and returns whether it did.
 pub fn Line.eat(edit self, text: Str) -> Bool {
   if not @is_at(text) { return false }

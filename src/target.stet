@@ -1,12 +1,13 @@
 // Reads a step's target.
 //
-//     target = ( "@" | "at" ) pace | "in" time
+//     target = ( "@" | "at" ) ( pace | race "pace" ) | "in" time
 import ./measure { Amount, Effort, Length, Pace, Speed }
 import ./quantity { check_is_runnable, read_pace, read_time }
+import ./race { Race, half_marathon, read_race }
 import ./source { Line, Mistake }
 
 // A `time` is in seconds, and is only on a step that has its own distance.
-pub type Goal = pace(Pace) | time(Amount)
+pub type Goal = pace(Pace) | race(Race) | time(Amount)
 
 // Every step that a repeat unfolds into shares the one copy of what was typed.
 pub data Target { goal: Goal, typed: Frozen<Text> }
@@ -15,6 +16,10 @@ pub data Target { goal: Goal, typed: Frozen<Text> }
 pub fn Goal.effort(self) -> Effort {
   match self {
     :pace(_) | :time(_) => :hard
+    :race(race) if race < 1500 => :sprint
+    :race(race) if race <= 10_000 => :hard
+    :race(race) if race <= half_marathon => :tempo
+    :race(_) => :steady
   }
 }
 
@@ -52,6 +57,15 @@ fn read_time_goal(edit line: Line, length: Length?) -> Goal {
 fn read_pace_goal(edit line: Line) -> Goal {
   start = line.position
   _ = line.eat("@") or line.eat("at")
+  race = read_race(edit line)
+  if race is some(meters) and line.eat("pace") { return :race(meters) }
+  if race is not none or not line.is_at_clock() {
+    fail Mistake {
+      words: line.words_since(start),
+      message: "Write a target as @ 5k pace, @ 4:00/km or in 90 s.",
+    }
+  }
+
   pace = read_pace(edit line)
   check_is_runnable(pace.speed(), line.words_since(start))
   :pace(pace)

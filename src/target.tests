@@ -135,3 +135,69 @@ test "a time has to come to a pace from 1:30/km to 20:00/km" {
   expect_left_out(each("400 m in 35 s", "999999999 m in 1 s"), "faster than 1:30/km")
   expect_left_out("400 m in {each("8:01", "9 min", "999999999 s")}", "slower than 20:00/km")
 }
+
+test "a race pace is the chosen runner's, and is marked if it's predicted" {
+  (name, work, total) = each(
+    ("Ann", "~1:36 at 4:00/km", "~17:06"),
+    ("Ben", "~1:55 at ~7:43/mi", "~19:00"),
+    ("Cy", "? at ?", "?"),
+  )
+
+  text = "6 x (400 m @ 5k pace, 90 s rest between)"
+  steps = List.filled_by(11, i => if i % 2 == 0 { "hard 400 m {work}" } else { "rest 0 m 1:30" })
+  expect_plan(name, text, steps, "{total}, 2,400 m, 11 steps")
+  expect plan_for(name, text).needs_result() == (name == "Cy")
+}
+
+test "each race is predicted from its own nearest result, and isn't rounded to a pace first" {
+  expect_plan(
+    "Ann",
+    "200 m @ 800 m pace, 400 m @ mile pace, 10 km @ 10k pace, 30 min @ marathon pace",
+    [
+      "sprint 200 m ~0:43 at ~3:35/km",
+      "hard 400 m ~1:30 at ~3:44/km",
+      "hard 10,000 m ~41:42 at ~4:10/km",
+      "steady ~6,528 m 30:00 at ~4:36/km",
+    ],
+    "~1:13:55, ~17,128 m",
+  )
+
+  expect_plan("Ann", "21,098 m @ half pace", ["tempo 21,098 m ~1:33:00 at 4:24/km"], "~1:33:00")
+}
+
+test "with no effort written, the race gives one" {
+  races = ["400 m", "1499 m", "1500 m", "10k", "10,001 m", "half", "21,099 m", "100k"]
+  plan = plan_for("Ann", races.map(race => "1 km @ {race} pace").join(", "))
+  expect plan.steps.map(paced => paced.step.effort)
+    == [Effort.sprint, :sprint, :hard, :hard, :tempo, :tempo, :steady, :steady]
+  expect outline(plan_for("Ann", "1 km easy at 5k pace")) == ["easy 1,000 m ~4:00 at 4:00/km"]
+}
+
+test "a race pace works on a ladder's rungs" {
+  work = ["400 m ~1:36", "800 m ~3:12", "1,200 m ~4:48"].map(step => "hard {step} at 4:00/km")
+  expect_plan("Ann", "400-800-1200 m @ 5k pace", work, "~9:36")
+  expect_plan(
+    "Ann",
+    "400-800-1200 m (@ 5k pace, 2 min easy @ 6:00/km between)",
+    [work[0], "easy ~333 m 2:00 at 6:00/km", work[1], "easy ~333 m 2:00 at 6:00/km", work[2]],
+    "~13:36, ~3,066 m",
+  )
+}
+
+test "a race pace that's unfinished, out of range or out of place is left out" {
+  expect_left_out(
+    "400 m hard @ {each("5k", "half", "", "pace", "5 pace", "9 s pace")}",
+    "@ 5k pace",
+  )
+  expect_left_out("400 m @ {each("200 m", "399 m", "101k")} pace", "from 400 m to 100 km")
+  expect_left_out("400 m @ 100,000 m pace", "leave out the comma")
+  expect_left_out("4 x (400 m hard, 1 min rest) @ 5k pace", "right after an effort")
+}
+
+test "the longest steps can be estimated at the most extreme race paces" {
+  runners = "Slow: 400 m in 8 min\nFast: 100k in 2:30:00"
+  expect outline(plan_for("Slow", "999999999 m @ 100k pace", runners))
+    == ["steady 999,999,999 m ~464252:46:38 at ~27:51/km"]
+  expect outline(plan_for("Fast", "999999999 s @ 400 m pace", runners))
+    == ["sprint ~15,384,615,369 m 277777:46:39 at ~1:05/km"]
+}

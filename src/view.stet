@@ -229,16 +229,20 @@ fn totals_line(plan: Plan) {
   )
 }
 
-// The overflow has a line to itself, so that a half-typed word doesn't hide it.
+// An overflow and a missing result have a line each, so that a half-typed word doesn't hide them.
 fn warnings(app: App, plan: Plan) {
   text = app.workout.text()
   if wording.overflow(plan, text) is some(overflow) { ui.text(" {overflow}", style: styles.wrong) }
 
-  roster_mistakes = app.roster().mistakes
-  mistakes = if app.page == :workout { plan.mistakes } else { roster_mistakes }
+  roster = app.roster()
+  if wording.missing_result(plan, has_runners: not roster.runners.is_empty()) is some(sentence) {
+    ui.text(" {sentence}", style: Style { color: :yellow })
+  }
+
+  mistakes = if app.page == :workout { plan.mistakes } else { roster.mistakes }
   if nearest_mistake(mistakes, app.document()) is some(mistake) {
     ui.text(" {wording.mistake(mistake, app.document().text())}", style: Style { color: :red })
-  } else if not roster_mistakes.is_empty() {
+  } else if not roster.mistakes.is_empty() {
     ui.label(" The list of runners has a mistake. Ctrl-R shows it.", style: Style {
       color: :yellow,
     })

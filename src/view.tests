@@ -74,6 +74,16 @@ test "on 80 columns, the list has room for a target's pace beside all the rest" 
   expect screen.shows("2 easy ~333 m 2:00 1/12")
 }
 
+test "a runner who needs a result is named, whatever else is wrong" {
+  var screen = editing("400 m @ 5k pace, 1 km sprint{each("", ", oops")}")
+  screen.app.runners = Document.new("Di: {each("", "half in 1:35")}")
+  screen.press(each("", ctrl_r))
+  expect screen.shows("Di needs a result") and screen.shows("1 hard 400 m ? ?")
+  screen.app.runners = Document.new("")
+  screen.press("")
+  expect screen.shows("A race pace needs a runner with a result")
+}
+
 test "the list only takes that room from the text while there's a target" {
   var screen = editing("1 km easy")
   expect screen.frame.text().contains("│1 km easy{" ".repeat(31)}│")

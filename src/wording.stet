@@ -36,3 +36,12 @@ pub fn missing_paces(plan: Plan) -> Text? {
   if missing.is_empty() { return none }
   "There's no {missing.map(effort => effort.name).join(" or ")} pace for {plan.runner.name}."
 }
+
+pub fn missing_result(plan: Plan, has_runners: Bool) -> Text? {
+  if not plan.needs_result() { return none }
+  if not has_runners {
+    return "A race pace needs a runner with a result, as in Ann: 5k in 20:00"
+  }
+
+  "{plan.runner.name} needs a result for a race pace, such as 5k in 20:00."
+}
