@@ -29,8 +29,8 @@ The file needn't exist yet. `--limit` is how many steps the watch holds, which i
  Example: ~58:40, ~10,166 m, 15 steps   watch limit 50, ~ is an estimate
 ```
 
-`~` marks an estimate, `?` a value that needs a pace the runner doesn't have, and `!` a step that
-the watch has no room for.
+`~` marks an estimate, `?` a value that needs a pace or a result that the runner doesn't have, and
+`!` a step that the watch has no room for.
 
 ## The shorthand
 
@@ -42,6 +42,7 @@ the watch has no room for.
 | `2 x (3 x (200 m hard, 30 s rest between), 3 min easy between)` | Repeats in repeats |
 | `400-800-1200 m hard` | A ladder, whose rungs can be in any order |
 | `400 to 1200 m by 400 (hard, 2 min easy between)` | A ladder that grows evenly. An effort with no length takes the rung's |
+| `6 x 400 m @ 5k pace, 1 km tempo at 4:20/km, 400 m in 90 s` | Steps with targets |
 | `2 km easy # on grass` | A comment |
 
 The efforts are rest, walk, easy (or jog), steady, tempo, hard and sprint.
@@ -58,8 +59,40 @@ and under 100,000, as in `1,200 m`. So `1,500 km` and `400,800 m` are mistakes. 
 The runners are kept in runners.txt in the current folder, or in the file that `--runners` names.
 Until that exists, there's one called Example. Each has a line:
 
-    Ann: easy 5:40/km, tempo 4:35/km, hard 4:05/km
-    Ben: easy 9:00/mi, hard 6:45/mi
+    Ann: easy 5:40/km, tempo 4:35/km, hard 4:05/km, 5k in 20:00, half in 1:33:00
+    Ben: easy 9:00/mi, hard 6:45/mi, 10 km in 50:00
+
+## Targets and results
+
+A step may have one target, after its effort or in place of it. It's then estimated from that, and
+needs no pace for its effort. `at` means `@`.
+
+| Write | For |
+|-|-|
+| `@ 4:00/km`, `@ 6:30/mi` | That pace, for everyone |
+| `@ 5k pace` | The chosen runner's pace in that race |
+| `in 90 s`, `in 1:30` | The time for a step that has its own distance. Neither is an estimate |
+
+A race is a distance from 400 m to 100 km, or `mile`, `half` or `marathon`, which are 1,609, 21,098
+and 42,195 m. With no effort written, a race pace is sprint under 1,500 m, hard up to 10,000 m,
+tempo up to the half, and steady beyond. Any other target is hard.
+
+A pace or a race pace also works on a ladder's rungs, as in `400-800-1200 m @ 5k pace`, and any
+target on a recovery, before its `between`. A rest takes none, and nor does a closing bracket.
+
+A runner's line may have one result for each race, such as `5k in 20:00`. A race pace is the race's
+time divided by its distance, unrounded. Without a result at that distance, the time is predicted
+from the result that's nearest in meters, or the longer on a tie, to the nearest second:
+
+    time = that result's time × (wanted distance ÷ its distance)^1.06
+
+A runner with no results gets `?` for a race pace, and that workout can't be exported for them. A
+result or a written target that's faster than 1:30/km or slower than 20:00/km is a mistake, and is
+left out. That catches `half in 1:35`, which means 95 seconds.
+
+The list of steps and the export show each target's pace to the nearest second, with `~` if it's
+predicted. A written pace keeps its unit. Any other takes that of the runner's first pace, or km if
+they have none. The export also has each target as it was typed, in a last column.
 
 ## Keys
 

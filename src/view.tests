@@ -274,6 +274,7 @@ test "F1 shows the shorthand until Esc" {
   var screen = editing("")
   screen.press("\x1bOP")
   expect screen.shows("400-800-1200 m hard a ladder") and screen.shows("Ctrl-O overwrites")
+  expect screen.shows("@ 5k pace") and screen.shows("5k in 20:00") and screen.shows("Esc goes back")
   screen.press("\x1b")
   screen.press("1 km easy")
   expect not screen.shows("a ladder") and screen.shows("1 step")
