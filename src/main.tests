@@ -5,7 +5,7 @@ import server/scenarios {
   HostProcess, becomes_true, main_host, read_file, remove_file, run_command, set_disk_fault,
   start_command, wait, write_file,
 }
-import ./samples { roster_text }
+import ./samples { racers_text, roster_text }
 
 const ctrl_c = "\x03"
 const ctrl_d = "\x04"
@@ -516,6 +516,82 @@ test "400-800-1k is shown as a mistake, is left out of the totals, and isn't exp
     expect screen(editor).contains("Line 1: ") and read_file("exports/new-Ann.steps") is none
     press(editor, "\x15400-800 m-1k hard", "Ann: ~8:59, 2,200 m, 3 steps")
     press(editor, ctrl_e, "Exported 3 steps")
+  })
+}
+
+// Opens tuesday.txt with this text, for the first of these runners.
+fn start_with(shorthand: Str, runners: Str) -> HostProcess {
+  write_file("tuesday.txt", shorthand)
+  write_file("runners.txt", runners)
+  start("tuesday.txt")
+}
+
+// Runs of spaces count as one.
+fn has_words(text: Str?, words: Str) -> Bool {
+  text is some(found) and found.words().list().join(" ").contains(words)
+}
+
+test "each runner sees and exports their own race pace, and one with no results can't export"
+    with scenarios {
+  with_files(() => {
+    editor = start_with("6 x (400 m @ 5k pace, 90 s rest between)", racers_text)
+    press(editor, "", "Ann: ~17:06, 2,400 m, 11 steps")
+    press(editor, ctrl_e, "Exported 11 steps")
+    expect has_words(read_file("exports/tuesday-Ann.steps"), "~1:36 4:00/km 1/6 @ 5k pace")
+
+    press(editor, "\t", "Ben: ~19:00, 2,400 m, 11 steps")
+    expect has_words(screen(editor), "hard 400 m ~1:55 ~7:43/mi 1/6")
+    expect not screen(editor).contains("no hard pace") and not screen(editor).contains("needs")
+    press(editor, ctrl_e, "Exported 11 steps")
+    expect has_words(read_file("exports/tuesday-Ben.steps"), "~1:55 ~7:43/mi 1/6 @ 5k pace")
+
+    press(editor, "\t", "Cy: ?, 2,400 m, 11 steps")
+    press(editor, ctrl_e, "Not exported, because the runner needs a race result.")
+    expect has_words(screen(editor), "hard 400 m ? ? 1/6")
+    expect screen(editor).contains("Cy needs a result")
+    expect read_file("exports/tuesday-Cy.steps") is none
+  })
+}
+
+test "a step with a wrong target is shown as a mistake, is left out, and isn't exported"
+    with scenarios {
+  with_files(() => {
+    part = each(
+      "400 m hard @ 5k",
+      "400 m hard @ 4:00",
+      "400 m @ 200 m pace",
+      "400 m @ 4:00/km in 90 s",
+      "1 min rest @ 6:00/km",
+      "4 x (400 m hard, 1 min rest) @ 5k pace",
+      "5 min hard in 90 s",
+      "400-800 m in 90 s",
+      "400 m in 35 s",
+      "400 m in 9 min",
+    )
+
+    editor = start_with("1 km easy, {part}, 2 km easy", racers_text)
+    press(editor, ctrl_e, "Not exported, because it has a mistake.")
+    expect screen(editor).contains("Ann: ~17:00, 3,000 m, 2 steps")
+    expect screen(editor).contains("Line 1: ") and read_file("exports/tuesday-Ann.steps") is none
+  })
+}
+
+test "results that are mistakes are left out, and don't stop an export" with scenarios {
+  with_files(() => {
+    (race, figures) = each(("5k", "~4:00 4:00/km"), ("half", "~4:22 ~4:22/km"))
+    editor = start_with("1 km @ {race} pace", "Di: half in 1:35, 5k in 20:00, 5000 m in 19:00")
+    press(editor, ctrl_e, "Exported 1 step")
+    expect has_words(screen(editor), figures)
+    expect has_words(read_file("exports/tuesday-Di.steps"), "{figures} @ {race} pace")
+  })
+}
+
+test "a race pace follows a result as it's typed, without a save" with scenarios {
+  with_files(() => {
+    editor = start_with("5 km @ 5k pace", "Ed: 3k in 11:00, 7k in 30:00")
+    expect has_words(screen(editor), "5,000 m ~21:00 ~4:12/km")
+    press(editor, "{ctrl_r}, 5k in 19:00", "Ed: ~19:00")
+    expect has_words(screen(editor), "5,000 m ~19:00 3:48/km")
   })
 }
 

@@ -45,6 +45,9 @@ type Few = Int where 1 <= it <= 3
 type Sketch =
   | distance(Few)
   | time(Few)
+  | pace_target(Few)
+  | race_target(Few)
+  | time_target(Few)
   | repeat(Few, Sketch, Sketch?)
   | ladder(Few, Sketch?)
   | both(Sketch, Sketch)
@@ -56,6 +59,9 @@ fn write(sketch: Sketch) -> (Text, Expected) {
   match sketch {
     :distance(km) => ("{km} km easy", [(km * 360, km * 1000)])
     :time(minutes) => ("{minutes} min hard", [(minutes * 60, minutes * 250)])
+    :pace_target(minutes) => ("{minutes} min easy @ 5:00/km", [(minutes * 60, minutes * 200)])
+    :race_target(km) => ("{km} km hard at 5k pace", [(km * 250, km * 1000)])
+    :time_target(km) => ("{km} km in 7 min", [(420, km * 1000)])
     :repeat(count, work, recovery) => {
       (text, steps) = write(work)
       (recovery_text, recovery_steps) = write_recovery(recovery)

@@ -4,7 +4,7 @@ import ./runners { Roster }
 import ./shorthand
 
 pub const roster_text =
-  "Ann: easy 6:00/km, tempo 4:30/km, hard 4:00/km\nBen: easy 8:00/mi, hard 6:00/mi"
+  "Ann: easy 6:00/km, tempo 4:30/km, hard 4:00/km, 5k in 20:50\nBen: easy 8:00/mi, hard 6:00/mi"
 
 pub fn plan_for_ann(text: Str, limit: StepLimit = 50) -> Plan {
   Plan.new(shorthand.parse(text), Roster.parse(roster_text).runners[0], limit)

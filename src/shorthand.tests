@@ -305,6 +305,7 @@ test "a ladder that can't be climbed is a mistake" {
 const vocabulary: List<Text> = [
   "2", "400", "1:30", "0.5", "999999999", " x ", "(", ")", ", ", " m ", " min ", " mi ", "-",
   " to ", " by ", "hard", "rest", " between", "\n", "#", "é", "3 x (", "1-2 km (", "1 s easy",
+  "@", " at ", " in ", "/km", "5k", " pace", " @ 4:00/km", " @ half pace", "400 m in 90 s",
 ]
 
 test "any jumble of words is read and unfolded, and each mistake is within it" (choices: List<u8>) {
@@ -320,7 +321,10 @@ test "any jumble of words is read and unfolded, and each mistake is within it" (
 test "so is any text at all" (text: Text) { _ = unfold(parse(text).items) }
 
 // An export relies on this, since it's only refused if a mistake is found.
-test "if a text has no mistake, each effort in it is a leg" (choices: List<u8>, at: u8) {
+test "if a text has no mistake, each effort in it is a leg's, and so is each target" (
+  choices: List<u8>,
+  at: u8,
+) {
   whole = "1 km easy, 2 x (1-2 km (hard, 9 s rest between), 2 x 1 s easy)\n1 to 2 m by 1 hard"
   split = at % (whole.size + 1)
   typed = choices.first_items(3).map(choice => vocabulary[choice % vocabulary.size]).join("")
@@ -329,14 +333,29 @@ test "if a text has no mistake, each effort in it is a leg" (choices: List<u8>, 
   if not reading.mistakes.is_empty() { return }
 
   code = text.lines().map(line => line.cut('#').0).join("\n")
-  expect leg_count(reading.items) == code.count("easy") + code.count("hard") + code.count("rest")
+  legs = legs_of(reading.items)
+  expect legs.count(
+    leg => leg.target is none or effort_count(text[leg.words.start..leg.words.end]) > 0
+  ) == effort_count(code)
+  expect legs.count(leg => leg.target is not none)
+    == code.count("@") + code.count(" at ") + code.count(" in ")
 }
 
-fn leg_count(items: [Item]) -> Int {
-  items.sum(item => match item {
-    :leg(_) => 1
-    :repeat(repeat) => leg_count(repeat.work) + leg_count(repeat.between)
+fn effort_count(text: Str) -> Int { text.count("easy") + text.count("hard") + text.count("rest") }
+
+fn legs_of(items: [Item]) -> List<Leg> {
+  items.flat_map(item => match item {
+    :leg(leg) => List.filled(1, leg)
+    :repeat(repeat) => legs_of(repeat.work) + legs_of(repeat.between)
   })
+}
+
+test "wherever a target is typed, it's either a leg's or there's a mistake" {
+  whole = "1 km easy, 2 x (1-2 km (hard, 9 s rest between), 2 x 400 m easy between repeats)"
+  (split, target) = (each(0..=whole.size), each("@ 4:00/km", "at 5k pace", "in 4:00"))
+  reading = parse("{whole[..split]} {target} {whole[split..]}")
+  if not reading.mistakes.is_empty() { return }
+  expect legs_of(reading.items).filter_map(leg => leg.target?.typed.lower_ascii()) == [Text(target)]
 }
 
 test "the examples in README.md" {

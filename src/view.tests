@@ -380,6 +380,7 @@ const key_presses: List<Text> = [
   "1 s rest",
   ", ",
   " between",
+  " @ 5k pace",
   "é",
   "日本",
   "#",

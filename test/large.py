@@ -54,10 +54,26 @@ clock = slice(distance.stop, header.index("Time") + len("Time"))
 assert [step[0] for step in steps] == [str(number) for number in range(1, 10001)]
 assert total[1:] == (sum(step[1] for step in steps), sum(step[2] for step in steps)), total
 
+# The longest export with targets, for a runner with a result in each of many races.
+results = ", ".join(f"{meters} m in {meters // 4} s" for meters in range(400, 100_001, 100))
+pathlib.Path("club.txt").write_text(f"Di: {results}\n")
+text = "".join(f"1 km @ {meters} m pace, 400 m in 90 s\n" for meters in range(5001, 10_001))
+editor = Editor("targets.txt", text, "--limit", "10000", "--runners", "club.txt")
+editor.press("\x05", "Exported")
+editor.hang_up()
+rows = [line.split() for line in pathlib.Path("exports/targets-Di.steps").read_text().splitlines()]
+for meters, row in zip(range(5001, 10_001), rows[3:10_003:2], strict=True):
+    nearest = (meters + 50) // 100 * 100
+    race_time = round(nearest // 4 * (meters / nearest) ** 1.06)
+    assert seconds(row[6]) == (2000 * race_time + meters) // (2 * meters), row
+    pace = row[6].lstrip("~") if meters == nearest else row[6]
+    assert row[7:] == [f"{pace}/km", "@", str(meters), "m", "pace"], row
+
 # Texts that stand for far more steps than could be unfolded, or are full of mistakes.
 for text in [
     "999999999 x " * 100 + "999999999 m walk\n",
     "1 to 10000 m by 1 hard\n" * 200,
+    "999999999 x 999999999 m @" + " " * 100_000 + "4:00/km\n",
     "this is not a workout, at all\n" * 10000,
 ]:
     editor = Editor("huge.txt", text)
