@@ -20,6 +20,13 @@ pub fn sequence(plan: Plan, title: Str) -> Text {
     result.starts_with("{title}, for {plan.runner.name}\n\n{table_text(rows_of(plan))}")
   }
 
+  // The watch is never left without a pace for a step that has a target.
+  claim if succeeds {
+    every paced in plan.steps {
+      paced.step.target is none or paced.target_pace is some(pace) and pace.seconds is not :unknown
+    }
+  }
+
   if not plan.mistakes.is_empty() { fail Refusal.has_mistakes }
   if plan.overflow() is not none { fail Refusal.overflows }
   if plan.steps.is_empty() { fail Refusal.is_empty }

@@ -154,7 +154,9 @@ spec fn is_paced_for(paced: PacedStep, runner: Runner) -> Bool {
     :pace(pace) => is_run_at(paced, pace.speed())
       and shown.seconds == :exact(pace.seconds)
       and shown.per == pace.per
-    :race(race) => follows_race(paced, shown, race, runner) and shown.per == runner.pace_unit()
+    :race(race) => (shown.seconds is :unknown) == runner.results.is_empty()
+      and follows_race(paced, shown, race, runner)
+      and shown.per == runner.pace_unit()
     :time(seconds) => paced.step.length.value is :meters(meters)
       and paced.meters == :exact(meters)
       and paced.seconds == :exact(seconds)
@@ -206,6 +208,20 @@ spec fn is_run_at(paced: PacedStep, speed: Speed?) -> Bool {
         paced.meters is :unknown
       }
   }
+}
+
+// Two runners' steps with the same target only differ if that's a race pace, and their results do.
+// So no pace for an effort can leak into one.
+pub proof fn only_results_tell_runners_apart(
+  mine: PacedStep,
+  me: Runner,
+  yours: PacedStep,
+  you: Runner,
+) {
+  require is_paced_for(mine, me) and is_paced_for(yours, you) and mine.step == yours.step
+  require mine.step.target is some(target)
+    and (target.goal is not :race(_) or identical(me.results, you.results))
+  claim mine.seconds == yours.seconds and mine.meters == yours.meters
 }
 
 // A total is the sum of its parts, and is only as certain as the least certain of them.
