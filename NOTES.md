@@ -59,8 +59,8 @@ None.
 - The list of steps is ten columns wider while any step has a target.
 - A pace needs its unit, and is under an hour. Runners' names differ by more than their capitals,
   and have no slash. The first runner is chosen at the start, and while the chosen name is missing.
-- A missing pace doesn't stop an export, since a watch only needs the written lengths. Nor does a
-  mistake in the runners. If the chosen runner's name is broken, the export is for the first runner.
+- A missing pace for an effort doesn't stop an export, and nor does a mistake in the runners. If the
+  chosen runner's name is broken, the export is for the first runner, with that runner's results.
 - An export is a numbered list in plain text, and isn't for any one make of watch.
 - In an export's Target column, a tab that I typed becomes a space.
 - An export is of the text on the screen, saved or not, and replaces that runner's last export of a

@@ -123,18 +123,30 @@ steps. A longer one has no totals, and always overflows.
 
 **Steps and totals**
 - Repeats and ladders unfold in order, with a `between` recovery after every round but the last.
-  Each step has its round's number, and its own length or else that round's rung.
+  Each step has its round's number, its target, and its own length or else that round's rung.
 - A range such as `400 to 1200 m by 400` that's accepted climbs evenly from its first length to its
   last, with each rung at the nearest meter or second. Reading its three numbers is only tested.
-- Estimating never changes a step's written length. Its other measure is an estimate, which is the
-  nearest second or meter at the runner's pace for that effort. With no such pace it's unknown, and
-  a rest covers exactly 0 m. The size of each unit is only tested.
+- Estimating never changes a step's written length. With no target, its other measure is an
+  estimate, which is the nearest second or meter at the runner's pace for that effort. With no such
+  pace it's unknown, and a rest covers exactly 0 m. The size of each unit is only tested.
 - Each total is the sum of the steps' whole seconds or meters. It's unknown if any of them is, and
   otherwise it's an estimate if any of them is.
-- A time or a distance is worded with `~` exactly when it's an estimate, and as `?` exactly when
-  it's unknown. Its digits, and putting it on the screen, are only tested.
+- A time, a distance or a target's pace is worded with `~` exactly when it's an estimate, and as
+  `?` exactly when it's unknown. Its digits, and putting it on the screen, are only tested.
 - A workout overflows exactly when it has more steps than the limit, and at the first that doesn't
   fit. Flagging that on the screen is only tested.
+
+**Targets**
+- A step with a pace or a race pace is estimated at that pace, unrounded. One with a time has that
+  time and its distance exactly. The runner's paces for efforts change neither. Reading a target,
+  and the effort that it implies, are only tested.
+- A race pace comes from the runner's result in that race. Without one, it's predicted from their
+  result that's nearest in meters, or the longer on a tie, and only then counts as an estimate. It's
+  unknown exactly when they have no results. The formula, and reading the results, are only tested.
+- The pace that's given for a target is the nearest second, and a written one keeps its unit.
+  Choosing the unit for any other is only tested.
+- The check of a result or a written target passes exactly the paces from 1:30/km to 20:00/km. That
+  each one is checked is only tested.
 
 **The caret and the strip**
 - The caret picks the smallest step, rung or repeat that it touches in the text. That lights every
@@ -145,14 +157,16 @@ steps. A longer one has no totals, and always overflows.
   fit in the strip together. Drawing them is only tested.
 
 **Exports**
-- A workout is fit to export exactly when no mistake was found in it, and it neither overflows nor
-  is empty. No other is written. Finding the mistakes is only tested.
+- A workout is fit to export exactly when no mistake was found in it, it neither overflows nor is
+  empty, and it has no race pace for a runner with no results. No other is written. Finding the
+  mistakes is only tested.
 - An export is only written after a check that its file isn't another workout's or runner's. That
   the check tells them apart is only tested.
 - An export is of the text in the editor, for the runner with the chosen name, or else the first.
   It has one row for each step, in order, with its number, effort, written length, distance and
-  time, and then the totals. Lining the rows up as text, their paces and rounds, and the file's name
-  are only tested.
+  time, and then the totals. A step with a target also has that target and its pace, which is never
+  unknown. Lining the rows up as text, the headings, notes, rounds and other paces, keeping a
+  target as it was typed, and the file's name are only tested.
 
 **Saving**
 - A text counts as unsaved exactly when it differs from what was opened or last saved. Saving never
@@ -171,10 +185,11 @@ steps. A longer one has no totals, and always overflows.
 
 ## What's only tested
 
-Besides what's named above, that's reading the shorthand and the paces, the keys, and all that's
+Besides what's named above, that's reading the shorthand and the runners, the keys, and all that's
 drawn.
 - Generated shorthand is compared with plain models, for its steps and totals, and for the steps
   that light up at every place of the caret. Generated exports are read back.
+- Generated predictions are compared with the formula in exact arithmetic.
 - Saves are compared with a plain model while someone else writes and removes the files. They also
   meet a second editor, a failing disk, a power cut and a signal.
 - Generated keys are pressed while someone else writes the files, and what's overwritten is compared
@@ -187,5 +202,5 @@ but if another program writes in the instant before the new file takes its place
 ## What's checked as it runs
 
 An index or a sum that isn't proved safe is checked, and so is that every unfolded step has a
-length. Only a bug could fail one. The editor would then say so, and go back to how it was before
-that key.
+length, that one with a time to meet has a distance, and that a predicted time is in range. Only a
+bug could fail one. The editor would then say so, and go back to how it was before that key.
