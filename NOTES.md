@@ -1,7 +1,9 @@
 # Notes
 
 ## Open questions
-None.
+- What should happen when the runners' file changes while the runners have unsaved changes? Picking
+  it up would break rule 7, so for now it isn't picked up. The bottom line begins "Runners not
+  updated: unsaved changes.", and the key does its usual job with what I typed.
 
 ## Rules that must always hold
 1. The total time and distance are exactly the sums of the steps, in whole seconds and meters.
@@ -22,6 +24,8 @@ None.
     another name. In week1/./tuesday.txt, that folder is `.`.
 11. A step with a target is never estimated or exported at any other pace, or without its target.
 12. A race pace comes only from the chosen runner's results, and is marked whenever it's predicted.
+13. Looking at the runners' file never writes to it, and never changes the workout or its caret.
+14. An export uses the same paces and results that the screen shows just after it.
 
 ## Other rules
 - `m` is always meters, and never minutes. Capitals don't matter.
@@ -61,6 +65,16 @@ None.
   and have no slash. The first runner is chosen at the start, and while the chosen name is missing.
 - A missing pace for an effort doesn't stop an export, and nor does a mistake in the runners. If the
   chosen runner's name is broken, the export is for the first runner, with that runner's results.
+  But a Ctrl-E that picks up the broken name finds them gone, and writes nothing.
+- A change to the runners' file that's picked up counts as opening it afresh. The caret goes to its
+  end, and Ctrl-Z can't bring the old text back for a save to write over the new.
+- Unsaved runners don't hold a change back if they're the very text that the file now has. Holding
+  one back isn't a warning for Ctrl-O, which still needs a refused save.
+- A runner who's gone is chosen again if they come back before I choose another. Until then, a
+  Ctrl-E that picks up a different stand-in writes nothing either. If there were no runners at the
+  start, the one on the screen counts as chosen when a change is picked up.
+- A runners' file that's a pipe or a device is only read at the start. Later, it "can't be read".
+- The editor doesn't look at the runners' file while it's asking whether to quit.
 - An export is a numbered list in plain text, and isn't for any one make of watch.
 - In an export's Target column, a tab that I typed becomes a space.
 - An export is of the text on the screen, saved or not, and replaces that runner's last export of a
@@ -69,9 +83,9 @@ None.
 - An export is refused if its file's first line names another workout or runner, as when
   tuesday.txt for Mary-Ann meets tuesday-Mary.txt for Ann, or week1/tuesday.txt meets
   week1-tuesday.txt.
-- If a file has changed since it was opened or last saved, Ctrl-S and "save and quit" are refused,
-  however often they're pressed. A warning stays on the top line, and in any dialog, while that text
-  has unsaved changes. A file that has appeared counts as changed.
+- If a file has changed since it was opened, picked up or last saved, Ctrl-S and "save and quit" are
+  refused, however often they're pressed. A warning stays on the top line, and in any dialog, while
+  that text has unsaved changes. A file that has appeared counts as changed.
 - Ctrl-O is refused if the file has changed again since the last refusal, even back to what it first
   held. With no warning, or in a dialog, it does nothing.
 - A file that was there when it was opened or last saved, and is now missing, is written again by
