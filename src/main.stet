@@ -76,6 +76,8 @@ fn carry_out(request: view.Request, places: Places, edit app: App) {
     :overwrite => _ = files.save_all(places, edit app, :overwrite)
     :export => files.export(places, edit app)
     :save_and_quit => if files.save_all(places, edit app, :refuse) { ui.quit() }
+    :change_runner(distance) => app.change_runner(distance)
+    :switch_page => app.switch_page()
   }
 }
 

@@ -21,7 +21,7 @@ const step_list_width = 38
 const pace_width = 10
 
 // What the user asked for that needs files.
-pub type Request = save | overwrite | export | save_and_quit
+pub type Request = save | overwrite | export | save_and_quit | change_runner(Int) | switch_page
 
 // This runs again after every key, so the state is only changed inside a handler.
 pub fn show(edit app: App) -> Request? {
@@ -69,9 +69,9 @@ fn shortcuts(edit app: App) -> Request? {
     app.notice = none
     if app.dialog == :confirm_quit { return false }
     match event {
-      :key(:tab, :plain) => app.change_runner(1)
-      :key(:tab, :shift) => app.change_runner(-1)
-      :key(:char('r'), :ctrl) => app.switch_page()
+      :key(:tab, :plain) => request = :change_runner(1)
+      :key(:tab, :shift) => request = :change_runner(-1)
+      :key(:char('r'), :ctrl) => request = :switch_page
       :key(:char('z'), :ctrl) => _ = app.document().editor.undo()
       :key(:char('y'), :ctrl) => _ = app.document().editor.redo()
       :key(:function(1), :plain) => app.dialog = if app.dialog is none { :help } else { none }

@@ -25,7 +25,14 @@ fn editing(text: Str, limit: StepLimit = 50, size: (Int, Int) = (80, 24)) -> Edi
 
 fn Editing.press(edit self, keys: Str) {
   @session.send_keys(keys)
-  @frame = @session.render((edit provider) => with ui.View = edit provider { _ = show(edit @app) })
+  @frame = @session.render((edit provider) => with ui.View = edit provider {
+    // There are no files here, so this does the rest of what main would.
+    match show(edit @app) {
+      some(:change_runner(distance)) => @app.change_runner(distance)
+      some(:switch_page) => @app.switch_page()
+      else => {}
+    }
+  })
 }
 
 // Runs of spaces on the screen count as one, and the mark of a lit step counts as a space.
