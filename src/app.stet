@@ -14,6 +14,9 @@ pub type Page = workout | runners
 
 pub type Dialog = help | confirm_quit
 
+// How a look at the runners' file went. A change is held back if it would lose unsaved changes.
+pub type Look = nothing_new | updated | held_back | unreadable
+
 // Only the texts are kept. The steps are worked out from them whenever they're needed, so they
 // can't be stale.
 pub data App {
@@ -72,6 +75,30 @@ pub fn App.change_runner(edit self, places: Int) {
   if roster.runners.is_empty() { return }
   index = (@runner_index(roster) + places).floor_mod(roster.runners.size)
   @runner_name = roster.runners[index].name
+}
+
+// Makes what the runners' file now holds the runners' text, unless that would lose what was typed.
+pub fn App.pick_up_runners(edit self, file_text: Str) -> Look {
+  if @runners.had_file and file_text == @runners.clean { return :nothing_new }
+  if @runners.is_modified() and file_text != @runners.text() { return :held_back }
+
+  // This leaves nothing to undo, or Ctrl-Z and Ctrl-S would overwrite the change with no warning.
+  @runners = Document.new(file_text)
+  :updated
+}
+
+// Puts what the look found ahead of whatever the key has to say.
+pub fn App.report(edit self, look: Look) {
+  news = match look {
+    :nothing_new => return
+    :updated => "Runners updated."
+    :held_back => "Runners not updated: unsaved changes."
+    :unreadable => "Can't read the runners."
+  }
+
+  message = if @notice is some(:done(rest) | :failed(rest)) { "{news} {rest}" } else { news }
+  went_well = look is :updated and @notice is not some(:failed(_))
+  @notice = if went_well { :done(message) } else { :failed(message) }
 }
 
 fn App.runner_index(self, roster: Roster) -> Size { roster.find(@runner_name) else 0 }

@@ -5,7 +5,7 @@ pub data Document {
   editor: tui.Editor,
   // The first row that's on the screen.
   top_row: Size = 0,
-  // The text as it was opened or last saved.
+  // The text as it was opened, picked up or last saved.
   clean: Text,
   // Whether the file was there then.
   had_file: Bool,

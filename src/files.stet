@@ -1,7 +1,7 @@
 // Opens and saves the workout and the runners, and writes exports. No other module uses files.
 import io
 import unicode
-import ./app { App }
+import ./app { App, Look }
 import ./document { Document }
 import ./export as exporting
 
@@ -29,6 +29,21 @@ pub fn open(place: Place, starter: Str = "") -> Document {
   }
 
   Document.new(text)
+}
+
+// Picks up any change to the runners' file.
+pub fn look_at_runners(place: Place, edit app: App) -> Look {
+  claim never uses files except [io.stat, io.read_text]
+
+  text = {
+    // A pipe gave all that it had at the start. Now it would seem empty, or never answer.
+    if io.stat(place.path) is some(stat) and stat.kind != :file { return :unreadable }
+    io.read_text(place.path)
+  } catch e {
+    return if e.reason is :missing { :nothing_new } else { :unreadable }
+  }
+
+  app.pick_up_runners(text)
 }
 
 // Saves whatever has been changed or removed, and tells the user how that went. Returns false if

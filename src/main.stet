@@ -13,7 +13,13 @@ import ./plan { StepLimit }
 import ./view
 
 // Each of these says what it may do to a file, so a new way to write one can't go unnoticed.
-claim never uses files except [files.open, files.save, files.export, files.keep_unsaved]
+claim never uses files except [
+  files.open,
+  files.look_at_runners,
+  files.save,
+  files.export,
+  files.keep_unsaved,
+]
 
 // Edits the workout in FILE, which needn't exist yet.
 data Options {
@@ -71,6 +77,12 @@ fn carry_out(request: view.Request, places: Places, edit app: App) {
     (on_conflict == :overwrite) == (request == :overwrite)
   }
 
+  look = if request is :export | :change_runner(_) | :switch_page {
+    files.look_at_runners(places.runners, edit app)
+  } else {
+    :nothing_new
+  }
+
   match request {
     :save => _ = files.save_all(places, edit app, :refuse)
     :overwrite => _ = files.save_all(places, edit app, :overwrite)
@@ -79,6 +91,8 @@ fn carry_out(request: view.Request, places: Places, edit app: App) {
     :change_runner(distance) => app.change_runner(distance)
     :switch_page => app.switch_page()
   }
+
+  app.report(look)
 }
 
 // Takes over the terminal, runs the view until it ends, and then puts the terminal back.

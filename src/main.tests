@@ -14,8 +14,10 @@ const ctrl_o = "\x0f"
 const ctrl_q = "\x11"
 const ctrl_r = "\x12"
 const ctrl_s = "\x13"
+const ctrl_z = "\x1a"
 const escape = "\x1b"
 const f1 = "\x1bOP"
+const shift_tab = "\x1b[Z"
 const up = "\x1b[A"
 
 fn with_files(scene: fn()) {
@@ -175,8 +177,8 @@ test "a save that fails doesn't quit" with scenarios {
 test "nor does one that's refused, even if the other file is saved" with scenarios {
   with_files(() => {
     editor = start("tuesday.txt")
-    write_file("runners.txt", "Cy:")
     press(editor, ", 1 s rest{ctrl_r} #slower{ctrl_q}", "Save your changes?")
+    write_file("runners.txt", "Cy:")
     press(editor, ctrl_s, "something else changed runners.txt")
     expect editor.wait_for_exit(1s) is none
     expect read_file("tuesday.txt") == "1 km easy, 1 s rest" and read_file("runners.txt") == "Cy:"
@@ -287,8 +289,15 @@ fn check_overwrites(turns: [Turn]) {
 
     // What each file held when the screen last said that its save was refused.
     var reported = Map<Text, Text>(), shown = screen(editor)
+
+    // A change is theirs until it's overwritten, or the screen says that it's been picked up.
+    var is_theirs = [true, true]
     for index, turn in turns {
-      if turn is :they_write(file) { write_file(shared_files[file].0, "# theirs {index}") }
+      if turn is :they_write(file) {
+        write_file(shared_files[file].0, "# theirs {index}")
+        is_theirs[file] = true
+      }
+
       held = shared_files.map(file => read_file(file.0) else panic("nothing removes it"))
       in_dialog = shown.contains("Save your changes?") or shown.contains("Esc goes back.")
       warning = shown.lines().first_where(line => line.contains("Something else changed")) else ""
@@ -297,7 +306,7 @@ fn check_overwrites(turns: [Turn]) {
       tap(editor, keys_of(turn))
       shown = screen(editor)
       for file, (name, _) in shared_files {
-        if not held[file].starts_with("# theirs") { continue }
+        if not is_theirs[file] { continue }
         is_warned = warns_of[file] and reported.get(name) == held[file]
         expect (read_file(name) != held[file])
           == (turn == :overwrite and is_warned and not in_dialog)
@@ -305,7 +314,11 @@ fn check_overwrites(turns: [Turn]) {
             and shown.words().list().join(" ").contains("something else changed {name}") {
           reported[name] = held[file]
         }
+
+        is_theirs[file] = read_file(name) == held[file]
       }
+
+      if turn == :key(:switch_page) and shown.contains("Runners updated.") { is_theirs[1] = false }
 
       if editor.wait_for_exit(1ms) is not none { return }
     }
@@ -325,12 +338,19 @@ test "that holds whatever two things come between the warning and Ctrl-O" with s
   check_overwrites([:save, each(turns), each(turns), :overwrite])
 }
 
+test "a change that's been picked up can be edited and saved, but the next one is still safe"
+    with scenarios {
+  pick_up: List<Turn> = [:save, :key(:delete), :key(:switch_page), :key(:switch_page), :key(:add)]
+  check_overwrites(pick_up + [each(Turn.save, :they_write(1)), :overwrite, :save, :overwrite])
+}
+
 test "someone who types on past a refused save is still warned" with scenarios {
   with_files(() => {
     (page, name) = each(("", "tuesday.txt"), (ctrl_r, "the runners' file"))
     editor = start("tuesday.txt")
+    tap(editor, page)
     for file in ["tuesday.txt", "runners.txt"] { write_file(file, "# theirs") }
-    press(editor, "{page} #{ctrl_s}typing", "typing")
+    press(editor, " #{ctrl_s}typing", "typing")
     press(editor, "", "Something else changed {name}. Ctrl-O overwrites that.")
     press(editor, ctrl_o, "Saved.")
     press(editor, "\rmore", "more")
@@ -610,6 +630,170 @@ test "an export that's refused or fails says so" with scenarios {
     editor = start("tuesday.txt --limit 1")
     press(editor, ctrl_e, "Not exported: ")
     press(editor, ", 1 km hard{ctrl_e}", "Not exported, because it's too long for the watch.")
+  })
+}
+
+const ann_line = "Ann: easy 5:40/km, 5k in 20:00"
+const ben_line = "Ben: easy 6:00/km, 5k in 25:00"
+const club = "{ann_line}\n{ben_line}"
+
+// Runs the scene with w.txt and the club's runners.
+fn with_club(scene: fn()) {
+  starting: List<(Str, [u8])> = [("runners.txt", club), ("w.txt", "5 x 1 km @ 5k pace")]
+  scenarios.run(main, autostart: false, files: starting, scene)
+}
+
+fn bottom_line(process: HostProcess) -> Text {
+  screen(process).lines().last()?.trim() else panic("a screen has lines")
+}
+
+// Returns the text that's being edited, with a space wherever a line ends or wraps.
+fn text_shown(process: HostProcess) -> Text {
+  rows = screen(process).lines().filter(line => line.contains("││"))
+  rows.map(row => row.split_text("│").get(1) else "").join(" ").words().list().join(" ")
+}
+
+fn shows_keys(process: HostProcess) -> Bool { bottom_line(process).starts_with("Tab next runner") }
+
+test "Ctrl-E picks up a new result, and exports what the screen then shows" with scenarios {
+  with_club(() => {
+    (name, option) = each(("runners.txt", ""), ("club.txt", " --runners club.txt"))
+    write_file(name, club)
+    editor = start("w.txt{option}")
+    theirs = club.replace("20:00", "19:00")
+    write_file(name, theirs)
+    press(editor, ctrl_e, "Ann: ~19:00")
+    expect bottom_line(editor) == "Runners updated. Exported 5 steps to exports/w-Ann.steps"
+    exported = read_file("exports/w-Ann.steps")
+    for round in 1..=5 {
+      row = "1,000 m ~3:48 3:48/km {round}/5"
+      expect has_words(exported, row) and has_words(screen(editor), row)
+    }
+
+    expect has_words(exported, "Total 5,000 m ~19:00")
+    expect exit_code(editor, ctrl_q) == 0 and read_file(name) == theirs
+  })
+}
+
+test "Tab picks up what a second editor saved, and only says so once" with scenarios {
+  with_club(() => {
+    (first, second) = (start("w.txt"), start("thursday.txt"))
+    press(second, "{ctrl_r}{"\x7f".repeat(4)}4:00{ctrl_s}", "Saved.")
+    press(first, "\t", "Ben: ~24:00")
+    expect has_words(screen(first), "1,000 m ~4:48") and bottom_line(first) == "Runners updated."
+    press(first, "\t", "Ann: ~20:00")
+    expect shows_keys(first)
+
+    // An editor's own save is no news to it.
+    press(second, "\t", "Ben: 0:00")
+    expect shows_keys(second)
+  })
+}
+
+test "what Ctrl-R picks up isn't unsaved, keeps the chosen runner, and can be edited and saved"
+    with scenarios {
+  with_club(() => {
+    editor = start("w.txt")
+    press(editor, "\t", "Ben: ~25:00")
+    theirs = "Cy: 5k in 30:00\n{club}"
+    write_file("runners.txt", theirs)
+    press(editor, ctrl_r, "Runners updated.")
+    expect text_shown(editor) == theirs.replace("\n", " ")
+    expect screen(editor).contains("Ben: ~25:00") and not screen(editor).contains("(unsaved)")
+    press(editor, ", hard 4:30/km{ctrl_s}", "Saved.")
+    expect not screen(editor).contains("omething else changed")
+    expect read_file("runners.txt") == "{theirs}, hard 4:30/km"
+  })
+}
+
+test "a runners' file that appears is picked up" with scenarios {
+  with_club(() => {
+    remove_file("runners.txt")
+    editor = start("w.txt")
+    expect screen(editor).contains("Example: ?")
+    write_file("runners.txt", club)
+    press(editor, ctrl_r, "Ann: ~20:00")
+    expect text_shown(editor) == "{ann_line} {ben_line}"
+      and bottom_line(editor) == "Runners updated."
+  })
+}
+
+test "a mistake that's picked up is like any other in the runners" with scenarios {
+  with_club(() => {
+    editor = start("w.txt")
+    write_file("runners.txt", club.replace("20:00", "20"))
+    press(editor, ctrl_e, "Runners updated. Not exported")
+    expect screen(editor).contains("The list of runners has a mistake.")
+    expect screen(editor).contains("Ann needs a result")
+    expect read_file("exports/w-Ann.steps") is none
+  })
+}
+
+test "the runners are kept while their file is missing or isn't text" with scenarios {
+  with_club(() => {
+    editor = start("w.txt")
+    remove_file("runners.txt")
+    press(editor, "\t", "Ben: ~25:00")
+    expect shows_keys(editor) and read_file("runners.txt") is none
+    write_file("runners.txt", [u8(0xff)])
+    press(editor, ctrl_e, "Exported")
+    expect bottom_line(editor) == "Can't read the runners. Exported 5 steps to exports/w-Ben.steps"
+    expect has_words(read_file("exports/w-Ben.steps"), "~5:00 5:00/km")
+  })
+}
+
+test "they're kept while it can't be read, and its change is picked up once it can" with scenarios {
+  with_club(() => {
+    editor = start("w.txt")
+    write_file("runners.txt", club.replace("20:00", "19:00"))
+    main_host().edit_disk(disk => { disk.denied = ["runners.txt"] })
+    press(editor, "\t", "Ben: ~25:00")
+    expect bottom_line(editor) == "Can't read the runners."
+    main_host().edit_disk(disk => { disk.denied = [] })
+    press(editor, "\t", "Ann: ~19:00")
+  })
+}
+
+test "the workout's own file isn't picked up, and its caret stays" with scenarios {
+  with_club(() => {
+    editor = start("w.txt")
+    tap(editor, "\x1b[H")
+    write_file("w.txt", "1 km easy")
+    write_file("runners.txt", club.replace("25:00", "24:00"))
+    press(editor, shift_tab, "Ben: ~24:00, 5,000 m, 5 steps")
+    press(editor, "1", "│15 x 1 km @ 5k pace")
+  })
+}
+
+test "unsaved runners are kept, and the bottom line says that they weren't updated" with scenarios {
+  with_club(() => {
+    editor = start("w.txt")
+    press(editor, "{ctrl_r} #mine", "#mine")
+    theirs = club.replace("20:00", "19:00")
+    write_file("runners.txt", theirs)
+    press(editor, ctrl_e, "Exported")
+    expect bottom_line(editor)
+      == "Runners not updated: unsaved changes. Exported 5 steps to exports/w-Ann.steps"
+    expect screen(editor).contains("#mine") and screen(editor).contains("Ann: ~20:00")
+    expect has_words(read_file("exports/w-Ann.steps"), "Total 5,000 m ~20:00")
+    press(editor, "{ctrl_o}{ctrl_s}", "Not saved: something else changed runners.txt.")
+    expect read_file("runners.txt") == theirs
+
+    // Once they're undone, there's nothing to lose, and no warning is left behind.
+    press(editor, "{ctrl_z.repeat(6)}{ctrl_e}", "Runners updated. Exported")
+    press(editor, " #again{ctrl_s}", "Saved.")
+    expect read_file("runners.txt") == "{theirs} #again"
+  })
+}
+
+test "Ctrl-Z and Ctrl-S don't put the old runners over a change that was picked up" with scenarios {
+  with_club(() => {
+    editor = start("w.txt")
+    press(editor, "{ctrl_r} #mine{ctrl_s}", "Saved.")
+    write_file("runners.txt", ben_line)
+    press(editor, "\t", "Runners updated.")
+    press(editor, "{ctrl_z}{ctrl_s}", "There are no changes to save.")
+    expect read_file("runners.txt") == ben_line
   })
 }
 
