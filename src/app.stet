@@ -15,7 +15,8 @@ pub type Page = workout | runners
 pub type Dialog = help | confirm_quit
 
 // How a look at the runners' file went. A change is held back if it would lose unsaved changes.
-pub type Look = nothing_new | updated | held_back | unreadable
+// `gone` names a runner whose place has just gone to a stand-in.
+pub type Look = nothing_new | updated(gone: Text?) | held_back | unreadable
 
 // Only the texts are kept. The steps are worked out from them whenever they're needed, so they
 // can't be stale.
@@ -82,22 +83,39 @@ pub fn App.pick_up_runners(edit self, file_text: Str) -> Look {
   if @runners.had_file and file_text == @runners.clean { return :nothing_new }
   if @runners.is_modified() and file_text != @runners.text() { return :held_back }
 
+  before = @roster()
+  shown = before.runners.get(@runner_index(before))?.name
+
+  // There was nobody to choose at the start, so whoever is on the screen counts as chosen.
+  if @runner_name.is_empty() and shown is some(name) { @runner_name = name }
+
   // This leaves nothing to undo, or Ctrl-Z and Ctrl-S would overwrite the change with no warning.
   @runners = Document.new(file_text)
-  :updated
+  :updated(if shown is some(name) { @who_is_gone(name) } else { none })
+}
+
+// Returns who's gone, if their stand-in isn't the runner who was on the screen before.
+fn App.who_is_gone(self, shown: Str) -> Text? {
+  roster = @roster()
+  if roster.find(@runner_name) is not none { return none }
+  match roster.find(shown) {
+    none => shown
+    some(0) => none
+    else => @runner_name
+  }
 }
 
 // Puts what the look found ahead of whatever the key has to say.
 pub fn App.report(edit self, look: Look) {
   news = match look {
     :nothing_new => return
-    :updated => "Runners updated."
+    :updated(_) => "Runners updated."
     :held_back => "Runners not updated: unsaved changes."
     :unreadable => "Can't read the runners."
   }
 
   message = if @notice is some(:done(rest) | :failed(rest)) { "{news} {rest}" } else { news }
-  went_well = look is :updated and @notice is not some(:failed(_))
+  went_well = look is :updated(_) and @notice is not some(:failed(_))
   @notice = if went_well { :done(message) } else { :failed(message) }
 }
 

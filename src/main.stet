@@ -86,7 +86,11 @@ fn carry_out(request: view.Request, places: Places, edit app: App) {
   match request {
     :save => _ = files.save_all(places, edit app, :refuse)
     :overwrite => _ = files.save_all(places, edit app, :overwrite)
-    :export => files.export(places, edit app)
+    :export => if look is :updated(some(gone)) {
+      app.notice = :failed("Not exported, because {gone} is gone.")
+    } else {
+      files.export(places, edit app)
+    }
     :save_and_quit => if files.save_all(places, edit app, :refuse) { ui.quit() }
     :change_runner(distance) => app.change_runner(distance)
     :switch_page => app.switch_page()

@@ -706,6 +706,53 @@ test "what Ctrl-R picks up isn't unsaved, keeps the chosen runner, and can be ed
   })
 }
 
+test "the Ctrl-E that finds the chosen runner gone writes nothing, and the next is for the first"
+    with scenarios {
+  with_club(() => {
+    editor = start("w.txt")
+    press(editor, "\t", "Ben: ~25:00")
+    write_file("runners.txt", each(ann_line, club.replace("Ben:", "Ben")))
+    press(editor, ctrl_e, "Ann: ~20:00")
+    expect bottom_line(editor) == "Runners updated. Not exported, because Ben is gone."
+    expect read_file("exports/w-Ann.steps") is none and read_file("exports/w-Ben.steps") is none
+    press(editor, ctrl_e, "Exported 5 steps to exports/w-Ann.steps")
+    expect has_words(read_file("exports/w-Ann.steps"), "Total 5,000 m ~20:00")
+  })
+}
+
+test "a stand-in is only exported for once they've been on the screen" with scenarios {
+  with_club(() => {
+    (theirs, told) = each(
+      ("ANN: 5k in 19:00", "Exported 5 steps to exports/w-ANN.steps"),
+      (club, "Exported 5 steps to exports/w-Ben.steps"),
+      ("Cy: 5k in 30:00\n{ann_line}", "Not exported, because Ben is gone."),
+      ("Cy: 5k in 30:00", "Not exported, because Ann is gone."),
+      ("", "Not exported, because Ann is gone."),
+    )
+
+    editor = start("w.txt")
+    press(editor, "\t", "Ben: ~25:00")
+    write_file("runners.txt", ann_line)
+    press(editor, ctrl_r, "Ann: ~20:00")
+    write_file("runners.txt", theirs)
+    press(editor, ctrl_e, "Runners updated. {told}")
+    expect read_file("exports/w-Cy.steps") is none
+  })
+}
+
+test "with no runners at the start, nobody can be gone, and the first to come stays chosen"
+    with scenarios {
+  with_club(() => {
+    write_file("runners.txt", "")
+    editor = start("w.txt")
+    for theirs in [ann_line, "{ben_line}\n{ann_line}"] {
+      write_file("runners.txt", theirs)
+      tap(editor, ctrl_e)
+      expect bottom_line(editor) == "Runners updated. Exported 5 steps to exports/w-Ann.steps"
+    }
+  })
+}
+
 test "a runners' file that appears is picked up" with scenarios {
   with_club(() => {
     remove_file("runners.txt")
