@@ -91,15 +91,16 @@ pub fn App.pick_up_runners(edit self, file_text: Str) -> Look {
 
   // This leaves nothing to undo, or Ctrl-Z and Ctrl-S would overwrite the change with no warning.
   @runners = Document.new(file_text)
-  :updated(if shown is some(name) { @who_is_gone(name) } else { none })
+  :updated(@who_is_gone(shown))
 }
 
 // Returns who's gone, if their stand-in isn't the runner who was on the screen before.
-fn App.who_is_gone(self, shown: Str) -> Text? {
+fn App.who_is_gone(self, shown: Text?) -> Text? {
   roster = @roster()
-  if roster.find(@runner_name) is not none { return none }
-  match roster.find(shown) {
-    none => shown
+  if @runner_name.is_empty() or roster.find(@runner_name) is not none { return none }
+  name = shown else return if roster.runners.is_empty() { none } else { @runner_name }
+  match roster.find(name) {
+    none => name
     some(0) => none
     else => @runner_name
   }

@@ -116,10 +116,16 @@ test "wherever a save fails, the file is whole and the text is still unsaved" {
 
 // What can happen to either file. The texts are few, so that ours and theirs are often the same.
 type Which = workout | runners
-type Action = write(Which, Bool) | save(OnConflict) | they_write(Which, Bool) | they_remove(Which)
 
-// `saved` is the text that we last opened or saved, and `known` is what we were last shown or
-// warned of. `is_theirs` says which. `existed` is whether we've ever opened or saved the file.
+type Action =
+  | write(Which, Bool)
+  | save(OnConflict)
+  | look
+  | they_write(Which, Bool)
+  | they_remove(Which)
+
+// `saved` is the text that we last opened, picked up or saved, and `known` is what we were last
+// shown or warned of. `is_theirs` says which. `existed` is whether we've ever had the file.
 data ModelFile {
   name: Text,
   text: Text,
@@ -142,7 +148,15 @@ fn ModelFile.save(edit self, on_conflict: OnConflict) -> Bool {
   false
 }
 
-test "saves agree with a plain model, whatever someone else does between them" (
+fn ModelFile.look(edit self) -> Look {
+  found = @disk else return :nothing_new
+  if @existed and found == @saved { return :nothing_new }
+  if @text != @saved and @text != found { return :held_back }
+  (@text, @saved, @known, @is_theirs, @existed) = (found, found, found, false, true)
+  :updated(none)
+}
+
+test "saves and looks agree with a plain model, whatever someone else does between them" (
   are_there: [Bool; 2],
   actions: List<Action>,
 ) {
@@ -177,6 +191,11 @@ test "saves agree with a plain model, whatever someone else does between them" (
           // Whatever it says, a save never leaves us without a file that we've had.
           expect not file.existed or file_text(file.name) is not none
         }
+      }
+      :look => {
+        look = look_at_runners(sample_places().runners, edit app)
+        expected = model[1].look()
+        expect if look is :updated(_) { expected is :updated(_) } else { look == expected }
       }
       :they_write(which, text) => {
         put_file(model[Int(which)].name, "{text}")

@@ -2,8 +2,8 @@
 import sim
 import extra/tui
 import server/scenarios {
-  HostProcess, becomes_true, main_host, read_file, remove_file, run_command, set_disk_fault,
-  start_command, wait, write_file,
+  HostProcess, becomes_true, main_host, read_file, read_file_bytes, remove_file, run_command,
+  set_disk_fault, start_command, wait, write_file,
 }
 import ./samples { racers_text, roster_text }
 
@@ -841,6 +841,136 @@ test "Ctrl-Z and Ctrl-S don't put the old runners over a change that was picked 
     press(editor, "\t", "Runners updated.")
     press(editor, "{ctrl_z}{ctrl_s}", "There are no changes to save.")
     expect read_file("runners.txt") == ben_line
+  })
+}
+
+// Each runner's result in the 5k is 20 minutes and this many more, or they have no line.
+type Extra = Int where 0 <= it < 2
+type Lineup = (Extra?, Extra?, Extra?)
+type ClubTurn = next | previous | switch_page | export | they_write(Lineup, Bool) | remove | spoil
+type ClubTurns = List<ClubTurn> where it.size <= 12
+
+// Returns each runner's name and minutes.
+fn entries_of(lineup: Lineup, is_reversed: Bool) -> List<(Text, Int)> {
+  var entries = List<(Text, Int)>()
+  for (name, extra) in [("Ann", lineup.0), ("Ben", lineup.1), ("Cy", lineup.2)] {
+    if extra is some(minutes) { entries.push((name, 20 + minutes)) }
+  }
+
+  if is_reversed { entries.reversed() } else { entries }
+}
+
+fn lines_of(entries: [(Text, Int)]) -> Text {
+  entries.map(((name, minutes)) => "{name}: 5k in {minutes}:00\n").join("")
+}
+
+// This goes only by the screen and the disk.
+fn check_looks(turns: [ClubTurn]) {
+  with_club(() => {
+    var known = entries_of((0, 1, none), false)
+    var on_disk: List<(Text, Int)>? = known, is_spoiled = false
+    write_file("runners.txt", lines_of(known))
+    editor = start("w.txt")
+    var chosen = "Ann", shown = "Ann"
+    for turn in turns {
+      keys = match turn {
+        :next => "\t"
+        :previous => shift_tab
+        :switch_page => ctrl_r
+        :export => ctrl_e
+        :they_write(lineup, is_reversed) => {
+          (on_disk, is_spoiled) = (entries_of(lineup, is_reversed), false)
+          write_file("runners.txt", lines_of(entries_of(lineup, is_reversed)))
+          continue
+        }
+        :remove => {
+          if on_disk is not none or is_spoiled { remove_file("runners.txt") }
+          (on_disk, is_spoiled) = (none, false)
+          continue
+        }
+        :spoil => {
+          (on_disk, is_spoiled) = (none, true)
+          write_file("runners.txt", [u8(0xff)])
+          continue
+        }
+      }
+
+      held = read_file_bytes("runners.txt")
+      tap(editor, keys)
+      expect read_file_bytes("runners.txt") == held and not screen(editor).contains("unsaved")
+
+      told = bottom_line(editor)
+      expect told.starts_with("Runners updated.") == (on_disk is some(found) and found != known)
+      expect told.starts_with("Can't read the runners.") == is_spoiled
+      if on_disk is some(found) { known = found }
+
+      var exported = List<(Text, Text)>()
+      for name in ["Ann", "Ben", "Cy", "nobody"] {
+        text = read_file("exports/w-{name}.steps") else continue
+        exported.push((name, text))
+        remove_file("exports/w-{name}.steps")
+      }
+
+      if known.is_empty() {
+        expect screen(editor).contains("nobody: ?") and exported.is_empty()
+        shown = "nobody"
+        continue
+      }
+
+      var index = known.find_where(entry => entry.0 == chosen) else 0
+      if turn is :next | :previous {
+        index = (index + if turn == :next { 1 } else { -1 }).floor_mod(known.size)
+        chosen = known[index].0
+      }
+
+      (name, minutes) = known[index]
+      expect screen(editor).contains(" {name}: ~{minutes}:00, 5,000 m, 5 steps")
+      if turn == :export and (name == chosen or name == shown) {
+        expect exported is [(runner, text)]
+          and runner == name
+          and has_words(text, "Total 5,000 m ~{minutes}:00")
+      } else {
+        expect exported.is_empty() and told.ends_with(" is gone.") == (turn == :export)
+      }
+
+      shown = name
+    }
+  })
+}
+
+test "whatever becomes of the runners' file, the screen follows it, and exports match the screen" (
+  turns: ClubTurns,
+) with scenarios {
+  check_looks(turns)
+}
+
+// Few of the drawn runs pick up two changes and then export.
+test "that holds whoever leaves or joins, twice in a row" with scenarios {
+  extras: List<Extra?> = [none, 0]
+  check_looks([
+    :they_write((each(extras), each(extras), none), false),
+    :switch_page,
+    :they_write((each(extras), each(extras), each(extras)), each(true, false)),
+    :export,
+    :export,
+  ])
+}
+
+test "an export matches the screen, wherever in it the runners' file changes" with scenarios {
+  with_club(() => {
+    editor = start("w.txt")
+    write_file("runners.txt", club.replace("20:00", "19:00"))
+    _ = sim.pause_at_file_operation(
+      each(1..=15),
+      1m,
+      () => press(editor, ctrl_e, "Runners updated. Exported"),
+      _ => write_file("runners.txt", club.replace("20:00", "18:00")),
+    )
+
+    total = if screen(editor).contains("Ann: ~19:00") { "~19:00" } else { "~18:00" }
+    expect screen(editor).contains("Ann: {total}")
+    expect has_words(read_file("exports/w-Ann.steps"), "Total 5,000 m {total}")
+    press(editor, ctrl_r, "Ann: ~18:00")
   })
 }
 
