@@ -1,5 +1,5 @@
 #!/usr/bin/env python3
-"""Runs the built program, $PROGRAM, on the largest workouts, and on a terminal that goes away."""
+"""Runs the built program, $PROGRAM, on the largest workouts, real files and a terminal that closes."""
 import fcntl
 import os
 import pathlib
@@ -7,6 +7,7 @@ import pty
 import select
 import struct
 import termios
+import threading
 import time
 
 
@@ -68,6 +69,24 @@ for meters, row in zip(range(5001, 10_001), rows[3:10_003:2], strict=True):
     assert seconds(row[6]) == (2000 * race_time + meters) // (2 * meters), row
     pace = row[6].lstrip("~") if meters == nearest else row[6]
     assert row[7:] == [f"{pace}/km", "@", str(meters), "m", "pace"], row
+
+# The longest export again, just after a club of 10,000 has been renamed into the runners' place.
+pathlib.Path("club.txt").write_text("Di: 5k in 20:00\n")
+editor = Editor("club-run.txt", "1 km @ 5k pace\n" * 10_000, "--limit", "10000", "--runners", "club.txt")
+others = "".join(f"Runner {number}: 5k in 25:00\n" for number in range(9_999))
+pathlib.Path("new.txt").write_text(f"{others}Di: 5k in 19:00\n")
+os.rename("new.txt", "club.txt")
+editor.press("\x05", "Runners updated. Exported")
+editor.hang_up()
+assert pathlib.Path("exports/club-run-Di.steps").read_text().count(" 3:48/km ") == 10_000
+
+# Runners that came through a pipe are kept, and no key waits for more of them.
+os.mkfifo("pipe")
+threading.Thread(target=pathlib.Path("pipe").write_text, args=["Di: 5k in 20:00\n"], daemon=True).start()
+editor = Editor("piped.txt", "1 km @ 5k pace", "--runners", "pipe")
+editor.press("\x05", "Can't read the runners. Exported")
+editor.hang_up()
+assert " 4:00/km " in pathlib.Path("exports/piped-Di.steps").read_text()
 
 # Texts that stand for far more steps than could be unfolded, or are full of mistakes.
 for text in [
