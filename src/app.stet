@@ -80,6 +80,20 @@ pub fn App.change_runner(edit self, places: Int) {
 
 // Makes what the runners' file now holds the runners' text, unless that would lose what was typed.
 pub fn App.pick_up_runners(edit self, file_text: Str) -> Look {
+  spec ours = old @runners
+  claim (result is :nothing_new) == (ours.had_file and file_text == ours.clean)
+  claim if result is :held_back { ours.is_modified() }
+  claim if result is :updated(_) {
+    @runners.text() == file_text and not @runners.is_modified() and @runners.conflict is none
+  } else {
+    identical(self, old self)
+  }
+
+  // Nothing that was typed is lost, and whoever was chosen still is.
+  claim if ours.is_modified() { @runners.text() == ours.text() }
+  claim identical(@workout, old @workout)
+  claim (old @runner_name).is_empty() or @runner_name == old @runner_name
+
   if @runners.had_file and file_text == @runners.clean { return :nothing_new }
   if @runners.is_modified() and file_text != @runners.text() { return :held_back }
 
@@ -102,7 +116,7 @@ fn App.who_is_gone(self, shown: Text?) -> Text? {
   match roster.find(name) {
     none => name
     some(0) => none
-    else => @runner_name
+    else => @runner_name  // The one on the screen only stood in, and is no longer first.
   }
 }
 

@@ -34,6 +34,13 @@ pub fn open(place: Place, starter: Str = "") -> Document {
 // Picks up any change to the runners' file.
 pub fn look_at_runners(place: Place, edit app: App) -> Look {
   claim never uses files except [io.stat, io.read_text]
+  claim identical(app.workout, old app.workout)
+  claim if (old app.runners).is_modified() { app.runners.text() == (old app.runners).text() }
+  claim if result is :updated(_) {
+    last io.read_text returned found and app.runners.text() == found
+  } else {
+    identical(app, old app)
+  }
 
   text = {
     // A pipe gave all that it had at the start. Now it would seem empty, or never answer.

@@ -8,6 +8,7 @@ import terminal
 import extra/term_ui as ui
 import ./app { App }
 import ./document { Document }
+import ./export as exporting
 import ./files { Place, Places }
 import ./plan { StepLimit }
 import ./view
@@ -76,6 +77,21 @@ fn carry_out(request: view.Request, places: Places, edit app: App) {
   claim before files.save(_, _, on_conflict) {
     (on_conflict == :overwrite) == (request == :overwrite)
   }
+
+  // A key that looks at the runners' file saves nothing, and leaves the workout and its caret
+  // alone.
+  claim if request is :export | :change_runner(_) | :switch_page {
+    files.look_at_runners called
+      and files.save never called
+      and identical(app.workout, old app.workout)
+  }
+
+  // An export comes after the look, and is of the plan that the screen goes on to show.
+  claim before files.export(_, _) {
+    last files.look_at_runners returned found and found is not :updated(some(_))
+  }
+
+  claim every exporting.sequence(exported, _) returned _ { identical(exported, app.plan()) }
 
   look = if request is :export | :change_runner(_) | :switch_page {
     files.look_at_runners(places.runners, edit app)
