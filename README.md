@@ -113,6 +113,19 @@ exports/week2-tuesday-Ann.steps, which begins `week2/tuesday, for Ann`. Only the
 counts, as it's written on the command line, and not if it's `.` or `..`. So 2026/week2/tuesday.txt
 and 2027/week2/tuesday.txt share an export.
 
+The editor looks at the runners' file when you press Tab, Shift-Tab, Ctrl-R or Ctrl-E, just before
+the key does its job, and at no other time. It never picks up the workout's own file.
+
+| If the runners' file | Then | The bottom line begins |
+|-|-|-|
+| Has changed or appeared | It becomes the runners' text | Runners updated. |
+| Has, but the runners have unsaved changes | What you typed is kept and used. Undo it to pick the file up, or press Ctrl-S and then Ctrl-O to overwrite the file | Runners not updated: unsaved changes. |
+| Can't be read, or isn't text | The runners are kept | Can't read the runners. |
+| Is missing, or as it was | The runners are kept | As usual |
+
+The chosen runner stays chosen by name. If they're gone, the first runner stands in, but the Ctrl-E
+that finds them gone writes nothing, and says so. Press it again to export for the stand-in.
+
 If the terminal closes, or SIGTERM, SIGINT or SIGQUIT stops the editor, unsaved changes go to a new
 file in unsaved/. After `kill -9` or a power cut, they're lost.
 
@@ -168,7 +181,19 @@ steps. A longer one has no totals, and always overflows.
   unknown. Lining the rows up as text, the headings, notes, rounds and other paces, keeping a
   target as it was typed, and the file's name are only tested.
 
+**Picking up the runners**
+- Looking at the runners' file only reads. A key that looks saves neither text, and never changes
+  the workout or its caret.
+- A look never changes a runners' text that's unsaved, or the name that was chosen. It either
+  changes nothing, or makes the text that it read the runners' text, which isn't then unsaved.
+- Once a changed file has been read, it's picked up unless the runners have unsaved changes. Reading
+  the right file, which keys look, and the bottom line are only tested.
+- An export comes after a look, and has the same runner, paces, results and steps as the editor has
+  just after it. None follows a look that reports a runner gone. Finding who's gone is only tested.
+
 **Saving**
+
+Here, picking up the runners' file counts as opening it.
 - A text counts as unsaved exactly when it differs from what was opened or last saved. Saving never
   changes it. Opening a file is only tested.
 - Changes only count as saved after a write, and a check of the file. For a plain save, or "save and
@@ -190,8 +215,10 @@ drawn.
 - Generated shorthand is compared with plain models, for its steps and totals, and for the steps
   that light up at every place of the caret. Generated exports are read back.
 - Generated predictions are compared with the formula in exact arithmetic.
-- Saves are compared with a plain model while someone else writes and removes the files. They also
-  meet a second editor, a failing disk, a power cut and a signal.
+- Saves and looks are compared with a plain model while someone else writes and removes the files.
+  Saves also meet a second editor, a failing disk, a power cut and a signal.
+- Generated keys are pressed while runners join, leave and change their results, and the screen and
+  the exports are compared with a plain model.
 - Generated keys are pressed while someone else writes the files, and what's overwritten is compared
   with what the screen had warned of.
 - Scripts run the built program on a real terminal, with the longest export.
