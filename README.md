@@ -182,27 +182,28 @@ steps. A longer one has no totals, and always overflows.
   target as it was typed, and the file's name are only tested.
 
 **Picking up the runners**
-- Looking at the runners' file only reads. A key that looks saves neither text, and never changes
+- Looking at the runners' file never writes to it. A key that looks saves nothing, and never changes
   the workout or its caret.
-- A look never changes a runners' text that's unsaved, or the name that was chosen. It either
-  changes nothing, or makes the text that it read the runners' text, which isn't then unsaved.
-- Once a changed file has been read, it's picked up unless the runners have unsaved changes. Reading
-  the right file, which keys look, and the bottom line are only tested.
-- An export comes after a look, and has the same runner, paces, results and steps as the editor has
-  just after it. None follows a look that reports a runner gone. Finding who's gone is only tested.
+- A look never loses what you've typed in the runners. It either changes nothing, or makes what it
+  read the runners' text.
+- An export comes after a look, and uses the same runner, paces, results and steps that the editor
+  has just after it. If that look finds the chosen runner gone, nothing is exported.
+- The rest is only tested: that a change does get picked up, that it doesn't then count as unsaved,
+  and that the chosen runner stays chosen. So are reading the right file, which keys look, finding
+  who's gone, and the bottom line.
 
 **Saving**
 
 Here, picking up the runners' file counts as opening it.
 - A text counts as unsaved exactly when it differs from what was opened or last saved. Saving never
-  changes it. Opening a file is only tested.
-- Changes only count as saved after a write, and a check of the file. For a plain save, or "save and
-  quit", it has to be missing, or hold the very bytes that were opened or last saved.
-- Only a request to overwrite passes that check with other bytes, and only with those that a warning
-  is due for. That they're what the last refused save found is only tested. So are showing the
-  warning, that only Ctrl-O makes the request, and which bytes reach which file.
-- A file that was there when it was opened or last saved is only passed over once it's been found on
-  the disk. Any other is only written once its text has changed.
+  changes the text. Opening a file is only tested.
+- Changes only count as saved once they've been written, and the file is checked first. Ctrl-S and
+  "save and quit" only write it if it's missing, or still holds what was opened or last saved.
+- Someone else's change is only overwritten when you ask for that, and only if it's the change that
+  the editor has noted for its warning. Noting the right change, showing the warning, that only
+  Ctrl-O asks, and that each text goes to its own file are only tested.
+- A save doesn't skip a file that has been removed, even if its text is unchanged. A file that never
+  existed is only written once its text has changed. That Ctrl-S tries both files is only tested.
 - "Save and quit" only quits if nothing is left unsaved, and neither save failed.
 - If the editor is interrupted or can't use the terminal, it runs a rescue. That writes each text
   with unsaved changes to a new file, or else prints it. That a signal leads there, with the latest
