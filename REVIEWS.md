@@ -76,3 +76,54 @@ that a look keeps the chosen name. In a scratch copy, the claims of `App.pick_up
 - `look_at_runners` chose another name after each pick-up.
 
 The committed code does none of these. README.md now calls those two rules only tested.
+
+## 2027-01-07, a second review, at 4125de0
+
+One bug was found. It shows a mistake on the screen, but still exports a wrong pace. The code hasn't
+changed since the review above, so its two bugs and six questions are still open.
+
+### What was tried
+All of it was on the built program, in a terminal, and mostly where the first review didn't look.
+- About 130 more workouts and runners' lines: decimal commas and points, ranges of paces, ladders
+  in ladders, mixed units, lines that run together, and notes among the results.
+- Editing: each Ctrl key, Alt keys, the mouse, pastes with control characters, resizing, and keys
+  inside both dialogs. After each of 40 runs of 80 random keys, undo brought the first text back.
+- Drawing: underlines after tabs, CR LF, wide characters and wrapped lines. In 1,093 random moves,
+  among scrolls and resizes, the caret's line and its lit steps were always in view.
+- Files: 20 odd paths through a save, an export and a rescue. Links and pipes as exports, one file
+  as both texts, bad options, and signals while it asks whether to quit.
+- Typing into 10,000 steps, 10,000 lines of mistakes or 2,000 runners took under 50 ms a key.
+
+### Bugs
+
+**1. A result with a decimal comma counts as a race of just the digits after the comma.**
+- Input: the workout `5 x 1 km @ 5k pace`, the runner `Ann: 7,5 km in 32:00, 5k in 20:00`, and
+  Ctrl-E.
+- Right answer: `7,5 km in 32:00` is a mistake and is left out, so there are five steps of ~4:00 at
+  4:00/km. That's what `7,500 km` gives. README.md says that a comma is never a decimal point, and
+  NOTES.md's rule 9 that a length which the rule on commas refuses never reaches an export.
+- What it did: it took 32:00 as Ann's 5k, refused her real one as a second result, and exported five
+  steps at 6:24/km, with no `~` on the pace. The screen said that the list of runners has a mistake,
+  but Ctrl-R underlines only the `7` and her real result, and says "This distance already has a
+  result. Write just one." The export has no warning.
+- It can be far too fast as well. `Ann: 2,4 km in 10:30` is exported at ~2:40/km, where she should
+  need a result. With `2.4 km` it's ~4:34/km.
+- In a workout, `4 x (1,5 km hard, 2 min easy between)` is listed and added up with four steps of
+  5,000 m. That isn't exported, but the message is "This needs a unit", and not about the comma.
+
+### For the owner to decide
+Each of these was seen, and follows the written rules or falls between them. Worst first.
+1. **Should results still count after what looks like another runner's name?** Type
+   `Ann: easy 5:40/km, 10k in 42:00, hard 4:05/km` with no Enter, and save, which adds no line break.
+   Then run `echo 'Ben: easy 6:00/km, 5k in 25:00' >> runners.txt`. Ctrl-E says "Runners updated.
+   Exported", and Ann's 5k pace is Ben's 5:00/km, unmarked, in place of her ~4:02/km. The screen
+   says only that the list has a mistake.
+2. **Should `half in 1 h, 35 min` be left out, as it is without the comma?** It counts as a half in
+   one hour, and 5k pace is exported as ~2:37/km. The `35` is shown as a mistake.
+3. **Should a point that's likely a slip be a mistake?** `10.000 m easy` is exported as 10 m, and
+   `2.30 min easy` as 2:18. The result `5k in 19.30 min` counts as 19:18. None shows a mistake.
+4. **Should the strip give way before the text does?** On a screen of 40 by 13, export
+   `1 km @ 5k pace` for a runner with no results. The messages wrap, and the text has no row left,
+   though the strip keeps five.
+5. **Should `tue` and `tue.txt` share an export?** Each replaces the other's exports/tue-Ann.steps
+   without a word, though NOTES.md only says that of workouts with the same file name.
