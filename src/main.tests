@@ -606,6 +606,46 @@ test "results that are mistakes are left out, and don't stop an export" with sce
   })
 }
 
+const intervals = "5 x 1 km @ 5k pace"
+const ann_with_paces = "Ann: easy 5:40/km, hard 4:30/km, 5k in 20:00"
+
+// Exports the intervals for Ann. Each step has to have these figures, which are its time and pace.
+fn expect_intervals(editor: HostProcess, figures: Str, total: Str) {
+  press(editor, ctrl_e, "Exported 5 steps")
+  exported = read_file("exports/tuesday-Ann.steps")
+  for round in 1..=5 {
+    expect has_words(exported, "hard 1,000 m 1,000 m {figures} {round}/5")
+  }
+
+  expect has_words(exported, "Total 5,000 m {total}")
+}
+
+fn shows_mistake(editor: HostProcess) -> Bool {
+  screen(editor).contains("Line 1: ") or screen(editor).contains("has a mistake")
+}
+
+test "a comma after a time separates two results" with scenarios {
+  with_files(() => {
+    editor = start_with(intervals, "Ann: 10k in 45:00, 5k in 20:00,800 m in 2:30")
+    expect_intervals(editor, "~4:00 4:00/km", "~20:00")
+    expect not shows_mistake(editor)
+    press(editor, "\x15800 m @ 800 m pace", "Ann: ~2:30, 800 m, 1 step")
+  })
+}
+
+test "a comma after a time separates two steps" with scenarios {
+  with_files(() => {
+    (workout, totals, steps) = each(
+      ("4 x (400 m in 1:30,200 m easy between)", "~9:24, 2,200 m", "7 steps"),
+      ("400 m in 1:30,1,200 m easy", "~8:18, 1,600 m", "2 steps"),
+    )
+
+    editor = start_with(workout, ann_with_paces)
+    press(editor, ctrl_e, "Exported {steps}")
+    expect screen(editor).contains("Ann: {totals}, {steps}") and not shows_mistake(editor)
+  })
+}
+
 test "a race pace follows a result as it's typed, without a save" with scenarios {
   with_files(() => {
     editor = start_with("5 km @ 5k pace", "Ed: 3k in 11:00, 7k in 30:00")
