@@ -1,3 +1,5 @@
+import ./measure { clock_text }
+
 // The text has to have just this one mistake.
 fn expect_mistake(text: Str, words: Str, message: Str) {
   mistakes = Roster.parse(text).mistakes
@@ -86,6 +88,26 @@ test "only the first good result at a distance counts" {
   expect results("Di: half in 1:35, half in 1:35:00") == [(21_098, 5700)]
   second = "{each("1 mi", "1 mile", "1609 m")} in 5:00"
   expect_mistake("Di: mile in 6:00, {second}", second, "already has a result")
+}
+
+type SecondsPerKm = Int where 91 <= it <= 1200
+type Meters = Int where 400 <= it < 100_000
+type Runs = List<(Meters, SecondsPerKm)> where 1 <= it.size <= 4
+
+test "a line is read the same without the spaces after its times, even if it lacks its colon" (
+  runs: Runs,
+) {
+  (name, has_thousands) = (each("Ann: ", "Ann:", "Ann "), each(false, true))
+  entries = runs.map(((meters, pace)) => {
+    distance = if has_thousands { meters.with_commas() } else { "{meters}" }
+    "{distance} m in {clock_text(meters * pace / 1000)}"
+  })
+
+  first = "{name}3k in {each("12:00", "12:30")}{each(",", ",800 m in 2:30,")}"
+  spaced = Roster.parse("{first.replace(",", ", ")}{entries.join(", ")}")
+  close = Roster.parse("{first}{entries.join(",")}")
+  expect close.runners == spaced.runners
+  expect close.mistakes.map(found => found.message) == spaced.mistakes.map(found => found.message)
 }
 
 test "any text is read, and each mistake is within it" (name: Text, paces: Text) {

@@ -128,6 +128,20 @@ test "so is a length, wherever it stands, but only in meters and under 100,000" 
   }
 }
 
+type LapSeconds = Int where 36 <= it <= 480
+type Meters = Int where 1 <= it < 100_000
+
+test "whatever follows the comma after a time is read as it is after a space" (
+  seconds: LapSeconds,
+  meters: Meters,
+) {
+  time = each(clock_text(seconds), "0:0{clock_text(seconds)}")
+  number = each("{meters}", meters.with_commas())
+  for next in ["{number} m easy", "{number} x 1 s hard", "{number}-400 m hard", "{time} rest"] {
+    expect_steps("400 m in {time},{next}", outline("400 m hard, {next}"))
+  }
+}
+
 test "a recovery between repeats needs a repeat, and has to follow some work" {
   expect_mistake("4 x 800 m hard, 2 min easy between", "2 min easy between", "Put this in a repeat")
   expect_mistake("2 x (1 min easy between, 1 km hard)", "1 km hard", "Put this before")
