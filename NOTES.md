@@ -63,6 +63,8 @@
 - The list of steps is ten columns wider while any step has a target.
 - A pace needs its unit, and is under an hour. Runners' names differ by more than their capitals,
   and have no slash. The first runner is chosen at the start, and while the chosen name is missing.
+- A line whose first colon is in a time, as in `Ann 5k in 20:30,800 m in 2:30`, has no name. But
+  `Group 2:10,000 m in 40:00` has one, since a good result follows the colon.
 - A missing pace for an effort doesn't stop an export, and nor does a mistake in the runners. If the
   chosen runner's name is broken, the export is for the first runner, with that runner's results.
   But a Ctrl-E that picks up the broken name finds them gone, and writes nothing.

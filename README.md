@@ -54,7 +54,8 @@ within ten times goes unnoticed, so `20-2 min` begins with 20 minutes, even if y
 
 A comma is never a decimal point. A length may have one between its thousands only if it's in meters
 and under 100,000, as in `1,200 m`. So `1,500 km` and `400,800 m` are mistakes. Write `1.5 km` and
-`400-800 m`.
+`400-800 m`. A comma straight after a time with a colon always separates, so
+`400 m in 1:30,200 m easy` is two steps.
 
 The runners are kept in runners.txt in the current folder, or in the file that `--runners` names.
 Until that exists, there's one called Example. Each has a line:

@@ -66,6 +66,15 @@ fn Roster.add_line(edit self, line: Str, offset: Size, edit name_keys: Set<Text>
 // As in "Group 2:5k in 20:00".
 fn begins_with_result(text: Str) -> Bool {
   var line = Line.of(text, 0) else return false
+
+  // A comma here may follow a time, as in "Ann 5k in 20:30,800 m in 2:30". So it only counts as a
+  // thousands comma in a good result, as in "Group 2:10,000 m in 40:00".
+  if text.get(2) == ',' {
+    var runner = Runner { name: "" }
+    read_entry(edit line, edit runner) catch _ { return false }
+    return true
+  }
+
   line.eat_number() is not none and line.eat_word(unit_named) is not none and line.is_at("in")
 }
 

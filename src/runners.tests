@@ -52,6 +52,7 @@ test "a line can have results among its paces" {
 
 test "a result can come straight after a name that ends in a digit" {
   expect results("Group 2:10k in 40:00") == [(10_000, 2400)]
+  expect results("Group 2:10,000 m in 40:00") == [(10_000, 2400)]
   expect_mistake("Ann 10k in 40:00", "Ann 10k in 40", "a name and a colon")
 }
 

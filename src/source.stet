@@ -62,8 +62,9 @@ pub fn Line.of(text: Str, offset: Size) -> Line? {
 
 fn eat_token(edit input: scan.Scanner) -> Kind? {
   if not input.eat_while(digits).is_empty() {
-    while continues_number(input.rest) {
-      _ = input.next()
+    var is_clock = false
+    while continues_number(input.rest, is_clock) {
+      if input.next() == ':' { is_clock = true }
       input.skip_while(digits)
     }
 
@@ -75,10 +76,15 @@ fn eat_token(edit input: scan.Scanner) -> Kind? {
   :symbol
 }
 
-fn continues_number(rest: [u8]) -> Bool {
+// A comma after a time such as 1:30 always separates.
+fn continues_number(rest: [u8], is_clock: Bool) -> Bool {
   mark = rest.first() else return false
   digit_count = rest.skip(1, digits) - 1
-  if mark == ',' { digit_count == 3 } else { mark is '.' | ':' and digit_count > 0 }
+  if mark == ',' {
+    digit_count == 3 and not is_clock
+  } else {
+    mark is '.' | ':' and digit_count > 0
+  }
 }
 
 // Returns a number without its thousands commas. The one in 0,400 is something else.
