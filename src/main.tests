@@ -646,6 +646,49 @@ test "a comma after a time separates two steps" with scenarios {
   })
 }
 
+test "a result with a decimal comma is left out, and isn't taken for another race" with scenarios {
+  with_files(() => {
+    editor = start_with(intervals, "Ann: 7,5 km in 32:00, 5k in 20:00")
+    expect_intervals(editor, "~4:00 4:00/km", "~20:00")
+    press(editor, ctrl_r, "Line 1: A comma")
+  })
+}
+
+test "a runner whose only result has one needs a result, until it's a point" with scenarios {
+  with_files(() => {
+    editor = start_with(intervals, "Ann: 2,4 km in 10:30")
+    press(editor, ctrl_e, "Not exported, because the runner needs a race result.")
+    expect screen(editor).contains("Ann needs a result")
+    expect read_file("exports/tuesday-Ann.steps") is none
+
+    write_file("runners.txt", "Ann: 2.4 km in 10:30")
+    expect_intervals(editor, "~4:34 ~4:34/km", "~22:50")
+  })
+}
+
+// The workout has to show this mistake and these totals, and mustn't be exported.
+fn expect_refused(workout: Str, message: Str, totals: Str) {
+  editor = start_with(workout, ann_with_paces)
+  press(editor, ctrl_e, "Not exported, because it has a mistake.")
+  expect screen(editor).contains("Line 1: {message}") and screen(editor).contains("Ann: {totals}")
+  expect read_file("exports/tuesday-Ann.steps") is none
+}
+
+test "a step, a ladder or a repeat with a decimal comma is left out whole" with scenarios {
+  with_files(() => {
+    part = each("1,5 km hard", "1-1,5-2 km hard", "2,5 min easy", "2,5 x 400 m hard")
+    expect_refused("{part}, 1 km easy", "A comma", "~5:40, 1,000 m, 1 step")
+  })
+}
+
+test "a thousands comma in meters isn't a mistake" with scenarios {
+  with_files(() => {
+    editor = start_with("1,200 m hard", ann_with_paces)
+    press(editor, ctrl_e, "Exported 1 step")
+    expect screen(editor).contains("Ann: ~5:24, 1,200 m, 1 step") and not shows_mistake(editor)
+  })
+}
+
 test "a race pace follows a result as it's typed, without a save" with scenarios {
   with_files(() => {
     editor = start_with("5 km @ 5k pace", "Ed: 3k in 11:00, 7k in 30:00")

@@ -77,6 +77,10 @@ test "a result that's unfinished or runs on is left out" {
   expect results("Di: {result}, mile in 6:00") == [(1609, 360)]
 }
 
+test "a decimal comma's number is all that's underlined" {
+  expect_mistake("Ann: 7,5 km in 32:00, 5k in 20:00", "7,5", "comma")
+}
+
 test "a result's pace is from 1:30/km to 20:00/km" {
   expect results("Di: 1k in 1:30, 2k in 40:00") == [(1000, 90), (2000, 2400)]
   expect_mistake("Di: 1k in 1:29", "1k in 1:29", "faster")
