@@ -1,4 +1,5 @@
 import ./measure { clock_text }
+import ./samples { Groups, each_with_odd_commas }
 
 // The text has to have just this one mistake.
 fn expect_mistake(text: Str, words: Str, message: Str) {
@@ -53,6 +54,7 @@ test "a line can have results among its paces" {
 test "a result can come straight after a name that ends in a digit" {
   expect results("Group 2:10k in 40:00") == [(10_000, 2400)]
   expect results("Group 2:10,000 m in 40:00") == [(10_000, 2400)]
+  expect_mistake("Group 2:7,5 km in 32:00", "7,5", "comma")
   expect_mistake("Ann 10k in 40:00", "Ann 10k in 40", "a name and a colon")
 }
 
@@ -79,6 +81,16 @@ test "a result that's unfinished or runs on is left out" {
 
 test "a decimal comma's number is all that's underlined" {
   expect_mistake("Ann: 7,5 km in 32:00, 5k in 20:00", "7,5", "comma")
+}
+
+test "no piece of a number with a misplaced comma is a result or a pace" (groups: Groups) {
+  number = each_with_odd_commas(groups) else return
+  for entry in ["N km in 32:00", "N m in 5:00", "N in 32:00", "10k in N min", "easy N/km"] {
+    line = "Di: mile in 6:00,{entry.replace("N", number)}, 5k in 20:00"
+    expect_mistake(line, number, "comma")
+    expect results(line) == [(1609, 360), (5000, 1200)]
+    expect Roster.parse(line).runners[0].paces.is_empty()
+  }
 }
 
 test "a result's pace is from 1:30/km to 20:00/km" {

@@ -21,3 +21,15 @@ pub fn plan_for(name: Str, text: Str, runners: Str = racers_text) -> Plan {
   index = roster.find(name) else panic("{name} is a runner")
   Plan.new(shorthand.parse(text), roster.runners[index], limit: 50)
 }
+
+pub type Group = Int where 0 <= it <= 9999
+pub type Groups = List<Group> where 2 <= it.size <= 3
+
+// Joins the groups of digits with commas, in each of several ways. Returns none if that's just how
+// a number is written with commas between its thousands.
+pub fn each_with_odd_commas(groups: Groups) -> Text? {
+  (width, decimals) = (each(1, 3), each("", ".5", ".5,000"))
+  whole = groups.map(group => group.zero_pad(width)).join(",")
+  is_well_written = whole.replace(",", "").to_int()?.with_commas() == whole
+  if is_well_written and not decimals.has(',') { none } else { whole + decimals }
+}

@@ -1,4 +1,5 @@
 import ./measure { clock_text }
+import ./samples { Groups, each_with_odd_commas }
 import ./workout { unfold }
 
 // Returns the steps that the text unfolds into, in shorthand of the plainest kind.
@@ -125,6 +126,38 @@ test "so is a length, wherever it stands, but only in meters and under 100,000" 
     text = "{lengths} hard"
     expect parse(text).mistakes.is_empty() == is_allowed
     if is_allowed { expect outline(text) == outline(text.replace(",", "")) }
+  }
+}
+
+// N stands for a number, in each place where a workout can have one.
+const number_places: List<Text> = [
+  "N m hard",
+  "N km hard",
+  "N min easy",
+  "N hard",
+  "N x 400 m hard",
+  "2 x N mi hard",
+  "N x (400 m hard, 1 min rest)",
+  "N-2 km hard",
+  "1-N-2 km (hard, 1 min rest)",
+  "1-N s hard",
+  "N to 9 km by 1 hard",
+  "1 to N km by 1 hard",
+  "1 to 9 km by N hard",
+  "1 km @ N km pace",
+  "1 km hard at N/km",
+  "1 km hard in N min",
+  "1 km hard in N:00",
+]
+
+test "any other comma between digits is the mistake, and no piece of its number is read" (
+  groups: Groups,
+) {
+  number = each_with_odd_commas(groups) else return
+  for place in number_places {
+    text = "1 km easy,{place.replace("N", number)}, 2 km easy"
+    expect_mistake(text, if place.has(':') { "{number}:00" } else { number }, "comma")
+    expect outline(text) == "1000m easy, 2000m easy"
   }
 }
 
