@@ -26,6 +26,7 @@
 12. A race pace comes only from the chosen runner's results, and is marked whenever it's predicted.
 13. Looking at the runners' file never writes to it, and never changes the workout or its caret.
 14. An export uses the same paces and results that the screen shows just after it.
+15. No piece of a number that's refused ever counts as a length, a count or a result.
 
 ## Other rules
 - `m` is always meters, and never minutes. Capitals don't matter.

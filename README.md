@@ -52,10 +52,12 @@ mi, min or h, and the rung's number is more than ten times the one that the unit
 a mistake, and the rung needs its own unit. That catches `400-800-1k` and `30-60-2 min`. A slip
 within ten times goes unnoticed, so `20-2 min` begins with 20 minutes, even if you meant seconds.
 
-A comma is never a decimal point. A length may have one between its thousands only if it's in meters
-and under 100,000, as in `1,200 m`. So `1,500 km` and `400,800 m` are mistakes. Write `1.5 km` and
-`400-800 m`. A comma straight after a time with a colon always separates, so
-`400 m in 1:30,200 m easy` is two steps.
+A comma is never a decimal point. With a digit directly on each side, it belongs to the number, and
+a length may have one only between its thousands, in meters and under 100,000, as in `1,200 m`. So
+`1,5 km`, `1,500 km` and `400,800 m` are mistakes, and their step, ladder, repeat or result is left
+out whole. Write `1.5 km` and `400-800 m`. With a space, a comma separates, so `7, 5 km` and
+`1 h, 35 min` are each two entries. So does one straight after a time with a colon:
+`400 m in 1:30,200 m easy` is two steps, and `5k in 19:58,4` is a result of 19:58 and a mistake.
 
 The runners are kept in runners.txt in the current folder, or in the file that `--runners` names.
 Until that exists, there's one called Example. Each has a line:

@@ -75,7 +75,10 @@ fn begins_with_result(text: Str) -> Bool {
     return true
   }
 
-  line.eat_number() is not none and line.eat_word(unit_named) is not none and line.is_at("in")
+  // A mistake in the number is found later, and only loses that result.
+  if not line.is_at_number() { return false }
+  line.position += 1
+  line.eat_word(unit_named) is not none and line.is_at("in")
 }
 
 fn read_entries(take line: Line, edit runner: Runner, edit mistakes: List<Mistake>) {

@@ -94,7 +94,7 @@ fn Parser.entry(edit self, edit body: Body, rungs: [WrittenLength], in_brackets:
 // Otherwise that item would be kept, and estimated without its target.
 fn Parser.check_no_stray_target(edit self, in_brackets: Bool) {
   start = @line.position
-  while not @is_at_list_end(in_brackets) and not @line.is_at(",") and @line.eat_number() is none {
+  while not @is_at_list_end(in_brackets) and not @line.is_at(",") and not @line.is_at_number() {
     if is_at_target(@line) {
       fail @line.mistake("Put a target right after an effort, as in 4 x (400 m hard @ 4:00/km)")
     }

@@ -6,7 +6,7 @@ pub data Span { start: Size, end: Size }
 
 pub data Mistake { words: Span, message: Text }
 
-// A number is digits with any points, colons and thousands commas, as in 1.5, 1:30 and 1,200.
+// A number is digits with any points, colons and commas between them, as in 1.5, 1:30 and 1,200.
 pub type Kind = number | word | symbol
 
 // The text is in lower case.
@@ -78,29 +78,29 @@ fn eat_token(edit input: scan.Scanner) -> Kind? {
 
 // A comma after a time such as 1:30 always separates.
 fn continues_number(rest: [u8], is_clock: Bool) -> Bool {
-  mark = rest.first() else return false
-  digit_count = rest.skip(1, digits) - 1
-  if mark == ',' {
-    digit_count == 3 and not is_clock
-  } else {
-    mark is '.' | ':' and digit_count > 0
-  }
+  if rest is not [mark, '0'..='9', ..] { return false }
+  mark is '.' | ':' or mark == ',' and not is_clock
 }
 
-// Returns a number without its thousands commas. The one in 0,400 is something else.
-pub fn Token.without_commas(self) -> Text {
-  if @text.find(',') is some(at) and (at > 3 or @text.starts_with("0")) {
-    fail Mistake { words: @words, message: "A comma is only for thousands. Write 1,200 or 0.4." }
-  }
-
-  @text.replace(",", "")
+// Returns whether a number has a comma that isn't between its thousands, as 7,5 and 0,400 do.
+fn has_misplaced_comma(number: Str) -> Bool {
+  (first, some(_)) = number.cut(',') else return false
+  (whole, decimals) = number.cut('.')
+  first.size > 3
+    or first.starts_with("0")
+    or (decimals else "").has(',')
+    or whole.split(',').list()[1..].any(group => group.size != 3 or group.has(':'))
 }
+
+pub fn Token.without_commas(self) -> Text { @text.replace(",", "") }
 
 pub fn Line.is_at_end(self) -> Bool { @position >= @tokens.size }
 
 pub fn Line.is_at(self, text: Str) -> Bool { @tokens.get(@position)?.text == text }
 
 pub fn Line.is_at_word(self) -> Bool { @tokens.get(@position)?.kind == :word }
+
+pub fn Line.is_at_number(self) -> Bool { @tokens.get(@position)?.kind == :number }
 
 // Returns whether the next token is a number such as 4:00.
 pub fn Line.is_at_clock(self) -> Bool {
@@ -114,9 +114,14 @@ pub fn Line.eat(edit self, text: Str) -> Bool {
   true
 }
 
+// Every number is read through here, so a misplaced comma is the mistake wherever it stands.
 pub fn Line.eat_number(edit self) -> Token? {
   token = try @tokens.get(@position)
   if token.kind != :number { return none }
+  if has_misplaced_comma(token.text) {
+    fail @mistake("A comma is only for thousands. Write 1,200 or 0.4.")
+  }
+
   @position += 1
   token
 }
@@ -156,8 +161,9 @@ pub fn Line.skip_to_comma(edit self, in_brackets: Bool) {
 }
 
 test "a line is split into numbers, words and symbols" {
-  line = Line.of("4x(1.5KM, 1:30 é 1,200,2.", 10) else panic("it isn't blank")
-  expect line.tokens.map(token => token.text).join(" ") == "4 x ( 1.5 km , 1:30 é 1,200 , 2 ."
+  line = Line.of("4x(1.5KM, 1:30 é 1,200,2. 1:30,200", 10) else panic("it isn't blank")
+  expect line.tokens.map(token => token.text).join(" ")
+    == "4 x ( 1.5 km , 1:30 é 1,200,2 . 1:30 , 200"
   expect line.tokens[3] == Token { kind: :number, text: "1.5", words: Span { start: 13, end: 16 } }
   expect Line.of(" \t\r", 0) is none
 }
