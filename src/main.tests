@@ -689,6 +689,37 @@ test "a thousands comma in meters isn't a mistake" with scenarios {
   })
 }
 
+test "a runner who's appended to Ann's line gives her no result" with scenarios {
+  with_files(() => {
+    joined = "Ann: easy 5:40/km, 10k in 42:00, hard 4:05/kmBen: easy 6:00/km, 5k in 25:00"
+    editor = start_with(intervals, joined)
+    expect_intervals(editor, "~4:02 ~4:02/km", "~20:10")
+    press(editor, "\t{ctrl_r}", "Line 1: Each runner needs a line of their own.")
+    expect screen(editor).contains("Ann: ~20:10")
+    press(editor, ctrl_s, "There are no changes to save.")
+    expect read_file("runners.txt") == joined
+  })
+}
+
+test "nor do they give her a pace" with scenarios {
+  with_files(() => {
+    editor = start_with("1 km easy", "Ann: 10k in 42:00, Ben: 5k in 25:00, easy 6:00/km")
+    expect screen(editor).contains("Ann: ?, 1,000 m")
+  })
+}
+
+test "the entry with a second colon is left out, and a colon in a comment is fine" with scenarios {
+  with_files(() => {
+    runners = "Ann: 10k in 42:00 Ben: 5k in 25:00\nCy: 5k in 30:00 # note: hilly"
+    editor = start_with(intervals, runners)
+    expect screen(editor).contains("Ann needs a result")
+    press(editor, "\t", "Cy: ~30:00")
+
+    // The caret is on the second line, so a mistake there would be the one that's explained.
+    press(editor, ctrl_r, "Line 1: Each runner needs a line of their own.")
+  })
+}
+
 test "a race pace follows a result as it's typed, without a save" with scenarios {
   with_files(() => {
     editor = start_with("5 km @ 5k pace", "Ed: 3k in 11:00, 7k in 30:00")
