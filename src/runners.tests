@@ -127,6 +127,40 @@ test "a line is read the same without the spaces after its times, even if it lac
   expect close.mistakes.map(found => found.message) == spaced.mistakes.map(found => found.message)
 }
 
+const sample_entries: List<Text> = [
+  "easy 5:40/km",
+  "hard 6:30/mi",
+  "tempo 4:35/km",
+  "5k in 20:00",
+  "half in 1:33:00",
+  "1,500 m in 5 min",
+  "walk 9:00/km (or so, uphill)",
+  "oops",
+  "7,5 km in 32:00",
+]
+
+type Entry = Int where 0 <= it < 9
+type Entries = List<Entry> where it.size <= 4
+
+fn written(choices: [Entry]) -> Text { choices.map(choice => sample_entries[choice]).join(", ") }
+
+test "a runner has just the entries that end before a second name, however it's joined on" (
+  ours: Entries,
+  last: Entry,
+  theirs: Entries,
+) {
+  joint = each("", " ", ",", ", ", " (with Cy, ")
+  name = each("Ben: ", "Ben:", "Zoë : ", "Group 2: ", "sprint 3:00/km: ", ": ")
+  first = "Ann: {written(ours + [last])}"
+  roster = Roster.parse("{first}{joint}{name}{written(theirs)}\nDi: 5k in 30:00 # note: hilly")
+
+  kept = if joint.starts_with(",") { first } else { "Ann: {written(ours)}" }
+  alone = Roster.parse("{kept}\nDi: 5k in 30:00")
+  expect roster.runners == alone.runners
+  expect roster.mistakes.size == alone.mistakes.size + 1
+  expect roster.mistakes.last()?.message.contains("a line of their own") == true
+}
+
 test "any text is read, and each mistake is within it" (name: Text, paces: Text) {
   text = "{name}:{paces}"
   for mistake in Roster.parse(text).mistakes {
