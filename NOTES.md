@@ -27,6 +27,8 @@
 13. Looking at the runners' file never writes to it, and never changes the workout or its caret.
 14. An export uses the same paces and results that the screen shows just after it.
 15. No piece of a number that's refused ever counts as a length, a count or a result.
+16. Nothing from a second name onward ever counts for the runner whose line it's on. The one limit is
+    a name that ends in a digit, with another digit straight after its colon.
 
 ## Other rules
 - `m` is always meters, and never minutes. Capitals don't matter.

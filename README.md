@@ -65,6 +65,11 @@ Until that exists, there's one called Example. Each has a line:
     Ann: easy 5:40/km, tempo 4:35/km, hard 4:05/km, 5k in 20:00, half in 1:33:00
     Ben: easy 9:00/mi, hard 6:45/mi, 10 km in 50:00
 
+After the name, a colon that isn't directly between two digits or in a comment is a mistake, since
+it may end a second name. Its entry and the rest of the line are left out. A name that ends in a
+digit can go unnoticed, as in `Ann: 10k in 42:00, Group 2:5k in 25:00, easy 6:00/km`, where Ann gets
+that easy pace. A save adds no line break, so check for one before you append to the file.
+
 ## Targets and results
 
 A step may have one target, after its effort or in place of it. It's then estimated from that, and

@@ -83,6 +83,14 @@ fn begins_with_result(text: Str) -> Bool {
 
 fn read_entries(take line: Line, edit runner: Runner, edit mistakes: List<Mistake>) {
   while not line.is_at_end() {
+    // A colon between two digits is part of a number. Any other may end a second runner's name,
+    // which could begin anywhere in this entry, so nothing from here on is known to be this one's.
+    if line.rest_of_part(in_brackets: false).any(token => token.text == ":") {
+      message = "Each runner needs a line of their own. Put any note after a #."
+      mistakes.push(Mistake { words: line.unread_words(), message })
+      return
+    }
+
     read_entry(edit line, edit runner) catch mistake {
       mistakes.push(mistake)
       line.skip_to_comma(in_brackets: false)

@@ -28,6 +28,7 @@ test "a mistake points at its words" {
   expect_mistake("Ann: rest 3:00/km", "rest", "no pace")
   expect_mistake("Ann: easy 5:40/km, jog 6:00/km", "jog", "already")
   expect_mistake("Ann: easy 5:40/km hard 4:00/km", "hard", "comma")
+  expect_mistake("Ann: easy 5:40/km, Ben: 5k in 25:00 # new", "Ben: 5k in 25:00", "their own")
 }
 
 test "a pace needs minutes, seconds and a unit" {

@@ -148,16 +148,30 @@ pub fn Line.mistake(self, message: Str) -> Mistake {
   Mistake { words: @tokens[min(@position, @tokens.size - 1)].words, message }
 }
 
-// Moves on to the next comma of this list, or to its end, so that reading can resume after a
-// mistake.
-pub fn Line.skip_to_comma(edit self, in_brackets: Bool) {
+// Returns the words from the next token to the end of the line.
+pub fn Line.unread_words(self) -> Span {
+  require not @is_at_end()
+
+  Span { start: @tokens[@position].words.start, end: @tokens[@tokens.size - 1].words.end }
+}
+
+// Returns the tokens as far as the next comma of this list, or its end.
+pub fn Line.rest_of_part(self, in_brackets: Bool) -> [Token] {
+  rest = @tokens[@position..]
   var depth = 0
-  while not @is_at_end() {
-    if depth == 0 and (@is_at(",") or in_brackets and @is_at(")")) { return }
-    if @is_at("(") { depth += 1 }
-    if @is_at(")") and depth > 0 { depth -= 1 }
-    @position += 1
+  for index, token in rest {
+    ends_part = token.text == "," or in_brackets and token.text == ")"
+    if depth == 0 and ends_part { return rest[..index] }
+    if token.text == "(" { depth += 1 }
+    if token.text == ")" and depth > 0 { depth -= 1 }
   }
+
+  rest
+}
+
+// Skips the rest of this part of the line, so that reading can resume after a mistake.
+pub fn Line.skip_to_comma(edit self, in_brackets: Bool) {
+  @position += @rest_of_part(in_brackets).size
 }
 
 test "a line is split into numbers, words and symbols" {
