@@ -720,6 +720,26 @@ test "the entry with a second colon is left out, and a colon in a comment is fin
   })
 }
 
+test "a number of meters with a point is a mistake, and is left out" with scenarios {
+  with_files(() => {
+    workout = each(
+      "5 x 1.000 m @ 5k pace",
+      "400.0 m hard",
+      "1.000-2000 m hard",
+      "1000 to 3000 m by 1.000 hard",
+    )
+
+    expect_refused(workout, "Meters take no point.", "0:00, 0 m, 0 steps")
+  })
+}
+
+test "kilometers keep their decimals" with scenarios {
+  with_files(() => {
+    editor = start_with("5 x 1.000 km @ 5k pace", ann_with_paces)
+    expect_intervals(editor, "~4:00 4:00/km", "~20:00")
+  })
+}
+
 test "a race pace follows a result as it's typed, without a save" with scenarios {
   with_files(() => {
     editor = start_with("5 km @ 5k pace", "Ed: 3k in 11:00, 7k in 30:00")
