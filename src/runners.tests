@@ -94,6 +94,13 @@ test "no piece of a number with a misplaced comma is a result or a pace" (groups
   }
 }
 
+test "a race in meters has no point" {
+  number = each("1.500", "10.000", "800.0", "1,500.0")
+  line = "Di: {number} m in 4:00, mile in 6:00"
+  expect_mistake(line, number, "no point")
+  expect results(line) == [(1609, 360)]
+}
+
 test "a result's pace is from 1:30/km to 20:00/km" {
   expect results("Di: 1k in 1:30, 2k in 40:00") == [(1000, 90), (2000, 2400)]
   expect_mistake("Di: 1k in 1:29", "1k in 1:29", "faster")

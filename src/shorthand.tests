@@ -161,6 +161,37 @@ test "any other comma between digits is the mistake, and no piece of its number 
   }
 }
 
+type Whole = Int where 1 <= it <= 999
+type Thousandths = Int where 0 <= it <= 999
+
+test "wherever a number is in meters, it has no point, and in km it may" (
+  whole: Whole,
+  thousandths: Thousandths,
+) {
+  decimals = each("0", "000", "000.000", "5", thousandths.zero_pad(3))
+  (number, m) = ("{whole}.{decimals}", each("m", "metres"))
+  for part in [
+    "{number} {m} hard",
+    "5 x {number}{m} @ 5k pace",
+    "{number}-2000 {m} hard",
+    "1 km-{number}-1:30-2000 {m}-3 km (hard, 1 min rest)",
+    "{number} to 2000 {m} by 1 hard",
+    "1 to {number} {m} by 1 hard",
+    "1 km to 3000 {m} by {number} hard",
+    "1 to 3 km by {number} {m} hard",
+    "1 km @ {number} {m} pace",
+  ] {
+    text = "1 km easy, {part}, 2 km easy"
+    expect_mistake(text, number, "no point")
+    expect outline(text) == "1000m easy, 2000m easy"
+  }
+
+  expect_steps(
+    "{whole}.{thousandths.zero_pad(3)}-100 km-400 {m} hard",
+    "{1000 * whole + thousandths}m hard, 100000m hard, 400m hard",
+  )
+}
+
 type LapSeconds = Int where 36 <= it <= 480
 type Meters = Int where 1 <= it < 100_000
 
