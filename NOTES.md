@@ -18,8 +18,8 @@
 6. The steps that light up are the ones that the words at the caret produced.
 7. What I typed isn't thrown away unless I say so.
 8. Someone else's change is only overwritten when I press Ctrl-O after being warned of it.
-9. A length that the rules on shared units or commas refuse is shown as a mistake, and never reaches
-   an export.
+9. A length that the rules on shared units, commas or points refuse is shown as a mistake, and never
+   reaches an export.
 10. One week's export never replaces that of a week whose innermost folder, as it's written, has
     another name. In week1/./tuesday.txt, that folder is `.`.
 11. A step with a target is never estimated or exported at any other pace, or without its target.

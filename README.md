@@ -59,6 +59,10 @@ out whole. Write `1.5 km` and `400-800 m`. With a space, a comma separates, so `
 `1 h, 35 min` are each two entries. So does one straight after a time with a colon:
 `400 m in 1:30,200 m easy` is two steps, and `5k in 19:58,4` is a result of 19:58 and a mistake.
 
+A number of meters never has a point, even where its unit is written on another rung. So `1.000 m`
+and `400.0 m` are mistakes, and are left out in the same way. Other units have decimals, so
+`2.30 min` is 2:18.
+
 The runners are kept in runners.txt in the current folder, or in the file that `--runners` names.
 Until that exists, there's one called Example. Each has a line:
 

@@ -43,6 +43,12 @@ pub fn Quantity.of(number: Token, unit: Unit?) -> Quantity {
 
   known = unit else fail Mistake { words, message: "This needs a unit: m, km, mi, s, min or h." }
   check_comma(number, known)
+
+  // Much of Europe writes a thousand as 1.000.
+  if known == :meter and number.text.has('.') {
+    fail Mistake { words, message: "Meters take no point. Write 1000 m or 1,000 m, or use km." }
+  }
+
   exact = thousandths(number) * known.thousandths
   if exact > max_amount * million { fail too_large(words) }
 

@@ -116,7 +116,6 @@ test "so is a length, wherever it stands, but only in meters and under 100,000" 
   is_allowed = is_well_written and unit is "m" | "metres" and value < 100_000
   for lengths in [
     "{number} {unit}",
-    "{number}.0 {unit}",
     "1-{number} {unit}",
     "{number}-{value} {unit}",
     "{number} to {2 * value} {unit} by {value}",
@@ -127,6 +126,9 @@ test "so is a length, wherever it stands, but only in meters and under 100,000" 
     expect parse(text).mistakes.is_empty() == is_allowed
     if is_allowed { expect outline(text) == outline(text.replace(",", "")) }
   }
+
+  // Meters take no point, and nothing else takes a comma.
+  expect not parse("{number}.0 {unit} hard").mistakes.is_empty()
 }
 
 // N stands for a number, in each place where a workout can have one.
