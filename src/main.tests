@@ -740,6 +740,24 @@ test "kilometers keep their decimals" with scenarios {
   })
 }
 
+test "a step or a repeat is left out if a stray number comes before its target" with scenarios {
+  with_files(() => {
+    (part, message) = each(
+      ("400 m hard x 4 @ 5k pace", "Put a target"),
+      ("400 m hard 4x @ 5k pace", "Expected a comma."),
+      ("400 m hard x 4 in 90 s", "Put a target"),
+      ("4 x (400 m hard) 2 @ 5k pace", "Expected a comma."),
+    )
+
+    (rest, totals) = each(("", "0:00, 0 m, 0 steps"), (", 1 km easy", "~5:40, 1,000 m, 1 step"))
+    expect_refused("{part}{rest}", message, totals)
+  })
+}
+
+test "with no target after the stray text, it's still listed" with scenarios {
+  with_files(() => expect_refused("400 m hard x 4", "Expected a comma.", "~1:48, 400 m, 1 step"))
+}
+
 test "a race pace follows a result as it's typed, without a save" with scenarios {
   with_files(() => {
     editor = start_with("5 km @ 5k pace", "Ed: 3k in 11:00, 7k in 30:00")
