@@ -438,6 +438,43 @@ test "wherever a target is typed, it's either a leg's or there's a mistake" {
   expect legs_of(reading.items).filter_map(leg => leg.target?.typed.lower_ascii()) == [Text(target)]
 }
 
+const strays: List<Text> = [
+  "x",
+  "4",
+  "4x",
+  "2,5",
+  "1,200",
+  "1:30",
+  "400 m",
+  "easy",
+  "-",
+  ":",
+  "é",
+  "()",
+  "(a, b)",
+  "(2 x (1 s easy, 2 s easy))",
+]
+
+type Stray = Int where 0 <= it < 14
+type Strays = List<Stray> where 1 <= it.size <= 4
+
+test "whatever stray text follows an item, it's left out exactly when a target comes in its part" (
+  choices: Strays,
+) {
+  stray = choices.map(choice => strays[choice]).join(" ")
+  item = each("400 m hard", "400 m @ 4:00/km", "2 x (400 m hard, 9 s rest)", "400-800 m hard")
+  (before, after) = each(("1 km easy, ", ", 2 km easy"), ("2 x (1 km easy, ", "), 2 km easy"))
+  for target in ["@ 5k pace", "at 4:00/km", "in 90 s", "(so, @ 5k pace)"] {
+    text = "{before}{item} {stray} {target}{after}"
+    expect parse(text).mistakes.size == 1
+      and outline(text) == outline(before.trim_suffix(", ") + after)
+  }
+
+  // This target is the next step's.
+  next = ", 3 km @ 5k pace{after}"
+  expect outline("{before}{item} {stray}{next}") == outline("{before}{item}{next}")
+}
+
 test "the examples in README.md" {
   expect outline("15 min easy, 1.5 km tempo, 1:30 rest") == "15:00 easy, 1500m tempo, 1:30 rest"
   expect unfold(parse("2 x (3 x (200 m hard, 30 s rest between), 3 min easy between)").items).size
