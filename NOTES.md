@@ -50,8 +50,11 @@
 - A mistake is underlined, and only loses its own part of the line. The rest is still drawn and
   added up. A bracket that's still open is read as if it closed at the end of the line.
 - A step or repeat is left out if its target is wrong or out of place, as it is after `between`, a
-  closing bracket or a stray word. So is a result with anything after it but a comma, since
-  `half in 1 h 35 min` mustn't count as an hour.
+  closing bracket or any stray text in its part of the line. That's so even if the stray text could
+  be another step, as in `1 km easy 400 m @ 4:00/km`. Any `@`, `at` or `in` counts as a target.
+- A part of a line ends at the next comma that isn't in a number, or in brackets that the part opens.
+- A result with anything after it but a comma is left out, since `half in 1 h 35 min` mustn't count
+  as an hour.
 - A race in miles is rounded to the meter first, so `mile`, `1 mi` and `1609 m` are the same race.
 - A result that's left out doesn't make a later one at its distance a second one.
 - The limits of 1:30/km and 20:00/km are allowed, and are compared with the unrounded pace. They

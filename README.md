@@ -90,7 +90,8 @@ and 42,195 m. With no effort written, a race pace is sprint under 1,500 m, hard 
 tempo up to the half, and steady beyond. Any other target is hard.
 
 A pace or a race pace also works on a ladder's rungs, as in `400-800-1200 m @ 5k pace`, and any
-target on a recovery, before its `between`. A rest takes none, and nor does a closing bracket.
+target on a recovery, before its `between`. A rest takes none, and nor does a closing bracket. If
+stray text comes before a target, as in `400 m hard x 4 @ 5k pace`, the step or repeat is left out.
 
 A runner's line may have one result for each race, such as `5k in 20:00`. A race pace is the race's
 time divided by its distance, unrounded. Without a result at that distance, the time is predicted

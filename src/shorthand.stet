@@ -12,7 +12,7 @@ import ./layout { is_laid_out }
 import ./lengths { read_lengths }
 import ./measure { Amount, Effort }
 import ./source { Line, Mistake, Span, Token, each_line }
-import ./target { is_at_target, read_target }
+import ./target { begins_target, is_at_target, read_target }
 import ./workout { Item, Leg, Repeat, Rounds, WrittenLength }
 
 pub data Reading { items: List<Item> = [], mistakes: List<Mistake> = [] }
@@ -90,19 +90,17 @@ fn Parser.entry(edit self, edit body: Body, rungs: [WrittenLength], in_brackets:
   )
 }
 
-// Fails if a target comes in the words after a whole item, before another item could begin.
-// Otherwise that item would be kept, and estimated without its target.
-fn Parser.check_no_stray_target(edit self, in_brackets: Bool) {
-  start = @line.position
-  while not @is_at_list_end(in_brackets) and not @line.is_at(",") and not @line.is_at_number() {
-    if is_at_target(@line) {
-      fail @line.mistake("Put a target right after an effort, as in 4 x (400 m hard @ 4:00/km)")
-    }
+// Fails if a target comes anywhere after a whole item, in its part of the line. Otherwise that item
+// would be kept, and estimated without its target.
+fn Parser.check_no_stray_target(self, in_brackets: Bool) {
+  target = @line.rest_of_part(in_brackets).first_where(begins_target) else return
 
-    @line.position += 1
+  // Another step may begin here, with the target in its right place.
+  if @line.is_at_number() { fail @line.mistake("Expected a comma.") }
+  fail Mistake {
+    words: target.words,
+    message: "Put a target right after an effort, as in 4 x (400 m hard @ 4:00/km)",
   }
-
-  @line.position = start
 }
 
 // `rungs` are those of the nearest ladder around the item, and are empty if there's none.

@@ -96,6 +96,8 @@ pub fn Token.without_commas(self) -> Text { @text.replace(",", "") }
 
 pub fn Line.is_at_end(self) -> Bool { @position >= @tokens.size }
 
+pub fn Line.peek(self) -> read Token? { @tokens.get(@position) }
+
 pub fn Line.is_at(self, text: Str) -> Bool { @tokens.get(@position)?.text == text }
 
 pub fn Line.is_at_word(self) -> Bool { @tokens.get(@position)?.kind == :word }

@@ -4,7 +4,7 @@
 import ./measure { Amount, Effort, Length, Pace, Speed }
 import ./quantity { check_is_runnable, read_pace, read_time }
 import ./race { Race, half_marathon, read_race }
-import ./source { Line, Mistake }
+import ./source { Line, Mistake, Token }
 
 // A `time` is in seconds, and is only on a step that has its own distance.
 pub type Goal = pace(Pace) | race(Race) | time(Amount)
@@ -23,7 +23,9 @@ pub fn Goal.effort(self) -> Effort {
   }
 }
 
-pub fn is_at_target(line: Line) -> Bool { line.is_at("@") or line.is_at("at") or line.is_at("in") }
+pub fn begins_target(token: Token) -> Bool { token.text is "@" | "at" | "in" }
+
+pub fn is_at_target(line: Line) -> Bool { line.peek() is some(token) and begins_target(token) }
 
 // Returns none if no target begins here. `length` is none for a step that takes a rung.
 pub fn read_target(edit line: Line, length: Length?) -> Target? {

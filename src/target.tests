@@ -71,8 +71,9 @@ test "a target that's out of place loses its step or repeat, which isn't run at 
   expect plan.mistakes.size == 1 and wording.totals(plan) == "~8:10, 2,000 m, 2 steps"
 }
 
-test "a step is kept if it's only the comma before the next that's missing" {
-  expect outline(plan_for("Ann", "1 km easy 400 m @ 4:00/km")) == ["easy 1,000 m ~5:40"]
+test "a step is kept if the comma before the next is missing, but not if a target follows" {
+  expect outline(plan_for("Ann", "1 km easy 400 m hard")) == ["easy 1,000 m ~5:40"]
+  expect_left_out("1 km easy 400 m @ 4:00/km", "Expected a comma")
 }
 
 test "a written pace is from 1:30/km to 20:00/km, in either unit" {
