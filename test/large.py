@@ -80,6 +80,13 @@ editor.press("\x05", "Runners updated. Exported")
 editor.hang_up()
 assert pathlib.Path("exports/club-run-Di.steps").read_text().count(" 3:48/km ") == 10_000
 
+# The same club with no line breaks, which gives the first runner nothing of the others'.
+pathlib.Path("club.txt").write_text("Di: 10k in 42:00, " + others.replace("\n", ", "))
+editor = Editor("joined.txt", "1 km @ 5k pace\n" * 10_000, "--limit", "10000", "--runners", "club.txt")
+editor.press("\x05", "Exported")
+editor.hang_up()
+assert pathlib.Path("exports/joined-Di.steps").read_text().count(" ~4:02/km ") == 10_000
+
 # Runners that came through a pipe are kept, and no key waits for more of them.
 os.mkfifo("pipe")
 threading.Thread(target=pathlib.Path("pipe").write_text, args=["Di: 5k in 20:00\n"], daemon=True).start()
@@ -94,6 +101,8 @@ for text in [
     "1 to 10000 m by 1 hard\n" * 200,
     "999999999 x 999999999 m @" + " " * 100_000 + "4:00/km\n",
     "this is not a workout, at all\n" * 10000,
+    "1," * 100_000 + "5 km hard\n",
+    "400 m hard " + "x 4 (a, b) " * 20_000 + "@ 5k pace\n",
 ]:
     editor = Editor("huge.txt", text)
     editor.press("\x05", "because")
