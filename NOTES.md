@@ -1,9 +1,7 @@
 # Notes
 
 ## Open questions
-- What should happen when the runners' file changes while the runners have unsaved changes? Picking
-  it up would break rule 7, so for now it isn't picked up. The bottom line begins "Runners not
-  updated: unsaved changes.", and the key does its usual job with what I typed.
+None.
 
 ## Rules that must always hold
 1. The total time and distance are exactly the sums of the steps, in whole seconds and meters.
@@ -27,8 +25,8 @@
 13. Looking at the runners' file never writes to it, and never changes the workout or its caret.
 14. An export uses the same paces and results that the screen shows just after it.
 15. No piece of a number that's refused ever counts as a length, a count or a result.
-16. Nothing from a second name onward ever counts for the runner whose line it's on. The one limit is
-    a name that ends in a digit, with another digit straight after its colon.
+16. Nothing from a second name onward ever counts for the runner whose line it's on. A name is known
+    by its colon, so it goes unnoticed if that's directly between two digits.
 
 ## Other rules
 - `m` is always meters, and never minutes. Capitals don't matter.
@@ -47,14 +45,15 @@
 - The rule of ten times holds for a range's first length too. In it, `1:30 min` counts as 1.5 min.
 - Some step has to take a ladder's last rung, so its own `between` recovery can't be the only one.
 - A ladder that's written as a range has to land on its last length, within 10,000 rungs.
-- A mistake is underlined, and only loses its own part of the line. The rest is still drawn and
-  added up. A bracket that's still open is read as if it closed at the end of the line.
+- A mistake is underlined, and only loses its own part of the line, except under rule 16. The rest
+  is still drawn and added up. A bracket that's still open is read as if it closed at the end of the
+  line.
 - A step or repeat is left out if its target is wrong or out of place, as it is after `between`, a
   closing bracket or any stray text in its part of the line. That's so even if the stray text could
   be another step, as in `1 km easy 400 m @ 4:00/km`. Any `@`, `at` or `in` counts as a target.
-- A part of a line ends at the next comma that isn't in a number, or in brackets that the part opens.
+- A part of a line ends at the next comma that's neither in a number nor in the part's own brackets.
 - A result with anything after it but a comma is left out, since `half in 1 h 35 min` mustn't count
-  as an hour.
+  as an hour. But the step `400 m in 1 min 30 s` is listed as 1:00, beside its mistake.
 - A race in miles is rounded to the meter first, so `mile`, `1 mi` and `1609 m` are the same race.
 - A result that's left out doesn't make a later one at its distance a second one.
 - The limits of 1:30/km and 20:00/km are allowed, and are compared with the unrounded pace. They
@@ -86,8 +85,8 @@
 - An export is a numbered list in plain text, and isn't for any one make of watch.
 - In an export's Target column, a tab that I typed becomes a space.
 - An export is of the text on the screen, saved or not, and replaces that runner's last export of a
-  workout with the same file name and innermost folder. One that's refused leaves the last one as it
-  was.
+  workout with the same file name, apart from any .txt, and innermost folder. One that's refused
+  leaves the last one as it was.
 - An export is refused if its file's first line names another workout or runner, as when
   tuesday.txt for Mary-Ann meets tuesday-Mary.txt for Ann, or week1/tuesday.txt meets
   week1-tuesday.txt.

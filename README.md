@@ -55,13 +55,15 @@ within ten times goes unnoticed, so `20-2 min` begins with 20 minutes, even if y
 A comma is never a decimal point. With a digit directly on each side, it belongs to the number, and
 a length may have one only between its thousands, in meters and under 100,000, as in `1,200 m`. So
 `1,5 km`, `1,500 km` and `400,800 m` are mistakes, and their step, ladder, repeat or result is left
-out whole. Write `1.5 km` and `400-800 m`. With a space, a comma separates, so `7, 5 km` and
-`1 h, 35 min` are each two entries. So does one straight after a time with a colon:
-`400 m in 1:30,200 m easy` is two steps, and `5k in 19:58,4` is a result of 19:58 and a mistake.
+out whole. Write `1.5 km` and `400-800 m`.
+
+A comma with a space after it always separates, so `7, 5 km` and `1 h, 35 min` are each two entries.
+The same goes for one straight after a time with a colon. So `400 m in 1:30,200 m easy` is two
+steps, and `5k in 19:58,4` is a result of 19:58 and a mistake.
 
 A number of meters never has a point, even where its unit is written on another rung. So `1.000 m`
-and `400.0 m` are mistakes, and are left out in the same way. Other units have decimals, so
-`2.30 min` is 2:18.
+and `400.0 m` are mistakes, and are left out whole. Other units have decimals, so `2.30 min` is
+2:18.
 
 The runners are kept in runners.txt in the current folder, or in the file that `--runners` names.
 Until that exists, there's one called Example. Each has a line:
@@ -69,10 +71,10 @@ Until that exists, there's one called Example. Each has a line:
     Ann: easy 5:40/km, tempo 4:35/km, hard 4:05/km, 5k in 20:00, half in 1:33:00
     Ben: easy 9:00/mi, hard 6:45/mi, 10 km in 50:00
 
-After the name, a colon that isn't directly between two digits or in a comment is a mistake, since
-it may end a second name. Its entry and the rest of the line are left out. A name that ends in a
-digit can go unnoticed, as in `Ann: 10k in 42:00, Group 2:5k in 25:00, easy 6:00/km`, where Ann gets
-that easy pace. A save adds no line break, so check for one before you append to the file.
+A further colon may end a second name, so it's a mistake, unless it's directly between two digits or
+in a comment. Its entry and the rest of the line are left out. A name that ends in a digit can go
+unnoticed, as in `Ann: 10k in 42:00, Group 2:5k in 25:00, easy 6:00/km`, where Ann gets that easy
+pace. A save adds no line break, so check for one before you append to the file.
 
 ## Targets and results
 
@@ -131,7 +133,7 @@ the key does its job, and at no other time. It never picks up the workout's own 
 
 | If the runners' file | Then | The bottom line begins |
 |-|-|-|
-| Has changed or appeared | It becomes the runners' text | Runners updated. |
+| Has changed or appeared | It becomes the runners' text, which can't be undone | Runners updated. |
 | Has, but the runners have unsaved changes | What you typed is kept and used. Undo it to pick the file up, or press Ctrl-S and then Ctrl-O to overwrite the file | Runners not updated: unsaved changes. |
 | Can't be read, or isn't text | The runners are kept | Can't read the runners. |
 | Is missing, or as it was | The runners are kept | As usual |
@@ -228,6 +230,9 @@ Besides what's named above, that's reading the shorthand and the runners, the ke
 drawn.
 - Generated shorthand is compared with plain models, for its steps and totals, and for the steps
   that light up at every place of the caret. Generated exports are read back.
+- Generated numbers with misplaced commas, or with points in meters, are put in each place that
+  takes one. Generated times are followed by a comma, steps by stray text and a target, and a
+  runner's entries by a second name. What's read has to be just the parts that are sound.
 - Generated predictions are compared with the formula in exact arithmetic.
 - Saves and looks are compared with a plain model while someone else writes and removes the files.
   Saves also meet a second editor, a failing disk, a power cut and a signal.

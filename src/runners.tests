@@ -169,6 +169,14 @@ test "a runner has just the entries that end before a second name, however it's 
   expect roster.mistakes.last()?.message.contains("a line of their own") == true
 }
 
+test "the limits in README.md" {
+  expect results("Di: 7, 5 km in 32:00") == [(5000, 1920)]
+  expect results("Di: half in 1 h, 35 min") == [(21_098, 3600)]
+  expect results("Di: 5k in 19:58,4") == [(5000, 1198)]
+  ann = Roster.parse("Ann: 10k in 42:00, Group 2:5k in 25:00, easy 6:00/km").runners[0]
+  expect ann.paces.keys() == [Effort.easy] and ann.results.size == 1
+}
+
 test "any text is read, and each mistake is within it" (name: Text, paces: Text) {
   text = "{name}:{paces}"
   for mistake in Roster.parse(text).mistakes {

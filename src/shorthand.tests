@@ -483,4 +483,6 @@ test "the examples in README.md" {
     "400 to 1200 m by 400 (hard, 2 min easy between)",
     "400m hard, 2:00 easy, 800m hard, 2:00 easy, 1200m hard",
   )
+  expect_steps("2.30 min easy", "2:18 easy")
+  expect outline("7, 5 km easy") == "5000m easy"
 }
