@@ -5,20 +5,11 @@ import server/scenarios {
   HostProcess, becomes_true, main_host, read_file, read_file_bytes, remove_file, run_command,
   set_disk_fault, start_command, wait, write_file,
 }
+import ./keys {
+  backspace, ctrl_c, ctrl_d, ctrl_e, ctrl_o, ctrl_q, ctrl_r, ctrl_s, ctrl_u, ctrl_z, enter, escape,
+  f1, home, shift_tab, tab, up,
+}
 import ./samples { racers_text, roster_text }
-
-const ctrl_c = "\x03"
-const ctrl_d = "\x04"
-const ctrl_e = "\x05"
-const ctrl_o = "\x0f"
-const ctrl_q = "\x11"
-const ctrl_r = "\x12"
-const ctrl_s = "\x13"
-const ctrl_z = "\x1a"
-const escape = "\x1b"
-const f1 = "\x1bOP"
-const shift_tab = "\x1b[Z"
-const up = "\x1b[A"
 
 fn with_files(scene: fn()) {
   starting: List<(Str, [u8])> = [("runners.txt", roster_text), ("tuesday.txt", "1 km easy")]
@@ -127,7 +118,7 @@ test "the watch holds 50 steps unless --limit is given" with scenarios {
 test "a runner who's added is saved" with scenarios {
   with_files(() => {
     editor = start("tuesday.txt")
-    press(editor, "{ctrl_r}\rCy: easy 7:00/km{ctrl_s}", "Saved.")
+    press(editor, "{ctrl_r}{enter}Cy: easy 7:00/km{ctrl_s}", "Saved.")
     expect read_file("runners.txt") == "{roster_text}\nCy: easy 7:00/km"
   })
 }
@@ -136,7 +127,7 @@ test "the runner who's chosen at the start stays chosen when another is added ab
     with scenarios {
   with_files(() => {
     editor = start("tuesday.txt")
-    press(editor, "{ctrl_r}{up}\x1b[HAl: easy 9:00/km\r{ctrl_e}", "Exported")
+    press(editor, "{ctrl_r}{up}{home}Al: easy 9:00/km{enter}{ctrl_e}", "Exported")
     expect screen(editor).contains("exports/tuesday-Ann.steps")
   })
 }
@@ -147,7 +138,7 @@ test "whoever is chosen stays chosen, wherever a runner is added" with scenarios
     chosen = ["Ann", "Ben", "Ann"][tabs]
     write_file("runners.txt", "Ann:\nBen:\n")
     editor = start("tuesday.txt")
-    press(editor, "{"\t".repeat(tabs)}{ctrl_r}{up.repeat(place)}Al:\r{ctrl_e}", "Exported")
+    press(editor, "{tab.repeat(tabs)}{ctrl_r}{up.repeat(place)}Al:{enter}{ctrl_e}", "Exported")
     expect screen(editor).contains("exports/tuesday-{chosen}.steps")
   })
 }
@@ -276,7 +267,7 @@ table keys_of(turn: Turn) -> Str {
   :key(:go_back)     => escape
   :key(:switch_page) => ctrl_r
   :key(:add)         => "#"
-  :key(:delete)      => "\x7f"
+  :key(:delete)      => backspace
   :they_write(_)     => ""
 }
 
@@ -353,7 +344,7 @@ test "someone who types on past a refused save is still warned" with scenarios {
     press(editor, " #{ctrl_s}typing", "typing")
     press(editor, "", "Something else changed {name}. Ctrl-O overwrites that.")
     press(editor, ctrl_o, "Saved.")
-    press(editor, "\rmore", "more")
+    press(editor, "{enter}more", "more")
     expect not screen(editor).contains("overwrite")
   })
 }
@@ -390,7 +381,7 @@ test "after a signal, whichever of the two texts was changed is kept" with scena
     editor = start("tuesday.txt")
     if edits_workout { press(editor, ", 1 s rest", "2 steps") }
     if edits_runners {
-      press(editor, "{ctrl_r}\rCy: easy 7:00/km", "Cy: easy 7:00/km")
+      press(editor, "{ctrl_r}{enter}Cy: easy 7:00/km", "Cy: easy 7:00/km")
     }
 
     editor.signal(each(:term, :hup, :int))
@@ -520,7 +511,7 @@ test "each runner's export has a file of its own, with the text as it is on the 
   with_files(() => {
     editor = start("tuesday.txt")
     press(editor, ", 1 mi hard{ctrl_e}", "Exported 2 steps to exports/tuesday-Ann.steps")
-    press(editor, "\t{ctrl_e}", "Exported 2 steps to exports/tuesday-Ben.steps")
+    press(editor, "{tab}{ctrl_e}", "Exported 2 steps to exports/tuesday-Ben.steps")
     expect read_file("exports/tuesday-Ann.steps") is some(ann) and ann.contains("~6:26")
     expect read_file("exports/tuesday-Ben.steps") is some(ben) and ben.contains("~6:00")
   })
@@ -534,7 +525,7 @@ test "400-800-1k is shown as a mistake, is left out of the totals, and isn't exp
     press(editor, "1 km easy, 400-800-1k hard, 2 km easy", "Ann: ~17:00, 3,000 m, 2 steps")
     press(editor, ctrl_e, "Not exported, because it has a mistake.")
     expect screen(editor).contains("Line 1: ") and read_file("exports/new-Ann.steps") is none
-    press(editor, "\x15400-800 m-1k hard", "Ann: ~8:59, 2,200 m, 3 steps")
+    press(editor, "{ctrl_u}400-800 m-1k hard", "Ann: ~8:59, 2,200 m, 3 steps")
     press(editor, ctrl_e, "Exported 3 steps")
   })
 }
@@ -559,13 +550,13 @@ test "each runner sees and exports their own race pace, and one with no results 
     press(editor, ctrl_e, "Exported 11 steps")
     expect has_words(read_file("exports/tuesday-Ann.steps"), "~1:36 4:00/km 1/6 @ 5k pace")
 
-    press(editor, "\t", "Ben: ~19:00, 2,400 m, 11 steps")
+    press(editor, tab, "Ben: ~19:00, 2,400 m, 11 steps")
     expect has_words(screen(editor), "hard 400 m ~1:55 ~7:43/mi 1/6")
     expect not screen(editor).contains("no hard pace") and not screen(editor).contains("needs")
     press(editor, ctrl_e, "Exported 11 steps")
     expect has_words(read_file("exports/tuesday-Ben.steps"), "~1:55 ~7:43/mi 1/6 @ 5k pace")
 
-    press(editor, "\t", "Cy: ?, 2,400 m, 11 steps")
+    press(editor, tab, "Cy: ?, 2,400 m, 11 steps")
     press(editor, ctrl_e, "Not exported, because the runner needs a race result.")
     expect has_words(screen(editor), "hard 400 m ? ? 1/6")
     expect screen(editor).contains("Cy needs a result")
@@ -629,7 +620,7 @@ test "a comma after a time separates two results" with scenarios {
     editor = start_with(intervals, "Ann: 10k in 45:00, 5k in 20:00,800 m in 2:30")
     expect_intervals(editor, "~4:00 4:00/km", "~20:00")
     expect not shows_mistake(editor)
-    press(editor, "\x15800 m @ 800 m pace", "Ann: ~2:30, 800 m, 1 step")
+    press(editor, "{ctrl_u}800 m @ 800 m pace", "Ann: ~2:30, 800 m, 1 step")
   })
 }
 
@@ -694,7 +685,7 @@ test "a runner who's appended to Ann's line gives her no result" with scenarios 
     joined = "Ann: easy 5:40/km, 10k in 42:00, hard 4:05/kmBen: easy 6:00/km, 5k in 25:00"
     editor = start_with(intervals, joined)
     expect_intervals(editor, "~4:02 ~4:02/km", "~20:10")
-    press(editor, "\t{ctrl_r}", "Line 1: Each runner needs a line of their own.")
+    press(editor, "{tab}{ctrl_r}", "Line 1: Each runner needs a line of their own.")
     expect screen(editor).contains("Ann: ~20:10")
     press(editor, ctrl_s, "There are no changes to save.")
     expect read_file("runners.txt") == joined
@@ -713,7 +704,7 @@ test "the entry with a second colon is left out, and a colon in a comment is fin
     runners = "Ann: 10k in 42:00 Ben: 5k in 25:00\nCy: 5k in 30:00 # note: hilly"
     editor = start_with(intervals, runners)
     expect screen(editor).contains("Ann needs a result")
-    press(editor, "\t", "Cy: ~30:00")
+    press(editor, tab, "Cy: ~30:00")
 
     // The caret is on the second line, so a mistake there would be the one that's explained.
     press(editor, ctrl_r, "Line 1: Each runner needs a line of their own.")
@@ -830,14 +821,14 @@ test "Ctrl-E picks up a new result, and exports what the screen then shows" with
 test "Tab picks up what a second editor saved, and only says so once" with scenarios {
   with_club(() => {
     (first, second) = (start("w.txt"), start("thursday.txt"))
-    press(second, "{ctrl_r}{"\x7f".repeat(4)}4:00{ctrl_s}", "Saved.")
-    press(first, "\t", "Ben: ~24:00")
+    press(second, "{ctrl_r}{backspace.repeat(4)}4:00{ctrl_s}", "Saved.")
+    press(first, tab, "Ben: ~24:00")
     expect has_words(screen(first), "1,000 m ~4:48") and bottom_line(first) == "Runners updated."
-    press(first, "\t", "Ann: ~20:00")
+    press(first, tab, "Ann: ~20:00")
     expect shows_keys(first)
 
     // An editor's own save is no news to it.
-    press(second, "\t", "Ben: 0:00")
+    press(second, tab, "Ben: 0:00")
     expect shows_keys(second)
   })
 }
@@ -846,7 +837,7 @@ test "what Ctrl-R picks up isn't unsaved, keeps the chosen runner, and can be ed
     with scenarios {
   with_club(() => {
     editor = start("w.txt")
-    press(editor, "\t", "Ben: ~25:00")
+    press(editor, tab, "Ben: ~25:00")
     theirs = "Cy: 5k in 30:00\n{club}"
     write_file("runners.txt", theirs)
     press(editor, ctrl_r, "Runners updated.")
@@ -862,7 +853,7 @@ test "the Ctrl-E that finds the chosen runner gone writes nothing, and the next 
     with scenarios {
   with_club(() => {
     editor = start("w.txt")
-    press(editor, "\t", "Ben: ~25:00")
+    press(editor, tab, "Ben: ~25:00")
     write_file("runners.txt", each(ann_line, club.replace("Ben:", "Ben")))
     press(editor, ctrl_e, "Ann: ~20:00")
     expect bottom_line(editor) == "Runners updated. Not exported, because Ben is gone."
@@ -883,7 +874,7 @@ test "a stand-in is only exported for once they've been on the screen" with scen
     )
 
     editor = start("w.txt")
-    press(editor, "\t", "Ben: ~25:00")
+    press(editor, tab, "Ben: ~25:00")
     write_file("runners.txt", ann_line)
     press(editor, ctrl_r, "Ann: ~20:00")
     write_file("runners.txt", theirs)
@@ -932,7 +923,7 @@ test "the runners are kept while their file is missing or isn't text" with scena
   with_club(() => {
     editor = start("w.txt")
     remove_file("runners.txt")
-    press(editor, "\t", "Ben: ~25:00")
+    press(editor, tab, "Ben: ~25:00")
     expect shows_keys(editor) and read_file("runners.txt") is none
     write_file("runners.txt", [u8(0xff)])
     press(editor, ctrl_e, "Exported")
@@ -946,17 +937,17 @@ test "they're kept while it can't be read, and its change is picked up once it c
     editor = start("w.txt")
     write_file("runners.txt", club.replace("20:00", "19:00"))
     main_host().edit_disk(disk => { disk.denied = ["runners.txt"] })
-    press(editor, "\t", "Ben: ~25:00")
+    press(editor, tab, "Ben: ~25:00")
     expect bottom_line(editor) == "Can't read the runners."
     main_host().edit_disk(disk => { disk.denied = [] })
-    press(editor, "\t", "Ann: ~19:00")
+    press(editor, tab, "Ann: ~19:00")
   })
 }
 
 test "the workout's own file isn't picked up, and its caret stays" with scenarios {
   with_club(() => {
     editor = start("w.txt")
-    tap(editor, "\x1b[H")
+    tap(editor, home)
     write_file("w.txt", "1 km easy")
     write_file("runners.txt", club.replace("25:00", "24:00"))
     press(editor, shift_tab, "Ben: ~24:00, 5,000 m, 5 steps")
@@ -990,7 +981,7 @@ test "Ctrl-Z and Ctrl-S don't put the old runners over a change that was picked 
     editor = start("w.txt")
     press(editor, "{ctrl_r} #mine{ctrl_s}", "Saved.")
     write_file("runners.txt", ben_line)
-    press(editor, "\t", "Runners updated.")
+    press(editor, tab, "Runners updated.")
     press(editor, "{ctrl_z}{ctrl_s}", "There are no changes to save.")
     expect read_file("runners.txt") == ben_line
   })
@@ -1026,7 +1017,7 @@ fn check_looks(turns: [ClubTurn]) {
     var chosen = "Ann", shown = "Ann"
     for turn in turns {
       keys = match turn {
-        :next => "\t"
+        :next => tab
         :previous => shift_tab
         :switch_page => ctrl_r
         :export => ctrl_e

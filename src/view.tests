@@ -1,14 +1,12 @@
 // A Session runs the view with no terminal.
 import ./app { Dialog, Notice, Page }
+import ./keys {
+  backspace, ctrl_q, ctrl_r, ctrl_u, ctrl_w, ctrl_y, ctrl_z, down, enter, escape, f1, left,
+  page_down, paste, shift_tab, tab, up,
+}
 import ./plan { StepLimit }
 import ./runners { Roster }
 import ./samples { plan_for_ann, roster_text }
-
-const ctrl_r = "\x12"
-const up = "\x1b[A"
-const left = "\x1b[D"
-const shift_tab = "\x1b[Z"
-const page_down = "\x1b[6~"
 
 type Editing { app: App, session: ui.Session, frame: tui.Frame }
 
@@ -62,7 +60,7 @@ test "an empty editor shows an example and the keys" {
 
 test "Enter starts a new line, and the arrows move between lines" {
   var screen = editing("")
-  screen.press("1 km\r2 min easy{up} hard")
+  screen.press("1 km{enter}2 min easy{up} hard")
   expect screen.app.workout.text() == "1 km hard\n2 min easy"
 }
 
@@ -100,10 +98,10 @@ test "the list only takes that room from the text while there's a target" {
 
 test "Tab and Shift-Tab choose the runner" {
   var screen = editing("1 mi hard, 1 km tempo")
-  screen.press("\t")
+  screen.press(tab)
   expect screen.shows("1 hard 1,609 m ~6:00") and screen.shows("2 tempo 1,000 m ?")
   expect screen.shows("Ben: ?, 2,609 m") and screen.shows("There's no tempo pace for Ben.")
-  screen.press("\t")
+  screen.press(tab)
   expect screen.shows("Ann: ~10:56")
   screen.press(shift_tab)
   expect screen.shows("Ben: ?")
@@ -180,7 +178,7 @@ test "nothing lights up while the caret is in the runners" {
 
 test "the list scrolls to the first step that's lit" {
   var screen = editing("40 x 1 km easy")
-  screen.press("\r1 km hard")
+  screen.press("{enter}1 km hard")
   expect screen.lit_steps() == [41]
   screen.press(up)
   expect screen.lit_steps().first() == 1
@@ -189,7 +187,7 @@ test "the list scrolls to the first step that's lit" {
 
 test "the first lit step stays in the list when that loses rows" {
   var screen = editing("40 x 1 km easy")
-  screen.press("\r1 km hard")
+  screen.press("{enter}1 km hard")
   match each(0..3) {
     0 => screen.app.workout.conflict = their_change()
     1 => screen.app.limit = 40
@@ -216,7 +214,7 @@ test "a long text only scrolls when the caret leaves the screen" {
 
 test "a word processor's soft line break ends a comment, and counts as a line" {
   var screen = editing("")
-  screen.press("\x1b[200~1 km easy # warm up\x0b2 km hard\u{2028}oops\x1b[201~")
+  screen.press(paste("1 km easy # warm up\x0b2 km hard\u{2028}oops"))
   expect screen.shows("3,000 m, 2 steps") and screen.shows("Line 3: Expected a length")
 }
 
@@ -256,7 +254,7 @@ test "Page Down scrolls the steps" {
 
 test "the estimates follow a pace as it's edited" {
   var screen = editing("1 km tempo")
-  screen.press("\t{ctrl_r}, tempo 5:00")
+  screen.press("{tab}{ctrl_r}, tempo 5:00")
   expect screen.shows("Runners (unsaved)") and screen.shows("Line 2: Expected a pace")
   screen.press(ctrl_r)
   expect screen.shows("The list of runners has a mistake") and screen.shows("Ben: ?")
@@ -266,59 +264,59 @@ test "the estimates follow a pace as it's edited" {
 
 test "the chosen runner stays chosen when another is added above" {
   var screen = editing("1 mi easy")
-  screen.press("\t{ctrl_r}{up}\rAl: easy 9:00/mi")
+  screen.press("{tab}{ctrl_r}{up}{enter}Al: easy 9:00/mi")
   expect screen.shows("Ben: ~8:00")
 }
 
 test "with no runners, only what was written is known" {
   var screen = editing("1 km easy")
   screen.app.runners = Document.new("")
-  screen.press("\t")
+  screen.press(tab)
   expect screen.shows("nobody: ?, 1,000 m")
 }
 
 test "F1 shows the shorthand until Esc" {
   var screen = editing("")
-  screen.press("\x1bOP")
+  screen.press(f1)
   expect screen.shows("400-800-1200 m hard a ladder") and screen.shows("Ctrl-O overwrites")
   expect screen.shows("@ 5k pace") and screen.shows("5k in 20:00") and screen.shows("Esc goes back")
-  screen.press("\x1b")
+  screen.press(escape)
   screen.press("1 km easy")
   expect not screen.shows("a ladder") and screen.shows("1 step")
 }
 
 test "Ctrl-Z undoes and Ctrl-Y redoes" {
   var screen = editing("1 km easy")
-  screen.press("\x15")
+  screen.press(ctrl_u)
   expect screen.shows("0 steps")
-  screen.press("\x1a")
+  screen.press(ctrl_z)
   expect screen.shows("1 step") and not screen.shows("unsaved")
-  screen.press("\x19")
+  screen.press(ctrl_y)
   expect screen.shows("0 steps")
 }
 
 test "typing doesn't answer the question about quitting, and Esc goes back" {
   var screen = editing("")
-  screen.press("1 km\x11")
+  screen.press("1 km{ctrl_q}")
   expect screen.shows("Save your changes?") and screen.shows("tuesday.txt (unsaved)")
-  screen.press(" hard, 30 s rest\r")
+  screen.press(" hard, 30 s rest{enter}")
   expect not screen.session.has_quit() and screen.shows("Save your changes?")
-  screen.press("\x1b")
+  screen.press(escape)
   screen.press(" easy")
   expect not screen.session.has_quit() and screen.app.workout.text() == "1 km easy"
 }
 
 test "quitting asks about any change, on the page that's shown or the other" {
   var screen = editing("1 km easy")
-  screen.press("{each("", ctrl_r)}{each(" ", "\r", "\x7f!")}{each("", ctrl_r)}\x11")
+  screen.press("{each("", ctrl_r)}{each(" ", enter, "{backspace}!")}{each("", ctrl_r)}{ctrl_q}")
   expect not screen.session.has_quit() and screen.shows("Save your changes?")
 }
 
 test "Ctrl-Z and Ctrl-Y only change the text that's shown" {
   var screen = editing("1 km")
-  screen.press(" easy{ctrl_r}#\x1a")
+  screen.press(" easy{ctrl_r}#{ctrl_z}")
   expect screen.app.workout.text() == "1 km easy" and screen.app.runners.text() == roster_text
-  screen.press("\x19")
+  screen.press(ctrl_y)
   expect screen.app.workout.text() == "1 km easy" and screen.app.runners.text() == "{roster_text}#"
 }
 
@@ -344,7 +342,7 @@ test "a pane of nine rows has room for the text, an overflow and a refused save"
 test "in a dialog, the warning says to leave it before Ctrl-O" {
   var screen = editing("1 km easy")
   screen.app.workout.conflict = their_change()
-  screen.press(" {each("\x1bOP", "\x11")}")
+  screen.press(" {each(f1, ctrl_q)}")
   expect screen.shows("Something else changed tuesday.txt. Esc, then Ctrl-O")
 }
 
@@ -392,21 +390,21 @@ const key_presses: List<Text> = [
   "日本",
   "#",
   ":",
-  "\r",
-  "\t",
-  "\x7f",
-  "\x12",
-  "\x1a",
-  "\x19",
-  "\x17",
-  "\x11",
-  "\x1b",
-  "\x1bOP",
-  "\x1b[A",
-  "\x1b[B",
-  "\x1b[D",
-  "\x1b[6~",
-  "\x1b[200~1 km\teasy\r\n\x07e\u{301}\x1b[201~",
+  enter,
+  tab,
+  backspace,
+  ctrl_r,
+  ctrl_z,
+  ctrl_y,
+  ctrl_w,
+  ctrl_q,
+  escape,
+  f1,
+  up,
+  down,
+  left,
+  page_down,
+  paste("1 km\teasy\r\n\x07e\u{301}"),
 ]
 
 test "whatever is typed, the caret stays on the screen" (choices: List<u8>, is_narrow: Bool) {
