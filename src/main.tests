@@ -5,6 +5,7 @@ import server/scenarios {
   HostProcess, becomes_true, main_host, read_file, read_file_bytes, remove_file, run_command,
   set_disk_fault, start_command, wait, write_file,
 }
+import ./checks { has_words, squeezed }
 import ./keys {
   backspace, ctrl_c, ctrl_d, ctrl_e, ctrl_o, ctrl_q, ctrl_r, ctrl_s, ctrl_u, ctrl_z, enter, escape,
   f1, home, shift_tab, tab, up,
@@ -301,8 +302,7 @@ fn check_overwrites(turns: [Turn]) {
         is_warned = warns_of[file] and reported.get(name) == held[file]
         expect (read_file(name) != held[file])
           == (turn == :overwrite and is_warned and not in_dialog)
-        if turn is :save | :overwrite
-            and shown.words().list().join(" ").contains("something else changed {name}") {
+        if turn is :save | :overwrite and has_words(shown, "something else changed {name}") {
           reported[name] = held[file]
         }
 
@@ -439,7 +439,7 @@ fn export_from(path: Str, shorthand: Str) -> Text {
 fn expect_export(name: Str, title: Str, totals: Str) {
   expect read_file("exports/{name}-Ann.steps") is some(text)
     and text.starts_with("{title}, for Ann\n")
-    and text.words().list().join(" ").contains("Total {totals}")
+    and has_words(text, "Total {totals}")
 }
 
 test "each week's tuesday has an export of its own, which week1-tuesday.txt can't replace"
@@ -535,11 +535,6 @@ fn start_with(shorthand: Str, runners: Str) -> HostProcess {
   write_file("tuesday.txt", shorthand)
   write_file("runners.txt", runners)
   start("tuesday.txt")
-}
-
-// Runs of spaces count as one.
-fn has_words(text: Str?, words: Str) -> Bool {
-  text is some(found) and found.words().list().join(" ").contains(words)
 }
 
 test "each runner sees and exports their own race pace, and one with no results can't export"
@@ -793,7 +788,7 @@ fn bottom_line(process: HostProcess) -> Text {
 // Returns the text that's being edited, with a space wherever a line ends or wraps.
 fn text_shown(process: HostProcess) -> Text {
   rows = screen(process).lines().filter(line => line.contains("││"))
-  rows.map(row => row.split_text("│").get(1) else "").join(" ").words().list().join(" ")
+  squeezed(rows.map(row => row.split_text("│").get(1) else "").join(" "))
 }
 
 fn shows_keys(process: HostProcess) -> Bool { bottom_line(process).starts_with("Tab next runner") }

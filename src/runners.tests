@@ -1,13 +1,6 @@
+import ./checks { expect_roster_mistake }
 import ./measure { clock_text }
 import ./samples { Groups, each_with_odd_commas }
-
-// The text has to have just this one mistake.
-fn expect_mistake(text: Str, words: Str, message: Str) {
-  mistakes = Roster.parse(text).mistakes
-  expect mistakes.size == 1
-  expect text[mistakes[0].words.start..mistakes[0].words.end] == words
-  expect mistakes[0].message.contains(message)
-}
 
 test "each line has a runner and their paces" {
   roster = Roster.parse("# The club\nAnn: easy 5:40/km, hard 4:05/km\n\nZoë 2: jog 9:05/mi\nCy:")
@@ -19,22 +12,26 @@ test "each line has a runner and their paces" {
 }
 
 test "a mistake points at its words" {
-  expect_mistake("Ann", "Ann", "a name and a colon")
-  expect_mistake(": easy 5:40/km", ":", "a name and a colon")
-  expect_mistake("Ann easy 5:40/km", "Ann easy 5", "a name and a colon")
-  expect_mistake("A/B: easy 5:40/km", "A/B", "slash")
-  expect_mistake("Ann:\nann: easy 5:40/km", "ann", "has this name")
-  expect_mistake("Ann: fast 3:00/km", "fast", "Expected walk")
-  expect_mistake("Ann: rest 3:00/km", "rest", "no pace")
-  expect_mistake("Ann: easy 5:40/km, jog 6:00/km", "jog", "already")
-  expect_mistake("Ann: easy 5:40/km hard 4:00/km", "hard", "comma")
-  expect_mistake("Ann: easy 5:40/km, Ben: 5k in 25:00 # new", "Ben: 5k in 25:00", "their own")
+  expect_roster_mistake("Ann", "Ann", "a name and a colon")
+  expect_roster_mistake(": easy 5:40/km", ":", "a name and a colon")
+  expect_roster_mistake("Ann easy 5:40/km", "Ann easy 5", "a name and a colon")
+  expect_roster_mistake("A/B: easy 5:40/km", "A/B", "slash")
+  expect_roster_mistake("Ann:\nann: easy 5:40/km", "ann", "has this name")
+  expect_roster_mistake("Ann: fast 3:00/km", "fast", "Expected walk")
+  expect_roster_mistake("Ann: rest 3:00/km", "rest", "no pace")
+  expect_roster_mistake("Ann: easy 5:40/km, jog 6:00/km", "jog", "already")
+  expect_roster_mistake("Ann: easy 5:40/km hard 4:00/km", "hard", "comma")
+  expect_roster_mistake(
+    "Ann: easy 5:40/km, Ben: 5k in 25:00 # new",
+    "Ben: 5k in 25:00",
+    "their own",
+  )
 }
 
 test "a pace needs minutes, seconds and a unit" {
-  expect_mistake(each("Ann: easy 5:40", "Ann: easy 5:40/m"), "5:40", "Expected a pace")
+  expect_roster_mistake(each("Ann: easy 5:40", "Ann: easy 5:40/m"), "5:40", "Expected a pace")
   pace = each("5", "5.40", "0:00", "60:00")
-  expect_mistake("Ann: easy {pace}/km", pace, "Expected a pace")
+  expect_roster_mistake("Ann: easy {pace}/km", pace, "Expected a pace")
 }
 
 test "a pace that's wrong is left out, and the others are kept" {
@@ -55,14 +52,14 @@ test "a line can have results among its paces" {
 test "a result can come straight after a name that ends in a digit" {
   expect results("Group 2:10k in 40:00") == [(10_000, 2400)]
   expect results("Group 2:10,000 m in 40:00") == [(10_000, 2400)]
-  expect_mistake("Group 2:7,5 km in 32:00", "7,5", "comma")
-  expect_mistake("Ann 10k in 40:00", "Ann 10k in 40", "a name and a colon")
+  expect_roster_mistake("Group 2:7,5 km in 32:00", "7,5", "comma")
+  expect_roster_mistake("Ann 10k in 40:00", "Ann 10k in 40", "a name and a colon")
 }
 
 test "a race is from 400 m to 100 km" {
   expect results("Di: 400 m in 1:00, 100 km in 9 h") == [(400, 60), (100_000, 32_400)]
   race = each("399 m", "100.001 km")
-  expect_mistake("Di: {race} in 1:00", race, "from 400 m to 100 km")
+  expect_roster_mistake("Di: {race} in 1:00", race, "from 400 m to 100 km")
 }
 
 test "a result that's unfinished or runs on is left out" {
@@ -76,19 +73,19 @@ test "a result that's unfinished or runs on is left out" {
     ("half in 1 h 35 min", "35", "comma"),
   )
 
-  expect_mistake("Di: {result}", words, advice)
+  expect_roster_mistake("Di: {result}", words, advice)
   expect results("Di: {result}, mile in 6:00") == [(1609, 360)]
 }
 
 test "a decimal comma's number is all that's underlined" {
-  expect_mistake("Ann: 7,5 km in 32:00, 5k in 20:00", "7,5", "comma")
+  expect_roster_mistake("Ann: 7,5 km in 32:00, 5k in 20:00", "7,5", "comma")
 }
 
 test "no piece of a number with a misplaced comma is a result or a pace" (groups: Groups) {
   number = each_with_odd_commas(groups) else return
   for entry in ["N km in 32:00", "N m in 5:00", "N in 32:00", "10k in N min", "easy N/km"] {
     line = "Di: mile in 6:00,{entry.replace("N", number)}, 5k in 20:00"
-    expect_mistake(line, number, "comma")
+    expect_roster_mistake(line, number, "comma")
     expect results(line) == [(1609, 360), (5000, 1200)]
     expect Roster.parse(line).runners[0].paces.is_empty()
   }
@@ -97,14 +94,14 @@ test "no piece of a number with a misplaced comma is a result or a pace" (groups
 test "a race in meters has no point" {
   number = each("1.500", "10.000", "800.0", "1,500.0")
   line = "Di: {number} m in 4:00, mile in 6:00"
-  expect_mistake(line, number, "no point")
+  expect_roster_mistake(line, number, "no point")
   expect results(line) == [(1609, 360)]
 }
 
 test "a result's pace is from 1:30/km to 20:00/km" {
   expect results("Di: 1k in 1:30, 2k in 40:00") == [(1000, 90), (2000, 2400)]
-  expect_mistake("Di: 1k in 1:29", "1k in 1:29", "faster")
-  expect_mistake("Di: 2k in 40:01", "2k in 40:01", "slower")
+  expect_roster_mistake("Di: 1k in 1:29", "1k in 1:29", "faster")
+  expect_roster_mistake("Di: 2k in 40:01", "2k in 40:01", "slower")
 }
 
 test "only the first good result at a distance counts" {
@@ -112,7 +109,7 @@ test "only the first good result at a distance counts" {
   expect Roster.parse(line).mistakes.size == 2 and results(line) == [(5000, 1200)]
   expect results("Di: half in 1:35, half in 1:35:00") == [(21_098, 5700)]
   second = "{each("1 mi", "1 mile", "1609 m")} in 5:00"
-  expect_mistake("Di: mile in 6:00, {second}", second, "already has a result")
+  expect_roster_mistake("Di: mile in 6:00, {second}", second, "already has a result")
 }
 
 type SecondsPerKm = Int where 91 <= it <= 1200

@@ -1,3 +1,4 @@
+import ./checks { expect_workout_mistake }
 import ./measure { clock_text }
 import ./samples { Groups, each_with_odd_commas }
 import ./workout { unfold }
@@ -15,14 +16,6 @@ fn outline(text: Str) -> Text {
 fn expect_steps(text: Str, steps: Str) {
   expect parse(text).mistakes.is_empty()
   expect outline(text) == steps
-}
-
-// The text has to have just this one mistake.
-fn expect_mistake(text: Str, words: Str, message: Str) {
-  mistakes = parse(text).mistakes
-  expect mistakes.size == 1
-  expect text[mistakes[0].words.start..mistakes[0].words.end] == words
-  expect mistakes[0].message.contains(message)
 }
 
 test "the line in SPEC.md" {
@@ -60,23 +53,23 @@ test "a recovery that's marked between belongs to the brackets that it's in" {
 }
 
 test "a mistake points at its words" {
-  expect_mistake("1 km easy\n800 m hrad", "hrad", "Expected rest")
-  expect_mistake("800 hard", "800", "needs a unit")
-  expect_mistake("warm up", "warm", "Expected a length")
-  expect_mistake("1 km easy,, 1 km hard", ",", "Expected a length")
-  expect_mistake("800 m hard 2 min easy", "2", "Expected a comma")
-  expect_mistake("800 m hard)", ")", "wasn't opened")
-  expect_mistake("2 x (800 m hard\n1 km easy", "(", "isn't closed")
-  expect_mistake("2 x (800 m hrad)", "hrad", "Expected rest")
-  expect_mistake("200 m rest", "200 m rest", "standing still")
-  expect_mistake("0 x 1 km hard", "0", "from 1 to")
-  expect_mistake("1.5 x 1 km hard", "1.5", "whole times")
+  expect_workout_mistake("1 km easy\n800 m hrad", "hrad", "Expected rest")
+  expect_workout_mistake("800 hard", "800", "needs a unit")
+  expect_workout_mistake("warm up", "warm", "Expected a length")
+  expect_workout_mistake("1 km easy,, 1 km hard", ",", "Expected a length")
+  expect_workout_mistake("800 m hard 2 min easy", "2", "Expected a comma")
+  expect_workout_mistake("800 m hard)", ")", "wasn't opened")
+  expect_workout_mistake("2 x (800 m hard\n1 km easy", "(", "isn't closed")
+  expect_workout_mistake("2 x (800 m hrad)", "hrad", "Expected rest")
+  expect_workout_mistake("200 m rest", "200 m rest", "standing still")
+  expect_workout_mistake("0 x 1 km hard", "0", "from 1 to")
+  expect_workout_mistake("1.5 x 1 km hard", "1.5", "whole times")
 }
 
 test "a comma that can't be between thousands is a mistake" {
-  expect_mistake("0,400 km hard", "0,400", "comma")
-  expect_mistake("1200,800 m hard", "1200,800", "comma")
-  expect_mistake("0,004 x 1 km hard", "0,004", "comma")
+  expect_workout_mistake("0,400 km hard", "0,400", "comma")
+  expect_workout_mistake("1200,800 m hard", "1200,800", "comma")
+  expect_workout_mistake("0,004 x 1 km hard", "0,004", "comma")
 }
 
 test "a length only has a comma if it's in meters and under 100,000" {
@@ -88,7 +81,7 @@ test "a length only has a comma if it's in meters and under 100,000" {
     ("1,500", "km", "1.5 with a point"),
     ("1,200", "s", "with none"),
   ] {
-    expect_mistake("{number} {unit} hard", number, advice)
+    expect_workout_mistake("{number} {unit} hard", number, advice)
     expect outline("{number} {unit} hard") == ""
   }
 
@@ -158,7 +151,7 @@ test "any other comma between digits is the mistake, and no piece of its number 
   number = each_with_odd_commas(groups) else return
   for place in number_places {
     text = "1 km easy,{place.replace("N", number)}, 2 km easy"
-    expect_mistake(text, if place.has(':') { "{number}:00" } else { number }, "comma")
+    expect_workout_mistake(text, if place.has(':') { "{number}:00" } else { number }, "comma")
     expect outline(text) == "1000m easy, 2000m easy"
   }
 }
@@ -184,7 +177,7 @@ test "wherever a number is in meters, it has no point, and in km it may" (
     "1 km @ {number} {m} pace",
   ] {
     text = "1 km easy, {part}, 2 km easy"
-    expect_mistake(text, number, "no point")
+    expect_workout_mistake(text, number, "no point")
     expect outline(text) == "1000m easy, 2000m easy"
   }
 
@@ -209,10 +202,14 @@ test "whatever follows the comma after a time is read as it is after a space" (
 }
 
 test "a recovery between repeats needs a repeat, and has to follow some work" {
-  expect_mistake("4 x 800 m hard, 2 min easy between", "2 min easy between", "Put this in a repeat")
-  expect_mistake("2 x (1 min easy between, 1 km hard)", "1 km hard", "Put this before")
-  expect_mistake("2 x (1 min easy between)", "2 x (1 min easy between)", "no work")
-  expect_mistake("2 x ()", "2 x ()", "no work")
+  expect_workout_mistake(
+    "4 x 800 m hard, 2 min easy between",
+    "2 min easy between",
+    "Put this in a repeat",
+  )
+  expect_workout_mistake("2 x (1 min easy between, 1 km hard)", "1 km hard", "Put this before")
+  expect_workout_mistake("2 x (1 min easy between)", "2 x (1 min easy between)", "no work")
+  expect_workout_mistake("2 x ()", "2 x ()", "no work")
 }
 
 test "what's whole is still read while the rest is typed" {
@@ -265,10 +262,10 @@ test "beside hours, 1:30 isn't taken for a minute and a half" {
 }
 
 test "a rung that's over ten times the number with its unit needs a unit of its own" {
-  expect_mistake("400-800-1k hard", "800", "its own unit")
-  expect_mistake("30-60-2 min hard", "60", "its own unit")
-  expect_mistake("11-5-1 min hard", "11", "its own unit")
-  expect_mistake("400-800-1200-1 mi hard", "1200", "its own unit")
+  expect_workout_mistake("400-800-1k hard", "800", "its own unit")
+  expect_workout_mistake("30-60-2 min hard", "60", "its own unit")
+  expect_workout_mistake("11-5-1 min hard", "11", "its own unit")
+  expect_workout_mistake("400-800-1200-1 mi hard", "1200", "its own unit")
   for ladder in ["400-800-1k", "30-60-2 min", "11-5-1 min", "400-800-1200-1 mi"] {
     expect outline("{ladder} hard") == ""
   }
@@ -313,14 +310,18 @@ test "ten times is the most, in any large unit, and however the two numbers are 
   (most, too_many, giver) = each(("10", "10.05", "1"), ("15", "16", "1.5"), ("2.5", "3", "0.25"))
   unit = each("k", "km", "mi", "min", "h")
   expect_steps("{most}-{giver} {unit} hard", outline("{most} {unit} hard, {giver} {unit} hard"))
-  expect_mistake("{too_many}-{giver} {unit} hard", too_many, "its own unit")
-  expect_mistake("2 x ({too_many}-1:00:00-{giver} {unit} (hard, easy))", too_many, "its own unit")
-  expect_mistake("{too_many} to {giver} {unit} by 1 hard", too_many, "its own unit")
+  expect_workout_mistake("{too_many}-{giver} {unit} hard", too_many, "its own unit")
+  expect_workout_mistake(
+    "2 x ({too_many}-1:00:00-{giver} {unit} (hard, easy))",
+    too_many,
+    "its own unit",
+  )
+  expect_workout_mistake("{too_many} to {giver} {unit} by 1 hard", too_many, "its own unit")
 }
 
 test "1:30 min counts as a minute and a half, and a rung such as 30:00 takes no unit" {
   expect_steps("15-1:30 min hard", "15:00 hard, 1:30 hard")
-  expect_mistake("16-1:30 min hard", "16", "its own unit")
+  expect_workout_mistake("16-1:30 min hard", "16", "its own unit")
   expect_steps("30:00-2 min hard", "30:00 hard, 2:00 hard")
 }
 
@@ -368,18 +369,18 @@ test "ladders and repeats nest in each other" {
 }
 
 test "a ladder that can't be climbed is a mistake" {
-  expect_mistake("400 to 1000 m by 400 hard", "400 to 1000 m by 400", "don't land")
-  expect_mistake("800 to 400 m by 400 hard", "800 to 400 m by 400", "doesn't grow")
-  expect_mistake("400 to 800 m by 0 hard", "400 to 800 m by 0", "doesn't grow")
-  expect_mistake("0 to 800 m by 400 hard", "0", "at least")
-  expect_mistake("1 min to 1 km by 1 hard", "1 min to 1 km by 1", "mixes")
-  expect_mistake("1 to 3 m by 1 s hard", "1 to 3 m by 1 s", "mixes")
-  expect_mistake("400 to 800 m hard", "hard", "how it grows")
-  expect_mistake("1 to 10001 m by 1 hard", "1 to 10001 m by 1", "over 10,000 rungs")
-  expect_mistake("400-800 m (1 min hard)", "400-800 m (1 min hard)", "Leave a length out")
-  expect_mistake("400-800 m (hard, rest)", "rest", "standing still")
-  expect_mistake("1 min-400 m rest", "rest", "standing still")
-  expect_mistake("2 x hard", "hard", "Expected a length")
+  expect_workout_mistake("400 to 1000 m by 400 hard", "400 to 1000 m by 400", "don't land")
+  expect_workout_mistake("800 to 400 m by 400 hard", "800 to 400 m by 400", "doesn't grow")
+  expect_workout_mistake("400 to 800 m by 0 hard", "400 to 800 m by 0", "doesn't grow")
+  expect_workout_mistake("0 to 800 m by 400 hard", "0", "at least")
+  expect_workout_mistake("1 min to 1 km by 1 hard", "1 min to 1 km by 1", "mixes")
+  expect_workout_mistake("1 to 3 m by 1 s hard", "1 to 3 m by 1 s", "mixes")
+  expect_workout_mistake("400 to 800 m hard", "hard", "how it grows")
+  expect_workout_mistake("1 to 10001 m by 1 hard", "1 to 10001 m by 1", "over 10,000 rungs")
+  expect_workout_mistake("400-800 m (1 min hard)", "400-800 m (1 min hard)", "Leave a length out")
+  expect_workout_mistake("400-800 m (hard, rest)", "rest", "standing still")
+  expect_workout_mistake("1 min-400 m rest", "rest", "standing still")
+  expect_workout_mistake("2 x hard", "hard", "Expected a length")
 }
 
 const vocabulary: List<Text> = [

@@ -1,5 +1,6 @@
 // A Session runs the view with no terminal.
 import ./app { Dialog, Notice, Page }
+import ./checks { has_words }
 import ./keys {
   backspace, ctrl_q, ctrl_r, ctrl_u, ctrl_w, ctrl_y, ctrl_z, down, enter, escape, f1, left,
   page_down, paste, shift_tab, tab, up,
@@ -35,7 +36,7 @@ fn Editing.press(edit self, keys: Str) {
 
 // Runs of spaces on the screen count as one, and the mark of a lit step counts as a space.
 fn Editing.shows(self, text: Str) -> Bool {
-  @frame.text().lines().any(line => line.replace("▶", " ").words().list().join(" ").contains(text))
+  @frame.text().lines().any(line => has_words(line.replace("▶", " "), text))
 }
 
 // Returns the numbers of the steps that are lit in the list.
