@@ -233,16 +233,21 @@ type Digit = Int where 1 <= it <= 9
 
 // Each is a count of rounds, and the minutes of their work.
 type Repeats = List<(Digit, Digit)> where 1 <= it.size <= 20
-type RunnerNumber = Int where 0 <= it < 3
+
+// Each is a runner's name, and their minutes per km when they run hard.
+const hard_paces: List<(Text, Int)> = [("A", 1), ("B", 2), ("C", 5)]
+
+type RunnerNumber = Int where 0 <= it < hard_paces.size
 
 test "an export reads back as every step, in order, at the chosen runner's pace" (
   repeats: Repeats,
   chosen: RunnerNumber,
 ) {
   var app = open_app()
-  app.runners.editor.set_text("A: hard 1:00/km\nB: hard 2:00/km\nC: hard 5:00/km", "")
+  lines = hard_paces.map(runner => "{runner.0}: hard {runner.1}:00/km")
+  app.runners.editor.set_text(lines.join("\n"), "")
   app.change_runner(chosen)
-  (name, pace) = [("A", 1), ("B", 2), ("C", 5)][chosen]
+  (name, pace) = hard_paces[chosen]
 
   var rows = List<Text>(), total_meters = 0, total_seconds = 0
   for (count, minutes) in repeats {
@@ -286,15 +291,20 @@ test "Ann's export doesn't replace Mary-Ann's" {
   expect told.starts_with("Not exported, because exports/tuesday-Mary-Ann.steps")
 }
 
-type Name = Int where 0 <= it < 4
+// The hyphens in these are made to collide.
+const titles: List<Text> = ["a", "a-a", "a-a-a", "a, for a"]
+const names: List<Text> = ["a", "a-a", "a-a-a", "b"]
+
+type TitleNumber = Int where 0 <= it < titles.size
+type NameNumber = Int where 0 <= it < names.size
 
 test "an export only replaces its own, and is only refused if another has its file" (
-  exports: List<(Name, Name)>,
+  exports: List<(TitleNumber, NameNumber)>,
 ) {
   // Each path has the workout and the runner that it was first exported for, and their last length.
   var model = Map<Text, (Text, Text, Int)>()
   for index, (workout, runner) in exports {
-    (title, name) = (["a", "a-a", "a-a-a", "a, for a"][workout], ["a", "a-a", "a-a-a", "b"][runner])
+    (title, name) = (titles[workout], names[runner])
     told = export_as("{title}.txt", name, "{index + 1} m easy")
     edit owner = model.get_or_insert("exports/{title}-{name}.steps", (title, name, 0))
     is_own = owner.0 == title and owner.1 == name

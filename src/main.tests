@@ -255,7 +255,7 @@ const shared_files: List<(Text, Text)> = [
   ("runners.txt", "the runners' file"),
 ]
 
-type FileNumber = Int where 0 <= it < 2
+type FileNumber = Int where 0 <= it < shared_files.size
 type OtherKey = quit | help | go_back | switch_page | add | delete
 type Turn = save | overwrite | key(OtherKey) | they_write(FileNumber)
 type Turns = List<Turn> where it.size <= 12

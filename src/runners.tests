@@ -144,7 +144,7 @@ const sample_entries: List<Text> = [
   "7,5 km in 32:00",
 ]
 
-type Entry = Int where 0 <= it < 9
+type Entry = Int where 0 <= it < sample_entries.size
 type Entries = List<Entry> where it.size <= 4
 
 fn written(choices: [Entry]) -> Text { choices.map(choice => sample_entries[choice]).join(", ") }

@@ -279,8 +279,8 @@ test "a rung that's over ten times the number with its unit needs a unit of its 
 const rung_numbers: List<Int> = [1, 2, 10, 11, 20, 21, 110, 111]
 const rung_units: List<Text> = ["m", "km", "mi", "s", "min", "h"]
 
-type RungNumber = Int where 0 <= it < 8
-type RungUnit = Int where 0 <= it < 6
+type RungNumber = Int where 0 <= it < rung_numbers.size
+type RungUnit = Int where 0 <= it < rung_units.size
 type Rungs = List<(RungNumber, RungUnit?)> where it.size <= 4
 
 test "a ladder is read as its rungs are alone, unless one breaks the rule of ten times" (
@@ -456,7 +456,7 @@ const strays: List<Text> = [
   "(2 x (1 s easy, 2 s easy))",
 ]
 
-type Stray = Int where 0 <= it < 14
+type Stray = Int where 0 <= it < strays.size
 type Strays = List<Stray> where 1 <= it.size <= 4
 
 test "whatever stray text follows an item, it's left out exactly when a target comes in its part" (
