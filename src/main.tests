@@ -10,10 +10,10 @@ import ./keys {
   backspace, ctrl_c, ctrl_d, ctrl_e, ctrl_o, ctrl_q, ctrl_r, ctrl_s, ctrl_u, ctrl_z, enter, escape,
   f1, home, shift_tab, tab, up,
 }
-import ./samples { racers_text, roster_text }
+import ./samples { ann, ann_and_ben, ben, cy, eve, flo, gus, hal }
 
 fn with_files(scene: fn()) {
-  starting: List<(Str, [u8])> = [("runners.txt", roster_text), ("tuesday.txt", "1 km easy")]
+  starting: List<(Str, [u8])> = [("runners.txt", ann_and_ben), ("tuesday.txt", "1 km easy")]
   scenarios.run(main, autostart: false, files: starting, scene)
 }
 
@@ -50,7 +50,7 @@ test "a workout is opened, edited and saved" with scenarios {
   with_files(() => {
     editor = start("tuesday.txt")
     press(editor, ctrl_s, "no changes to save")
-    press(editor, ", 1 km hard", "Ann: ~10:00, 2,000 m")
+    press(editor, ", 1 km hard", "Ann: ~10:10, 2,000 m")
     press(editor, ctrl_s, "Saved.")
     expect exit_code(editor, ctrl_q) == 0
     expect read_file("tuesday.txt") == "1 km easy, 1 km hard"
@@ -69,7 +69,7 @@ test "a first run needs no files, and makes none that weren't edited" with scena
 
 test "Ctrl-S brings back a file that was removed, though its text is unchanged" with scenarios {
   with_files(() => {
-    (name, text) = each(("tuesday.txt", "1 km easy"), ("runners.txt", roster_text))
+    (name, text) = each(("tuesday.txt", "1 km easy"), ("runners.txt", ann_and_ben))
     editor = start("tuesday.txt")
     remove_file(name)
     press(editor, ctrl_s, "Saved.")
@@ -120,7 +120,7 @@ test "a runner who's added is saved" with scenarios {
   with_files(() => {
     editor = start("tuesday.txt")
     press(editor, "{ctrl_r}{enter}Cy: easy 7:00/km{ctrl_s}", "Saved.")
-    expect read_file("runners.txt") == "{roster_text}\nCy: easy 7:00/km"
+    expect read_file("runners.txt") == "{ann_and_ben}\nCy: easy 7:00/km"
   })
 }
 
@@ -185,7 +185,7 @@ test "nor does one that can't bring back a removed file" with scenarios {
     main_host().edit_disk(disk => { disk.max_file_size = 1000 })
     press(editor, "{ctrl_r} #slower{ctrl_q}", "Save your changes?")
     press(editor, ctrl_s, "Not saved")
-    expect editor.wait_for_exit(1s) is none and read_file("runners.txt") == "{roster_text} #slower"
+    expect editor.wait_for_exit(1s) is none and read_file("runners.txt") == "{ann_and_ben} #slower"
   })
 }
 
@@ -390,8 +390,8 @@ test "after a signal, whichever of the two texts was changed is kept" with scena
     expect read_file("unsaved/1-tuesday.txt")
       == if edits_workout { "1 km easy, 1 s rest" } else { none }
     expect read_file("unsaved/1-runners.txt")
-      == if edits_runners { "{roster_text}\nCy: easy 7:00/km" } else { none }
-    expect read_file("tuesday.txt") == "1 km easy" and read_file("runners.txt") == roster_text
+      == if edits_runners { "{ann_and_ben}\nCy: easy 7:00/km" } else { none }
+    expect read_file("tuesday.txt") == "1 km easy" and read_file("runners.txt") == ann_and_ben
   })
 }
 
@@ -407,7 +407,7 @@ test "a signal in the middle of a save loses neither text" with scenarios {
 
     for (name, typed) in [
       ("tuesday.txt", "1 km easy, 1 s rest"),
-      ("runners.txt", "{roster_text} #slower"),
+      ("runners.txt", "{ann_and_ben} #slower"),
     ] {
       expect read_file(name) == typed or read_file("unsaved/1-{name}") == typed
     }
@@ -445,13 +445,12 @@ fn expect_export(name: Str, title: Str, totals: Str) {
 test "each week's tuesday has an export of its own, which week1-tuesday.txt can't replace"
     with scenarios {
   with_files(() => {
-    write_file("runners.txt", "Ann: easy 5:40/km, hard 4:05/km")
     _ = export_from("week1/tuesday.txt", "1 km easy")
     _ = export_from("week2/tuesday.txt", "2 km hard")
     _ = export_from("./tuesday.txt", "4 km easy")
     expect export_from("week1-tuesday.txt", "3 km easy").contains("Not exported")
     expect_export("week1-tuesday", "week1/tuesday", "1,000 m ~5:40")
-    expect_export("week2-tuesday", "week2/tuesday", "2,000 m ~8:10")
+    expect_export("week2-tuesday", "week2/tuesday", "2,000 m ~9:00")
     expect_export("tuesday", "tuesday", "4,000 m ~22:40")
   })
 }
@@ -490,7 +489,7 @@ test "Ctrl-C at the question about quitting isn't a way to lose changes" with sc
     editor = start("tuesday.txt")
     press(editor, "{ctrl_r} #slower{ctrl_c}", "Save your changes?")
     expect exit_code(editor, ctrl_c) == 130
-    expect read_file("unsaved/1-runners.txt") == "{roster_text} #slower"
+    expect read_file("unsaved/1-runners.txt") == "{ann_and_ben} #slower"
   })
 }
 
@@ -509,23 +508,22 @@ test "changes that can't be kept in a file are printed" with scenarios {
 test "each runner's export has a file of its own, with the text as it is on the screen"
     with scenarios {
   with_files(() => {
-    editor = start("tuesday.txt")
-    press(editor, ", 1 mi hard{ctrl_e}", "Exported 2 steps to exports/tuesday-Ann.steps")
-    press(editor, "{tab}{ctrl_e}", "Exported 2 steps to exports/tuesday-Ben.steps")
-    expect read_file("exports/tuesday-Ann.steps") is some(ann) and ann.contains("~6:26")
-    expect read_file("exports/tuesday-Ben.steps") is some(ben) and ben.contains("~6:00")
+    editor = start_with("1 km easy", "{eve}\n{gus}")
+    press(editor, ", 1 mi hard{ctrl_e}", "Exported 2 steps to exports/tuesday-Eve.steps")
+    press(editor, "{tab}{ctrl_e}", "Exported 2 steps to exports/tuesday-Gus.steps")
+    expect read_file("exports/tuesday-Eve.steps") is some(hers) and hers.contains("~6:26")
+    expect read_file("exports/tuesday-Gus.steps") is some(his) and his.contains("~6:00")
   })
 }
 
 test "400-800-1k is shown as a mistake, is left out of the totals, and isn't exported"
     with scenarios {
   with_files(() => {
-    write_file("runners.txt", "Ann: easy 5:40/km, hard 4:05/km")
     editor = start("new.txt")
     press(editor, "1 km easy, 400-800-1k hard, 2 km easy", "Ann: ~17:00, 3,000 m, 2 steps")
     press(editor, ctrl_e, "Not exported, because it has a mistake.")
     expect screen(editor).contains("Line 1: ") and read_file("exports/new-Ann.steps") is none
-    press(editor, "{ctrl_u}400-800 m-1k hard", "Ann: ~8:59, 2,200 m, 3 steps")
+    press(editor, "{ctrl_u}400-800 m-1k hard", "Ann: ~9:54, 2,200 m, 3 steps")
     press(editor, ctrl_e, "Exported 3 steps")
   })
 }
@@ -540,16 +538,16 @@ fn start_with(shorthand: Str, runners: Str) -> HostProcess {
 test "each runner sees and exports their own race pace, and one with no results can't export"
     with scenarios {
   with_files(() => {
-    editor = start_with("6 x (400 m @ 5k pace, 90 s rest between)", racers_text)
-    press(editor, "", "Ann: ~17:06, 2,400 m, 11 steps")
+    editor = start_with("6 x (400 m @ 5k pace, 90 s rest between)", "{flo}\n{hal}\n{cy}")
+    press(editor, "", "Flo: ~17:06, 2,400 m, 11 steps")
     press(editor, ctrl_e, "Exported 11 steps")
-    expect has_words(read_file("exports/tuesday-Ann.steps"), "~1:36 4:00/km 1/6 @ 5k pace")
+    expect has_words(read_file("exports/tuesday-Flo.steps"), "~1:36 4:00/km 1/6 @ 5k pace")
 
-    press(editor, tab, "Ben: ~19:00, 2,400 m, 11 steps")
+    press(editor, tab, "Hal: ~19:00, 2,400 m, 11 steps")
     expect has_words(screen(editor), "hard 400 m ~1:55 ~7:43/mi 1/6")
     expect not screen(editor).contains("no hard pace") and not screen(editor).contains("needs")
     press(editor, ctrl_e, "Exported 11 steps")
-    expect has_words(read_file("exports/tuesday-Ben.steps"), "~1:55 ~7:43/mi 1/6 @ 5k pace")
+    expect has_words(read_file("exports/tuesday-Hal.steps"), "~1:55 ~7:43/mi 1/6 @ 5k pace")
 
     press(editor, tab, "Cy: ?, 2,400 m, 11 steps")
     press(editor, ctrl_e, "Not exported, because the runner needs a race result.")
@@ -575,7 +573,7 @@ test "a step with a wrong target is shown as a mistake, is left out, and isn't e
       "400 m in 9 min",
     )
 
-    editor = start_with("1 km easy, {part}, 2 km easy", racers_text)
+    editor = start_with("1 km easy, {part}, 2 km easy", ann)
     press(editor, ctrl_e, "Not exported, because it has a mistake.")
     expect screen(editor).contains("Ann: ~17:00, 3,000 m, 2 steps")
     expect screen(editor).contains("Line 1: ") and read_file("exports/tuesday-Ann.steps") is none
@@ -593,7 +591,6 @@ test "results that are mistakes are left out, and don't stop an export" with sce
 }
 
 const intervals = "5 x 1 km @ 5k pace"
-const ann_with_paces = "Ann: easy 5:40/km, hard 4:30/km, 5k in 20:00"
 
 // Exports the intervals for Ann. Each step has to have these figures, which are its time and pace.
 fn expect_intervals(editor: HostProcess, figures: Str, total: Str) {
@@ -626,7 +623,7 @@ test "a comma after a time separates two steps" with scenarios {
       ("400 m in 1:30,1,200 m easy", "~8:18, 1,600 m", "2 steps"),
     )
 
-    editor = start_with(workout, ann_with_paces)
+    editor = start_with(workout, ann)
     press(editor, ctrl_e, "Exported {steps}")
     expect screen(editor).contains("Ann: {totals}, {steps}") and not shows_mistake(editor)
   })
@@ -654,7 +651,7 @@ test "a runner whose only result has one needs a result, until it's a point" wit
 
 // The workout has to show this mistake and these totals, and mustn't be exported.
 fn expect_refused(workout: Str, message: Str, totals: Str) {
-  editor = start_with(workout, ann_with_paces)
+  editor = start_with(workout, ann)
   press(editor, ctrl_e, "Not exported, because it has a mistake.")
   expect screen(editor).contains("Line 1: {message}") and screen(editor).contains("Ann: {totals}")
   expect read_file("exports/tuesday-Ann.steps") is none
@@ -669,7 +666,7 @@ test "a step, a ladder or a repeat with a decimal comma is left out whole" with 
 
 test "a thousands comma in meters isn't a mistake" with scenarios {
   with_files(() => {
-    editor = start_with("1,200 m hard", ann_with_paces)
+    editor = start_with("1,200 m hard", ann)
     press(editor, ctrl_e, "Exported 1 step")
     expect screen(editor).contains("Ann: ~5:24, 1,200 m, 1 step") and not shows_mistake(editor)
   })
@@ -721,7 +718,7 @@ test "a number of meters with a point is a mistake, and is left out" with scenar
 
 test "kilometers keep their decimals" with scenarios {
   with_files(() => {
-    editor = start_with("5 x 1.000 km @ 5k pace", ann_with_paces)
+    editor = start_with("5 x 1.000 km @ 5k pace", ann)
     expect_intervals(editor, "~4:00 4:00/km", "~20:00")
   })
 }
@@ -771,13 +768,9 @@ test "an export that's refused or fails says so" with scenarios {
   })
 }
 
-const ann_line = "Ann: easy 5:40/km, 5k in 20:00"
-const ben_line = "Ben: easy 6:00/km, 5k in 25:00"
-const club = "{ann_line}\n{ben_line}"
-
 // Runs the scene with w.txt and the club's runners.
 fn with_club(scene: fn()) {
-  starting: List<(Str, [u8])> = [("runners.txt", club), ("w.txt", "5 x 1 km @ 5k pace")]
+  starting: List<(Str, [u8])> = [("runners.txt", ann_and_ben), ("w.txt", "5 x 1 km @ 5k pace")]
   scenarios.run(main, autostart: false, files: starting, scene)
 }
 
@@ -796,9 +789,9 @@ fn shows_keys(process: HostProcess) -> Bool { bottom_line(process).starts_with("
 test "Ctrl-E picks up a new result, and exports what the screen then shows" with scenarios {
   with_club(() => {
     (name, option) = each(("runners.txt", ""), ("club.txt", " --runners club.txt"))
-    write_file(name, club)
+    write_file(name, ann_and_ben)
     editor = start("w.txt{option}")
-    theirs = club.replace("20:00", "19:00")
+    theirs = ann_and_ben.replace("20:00", "19:00")
     write_file(name, theirs)
     press(editor, ctrl_e, "Ann: ~19:00")
     expect bottom_line(editor) == "Runners updated. Exported 5 steps to exports/w-Ann.steps"
@@ -833,7 +826,7 @@ test "what Ctrl-R picks up isn't unsaved, keeps the chosen runner, and can be ed
   with_club(() => {
     editor = start("w.txt")
     press(editor, tab, "Ben: ~25:00")
-    theirs = "Cy: 5k in 30:00\n{club}"
+    theirs = "Cy: 5k in 30:00\n{ann_and_ben}"
     write_file("runners.txt", theirs)
     press(editor, ctrl_r, "Runners updated.")
     expect text_shown(editor) == theirs.replace("\n", " ")
@@ -849,7 +842,7 @@ test "the Ctrl-E that finds the chosen runner gone writes nothing, and the next 
   with_club(() => {
     editor = start("w.txt")
     press(editor, tab, "Ben: ~25:00")
-    write_file("runners.txt", each(ann_line, club.replace("Ben:", "Ben")))
+    write_file("runners.txt", each(ann, ann_and_ben.replace("Ben:", "Ben")))
     press(editor, ctrl_e, "Ann: ~20:00")
     expect bottom_line(editor) == "Runners updated. Not exported, because Ben is gone."
     expect read_file("exports/w-Ann.steps") is none and read_file("exports/w-Ben.steps") is none
@@ -862,15 +855,15 @@ test "a stand-in is only exported for once they've been on the screen" with scen
   with_club(() => {
     (theirs, told) = each(
       ("ANN: 5k in 19:00", "Exported 5 steps to exports/w-ANN.steps"),
-      (club, "Exported 5 steps to exports/w-Ben.steps"),
-      ("Cy: 5k in 30:00\n{ann_line}", "Not exported, because Ben is gone."),
+      (ann_and_ben, "Exported 5 steps to exports/w-Ben.steps"),
+      ("Cy: 5k in 30:00\n{ann}", "Not exported, because Ben is gone."),
       ("Cy: 5k in 30:00", "Not exported, because Ann is gone."),
       ("", "Not exported, because Ann is gone."),
     )
 
     editor = start("w.txt")
     press(editor, tab, "Ben: ~25:00")
-    write_file("runners.txt", ann_line)
+    write_file("runners.txt", ann)
     press(editor, ctrl_r, "Ann: ~20:00")
     write_file("runners.txt", theirs)
     press(editor, ctrl_e, "Runners updated. {told}")
@@ -883,7 +876,7 @@ test "with no runners at the start, nobody can be gone, and the first to come st
   with_club(() => {
     write_file("runners.txt", "")
     editor = start("w.txt")
-    for theirs in [ann_line, "{ben_line}\n{ann_line}"] {
+    for theirs in [ann, "{ben}\n{ann}"] {
       write_file("runners.txt", theirs)
       tap(editor, ctrl_e)
       expect bottom_line(editor) == "Runners updated. Exported 5 steps to exports/w-Ann.steps"
@@ -896,17 +889,16 @@ test "a runners' file that appears is picked up" with scenarios {
     remove_file("runners.txt")
     editor = start("w.txt")
     expect screen(editor).contains("Example: ?")
-    write_file("runners.txt", club)
+    write_file("runners.txt", ann_and_ben)
     press(editor, ctrl_r, "Ann: ~20:00")
-    expect text_shown(editor) == "{ann_line} {ben_line}"
-      and bottom_line(editor) == "Runners updated."
+    expect text_shown(editor) == "{ann} {ben}" and bottom_line(editor) == "Runners updated."
   })
 }
 
 test "a mistake that's picked up is like any other in the runners" with scenarios {
   with_club(() => {
     editor = start("w.txt")
-    write_file("runners.txt", club.replace("20:00", "20"))
+    write_file("runners.txt", ann_and_ben.replace("20:00", "20"))
     press(editor, ctrl_e, "Runners updated. Not exported")
     expect screen(editor).contains("The list of runners has a mistake.")
     expect screen(editor).contains("Ann needs a result")
@@ -930,7 +922,7 @@ test "the runners are kept while their file is missing or isn't text" with scena
 test "they're kept while it can't be read, and its change is picked up once it can" with scenarios {
   with_club(() => {
     editor = start("w.txt")
-    write_file("runners.txt", club.replace("20:00", "19:00"))
+    write_file("runners.txt", ann_and_ben.replace("20:00", "19:00"))
     main_host().edit_disk(disk => { disk.denied = ["runners.txt"] })
     press(editor, tab, "Ben: ~25:00")
     expect bottom_line(editor) == "Can't read the runners."
@@ -944,7 +936,7 @@ test "the workout's own file isn't picked up, and its caret stays" with scenario
     editor = start("w.txt")
     tap(editor, home)
     write_file("w.txt", "1 km easy")
-    write_file("runners.txt", club.replace("25:00", "24:00"))
+    write_file("runners.txt", ann_and_ben.replace("25:00", "24:00"))
     press(editor, shift_tab, "Ben: ~24:00, 5,000 m, 5 steps")
     press(editor, "1", "│15 x 1 km @ 5k pace")
   })
@@ -954,7 +946,7 @@ test "unsaved runners are kept, and the bottom line says that they weren't updat
   with_club(() => {
     editor = start("w.txt")
     press(editor, "{ctrl_r} #mine", "#mine")
-    theirs = club.replace("20:00", "19:00")
+    theirs = ann_and_ben.replace("20:00", "19:00")
     write_file("runners.txt", theirs)
     press(editor, ctrl_e, "Exported")
     expect bottom_line(editor)
@@ -975,10 +967,10 @@ test "Ctrl-Z and Ctrl-S don't put the old runners over a change that was picked 
   with_club(() => {
     editor = start("w.txt")
     press(editor, "{ctrl_r} #mine{ctrl_s}", "Saved.")
-    write_file("runners.txt", ben_line)
+    write_file("runners.txt", ben)
     press(editor, tab, "Runners updated.")
     press(editor, "{ctrl_z}{ctrl_s}", "There are no changes to save.")
-    expect read_file("runners.txt") == ben_line
+    expect read_file("runners.txt") == ben
   })
 }
 
@@ -1097,12 +1089,12 @@ test "that holds whoever leaves or joins, twice in a row" with scenarios {
 test "an export matches the screen, wherever in it the runners' file changes" with scenarios {
   with_club(() => {
     editor = start("w.txt")
-    write_file("runners.txt", club.replace("20:00", "19:00"))
+    write_file("runners.txt", ann_and_ben.replace("20:00", "19:00"))
     _ = sim.pause_at_file_operation(
       each(1..=15),
       1m,
       () => press(editor, ctrl_e, "Runners updated. Exported"),
-      _ => write_file("runners.txt", club.replace("20:00", "18:00")),
+      _ => write_file("runners.txt", ann_and_ben.replace("20:00", "18:00")),
     )
 
     total = if screen(editor).contains("Ann: ~19:00") { "~19:00" } else { "~18:00" }

@@ -1,7 +1,7 @@
-import ./samples { plan_for_ann }
+import ./samples { eve, plan_for }
 
 fn totals(text: Str) -> Text {
-  plan = plan_for_ann(text)
+  plan = plan_for(eve, text)
   "{plan.seconds.time_text()} {plan.meters.distance_text()}"
 }
 
@@ -23,20 +23,20 @@ test "a total adds up the rounded steps, so it agrees with the list" {
 
 test "a pace that's missing isn't guessed" {
   expect totals("1 km easy, 100 m sprint") == "? 1,100 m"
-  expect plan_for_ann("1 km easy, 1 min rest, 2 x 9 s sprint").missing_paces() == [Effort.sprint]
+  expect plan_for(eve, "1 km easy, 1 min rest, 2 x 9 s sprint").missing_paces() == [Effort.sprint]
 }
 
 test "a workout overflows at the first step that doesn't fit" {
-  expect plan_for_ann("25 x (400 m hard, 1 min rest)").overflow() is none
-  expect plan_for_ann("3 x (400 m hard, 1 min rest between)", limit: 5).overflow() is none
-  expect plan_for_ann("3 x (400 m hard, 1 min rest)", limit: 5).overflow() == 5
+  expect plan_for(eve, "25 x (400 m hard, 1 min rest)").overflow() is none
+  expect plan_for(eve, "3 x (400 m hard, 1 min rest between)", limit: 5).overflow() is none
+  expect plan_for(eve, "3 x (400 m hard, 1 min rest)", limit: 5).overflow() == 5
 }
 
 test "a workout that's too long to unfold still overflows, and has no totals" {
   expect totals("10000 x 1 s rest") == "2:46:40 0 m"
   expect totals("10001 x 1 s rest") == "? ?"
-  expect plan_for_ann("10000 x 1 s rest", limit: max_steps).overflow() is none
-  expect plan_for_ann("99999 x 99999 x 1 s rest", limit: max_steps).overflow() == max_steps
+  expect plan_for(eve, "10000 x 1 s rest", limit: max_steps).overflow() is none
+  expect plan_for(eve, "99999 x 99999 x 1 s rest", limit: max_steps).overflow() == max_steps
 }
 
 // A model that writes random shorthand, and works out its steps by copying lists.
@@ -90,7 +90,7 @@ test "shorthand comes to the same steps and totals as in a plain model" (
   limit: StepLimit,
 ) {
   (text, steps) = write(sketch)
-  plan = plan_for_ann(text, limit)
+  plan = plan_for(eve, text, limit)
   expect plan.mistakes.is_empty()
   expect plan.steps.map(paced => (paced.seconds.amount() else -1, paced.meters.amount() else -1))
     == steps.first_items(max_steps + 1)

@@ -1,25 +1,30 @@
-// What the tests of several modules share.
+// The runners and numbers that the tests of several modules share.
 import ./plan { Plan, StepLimit }
 import ./runners { Roster }
 import ./shorthand
 
-pub const roster_text =
-  "Ann: easy 6:00/km, tempo 4:30/km, hard 4:00/km, 5k in 20:50\nBen: easy 8:00/mi, hard 6:00/mi"
+// Each runner has one line, so a figure for a name is from here unless the test writes its own.
+// Most tests use Ann, or Ann and Ben.
+pub const ann = "Ann: easy 5:40/km, hard 4:30/km, 5k in 20:00"
+pub const ben = "Ben: easy 6:00/km, 5k in 25:00"
+pub const ann_and_ben = "{ann}\n{ben}"
 
-pub fn plan_for_ann(text: Str, limit: StepLimit = 50) -> Plan {
-  Plan.new(shorthand.parse(text), Roster.parse(roster_text).runners[0], limit)
-}
+// Cy has no results.
+pub const cy = "Cy: easy 6:00/km, hard 4:30/km"
 
-pub const racers_text = """
-  Ann: easy 5:40/km, hard 4:05/km, 5k in 20:00, half in 1:33:00
-  Ben: easy 9:00/mi, 10 km in 50:00
-  Cy: easy 6:00/km, hard 4:30/km
-  """
+// Eve's paces make round figures, such as 250 m in a minute.
+pub const eve = "Eve: easy 6:00/km, tempo 4:30/km, hard 4:00/km, 5k in 20:50"
 
-pub fn plan_for(name: Str, text: Str, runners: Str = racers_text) -> Plan {
-  roster = Roster.parse(runners)
-  index = roster.find(name) else panic("{name} is a runner")
-  Plan.new(shorthand.parse(text), roster.runners[index], limit: 50)
+// Flo has two results to predict from.
+pub const flo = "Flo: easy 5:40/km, hard 4:05/km, 5k in 20:00, half in 1:33:00"
+
+// Gus and Hal have paces per mile. Gus has no results, and Hal has no hard pace.
+pub const gus = "Gus: easy 8:00/mi, hard 6:00/mi"
+pub const hal = "Hal: easy 9:00/mi, 10 km in 50:00"
+
+// `runner` is a line of the runners' file.
+pub fn plan_for(runner: Str, text: Str, limit: StepLimit = 50) -> Plan {
+  Plan.new(shorthand.parse(text), Roster.parse(runner).runners[0], limit)
 }
 
 pub type Group = Int where 0 <= it <= 9999

@@ -1,9 +1,9 @@
 import ./plan { StepLimit }
-import ./samples { plan_for_ann }
+import ./samples { eve, plan_for }
 
 // The caret is at the end of the text.
 fn drawn(text: Str, columns: Int, limit: StepLimit = 50) -> List<Text> {
-  plan = plan_for_ann(text, limit)
+  plan = plan_for(eve, text, limit)
   var frame = Frame.new((columns, 2 + rows_below_bars))
   draw(edit frame, plan, caret.words_at(plan.items, text.size))
   frame.text().lines().map(line => Text(line))
@@ -42,7 +42,7 @@ test "the time under a bar is that of all the steps before it" {
 }
 
 test "the bars that aren't lit are dimmed" {
-  plan = plan_for_ann("1 min sprint, 2 min sprint")
+  plan = plan_for(eve, "1 min sprint, 2 min sprint")
   var frame = Frame.new((3, 1 + rows_below_bars))
   draw(edit frame, plan, plan.steps[0].step.words)
   expect frame.runs()[0].filter(run => run.style.dim).map(run => run.text).join("") == "██"
@@ -61,11 +61,11 @@ test "a bar overflows if any of its steps does, even one that isn't the first" {
 
 test "at any width, the marks under the bars are those of their steps" {
   (columns, limit, lit) = (each(1..=7), each(1..=7), each(0..7))
-  plan = plan_for_ann(List.filled(7, Text("9 m sprint")).join(","), limit)
+  plan = plan_for(eve, List.filled(7, Text("9 m sprint")).join(","), limit)
   var frame = Frame.new((columns, 1 + rows_below_bars))
   draw(edit frame, plan, plan.steps[lit].step.words)
 
-  // Ann has no sprint pace, so each bar is a column wide.
+  // Eve has no sprint pace, so each bar is a column wide.
   group_size = (7 + columns - 1) / columns
   var marks = List.filled(7, Text(" "))
   for step in limit..7 { marks[step / group_size] = "!" }

@@ -7,13 +7,20 @@ import ./keys {
 }
 import ./plan { StepLimit }
 import ./runners { Roster }
-import ./samples { plan_for_ann, roster_text }
+import ./samples { eve, gus, plan_for }
+
+const eve_and_gus = "{eve}\n{gus}"
 
 type Editing { app: App, session: ui.Session, frame: tui.Frame }
 
-fn editing(text: Str, limit: StepLimit = 50, size: (Int, Int) = (80, 24)) -> Editing {
+fn editing(
+  text: Str,
+  limit: StepLimit = 50,
+  size: (Int, Int) = (80, 24),
+  runners: Str = eve_and_gus,
+) -> Editing {
   var started = Editing {
-    app: App.new("tuesday.txt", Document.new(text), Document.new(roster_text), limit),
+    app: App.new("tuesday.txt", Document.new(text), Document.new(runners), limit),
     session: ui.Session.new(size),
     frame: tui.Frame.new(size),
   }
@@ -56,7 +63,7 @@ fn their_change() -> List<u8> { copy "theirs".bytes }
 
 test "an empty editor shows an example and the keys" {
   screen = editing("")
-  expect screen.shows(example) and screen.shows("quit") and screen.shows("Ann: 0:00, 0 m, 0 steps")
+  expect screen.shows(example) and screen.shows("quit") and screen.shows("Eve: 0:00, 0 m, 0 steps")
 }
 
 test "Enter starts a new line, and the arrows move between lines" {
@@ -68,9 +75,9 @@ test "Enter starts a new line, and the arrows move between lines" {
 test "the steps and totals follow the typing" {
   var screen = editing("")
   screen.press("4 x (800 m hard, 2 min easy")
-  expect screen.shows("Ann: ~20:48, ~4,532 m, 8 steps") and screen.shows("isn't closed")
+  expect screen.shows("Eve: ~20:48, ~4,532 m, 8 steps") and screen.shows("isn't closed")
   screen.press(" between)")
-  expect screen.shows("Ann: ~18:48, ~4,199 m, 7 steps") and not screen.shows("isn't closed")
+  expect screen.shows("Eve: ~18:48, ~4,199 m, 7 steps") and not screen.shows("isn't closed")
   expect screen.shows("6 easy ~333 m 2:00 3/4") and screen.shows("7 hard 800 m ~3:12 4/4")
 }
 
@@ -101,16 +108,15 @@ test "Tab and Shift-Tab choose the runner" {
   var screen = editing("1 mi hard, 1 km tempo")
   screen.press(tab)
   expect screen.shows("1 hard 1,609 m ~6:00") and screen.shows("2 tempo 1,000 m ?")
-  expect screen.shows("Ben: ?, 2,609 m") and screen.shows("There's no tempo pace for Ben.")
+  expect screen.shows("Gus: ?, 2,609 m") and screen.shows("There's no tempo pace for Gus.")
   screen.press(tab)
-  expect screen.shows("Ann: ~10:56")
+  expect screen.shows("Eve: ~10:56")
   screen.press(shift_tab)
-  expect screen.shows("Ben: ?")
+  expect screen.shows("Gus: ?")
 }
 
 test "Shift-Tab goes back through the runners" {
-  var screen = editing("")
-  screen.app = App.new("", Document.new(""), Document.new("Ann Lee:\nAnn:\nCy:"), limit: 50)
+  var screen = editing("", runners: "Ann Lee:\nAnn:\nCy:")
   for name in ["Cy", "Ann", "Ann Lee"] {
     screen.press(shift_tab)
     expect screen.shows("{name}: 0:00")
@@ -232,7 +238,7 @@ test "both texts are read in the lines that are shown, whatever character is in 
     text = "1 km easy #{gap}2 km hard\noops"
     line_count = last_line_shown(text)
     parts = if line_count > 2 { 2 } else { 1 }
-    plan = plan_for_ann(text, limit: 1)
+    plan = plan_for(eve, text, limit: 1)
     expect plan.steps.size == parts and Roster.parse("Ann: #{gap}Ben:").runners.size == parts
     expect wording.mistake(plan.mistakes[0], text).starts_with("Line {line_count}:")
     if wording.overflow(plan, text) is some(flag) {
@@ -258,15 +264,15 @@ test "the estimates follow a pace as it's edited" {
   screen.press("{tab}{ctrl_r}, tempo 5:00")
   expect screen.shows("Runners (unsaved)") and screen.shows("Line 2: Expected a pace")
   screen.press(ctrl_r)
-  expect screen.shows("The list of runners has a mistake") and screen.shows("Ben: ?")
+  expect screen.shows("The list of runners has a mistake") and screen.shows("Gus: ?")
   screen.press("{ctrl_r}/km{ctrl_r}, 1 min rest")
-  expect screen.shows("Ben: ~6:00") and screen.app.workout.text() == "1 km tempo, 1 min rest"
+  expect screen.shows("Gus: ~6:00") and screen.app.workout.text() == "1 km tempo, 1 min rest"
 }
 
 test "the chosen runner stays chosen when another is added above" {
   var screen = editing("1 mi easy")
   screen.press("{tab}{ctrl_r}{up}{enter}Al: easy 9:00/mi")
-  expect screen.shows("Ben: ~8:00")
+  expect screen.shows("Gus: ~8:00")
 }
 
 test "with no runners, only what was written is known" {
@@ -316,9 +322,9 @@ test "quitting asks about any change, on the page that's shown or the other" {
 test "Ctrl-Z and Ctrl-Y only change the text that's shown" {
   var screen = editing("1 km")
   screen.press(" easy{ctrl_r}#{ctrl_z}")
-  expect screen.app.workout.text() == "1 km easy" and screen.app.runners.text() == roster_text
+  expect screen.app.workout.text() == "1 km easy" and screen.app.runners.text() == eve_and_gus
   screen.press(ctrl_y)
-  expect screen.app.workout.text() == "1 km easy" and screen.app.runners.text() == "{roster_text}#"
+  expect screen.app.workout.text() == "1 km easy" and screen.app.runners.text() == "{eve_and_gus}#"
 }
 
 test "a screen of any size can be drawn" (columns: u8, rows: u8) {
