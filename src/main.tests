@@ -12,9 +12,13 @@ import ./keys {
 }
 import ./samples { ann, ann_and_ben, ben, cy, eve, flo, gus, hal }
 
-fn with_files(scene: fn()) {
-  starting: List<(Str, [u8])> = [("runners.txt", ann_and_ben), ("tuesday.txt", "1 km easy")]
-  scenarios.run(main, autostart: false, files: starting, scene)
+// Runs the scene on a machine that has the workout in w.txt and the runners in runners.txt. Pass
+// none to leave a file out. The workout's name is short so that each notice fits on one line.
+fn with_files(workout: Str?, runners: Str?, scene: fn()) {
+  var files = List<(Str, [u8])>()
+  if workout is some(text) { files.push(("w.txt", text.bytes)) }
+  if runners is some(text) { files.push(("runners.txt", text.bytes)) }
+  scenarios.run(main, autostart: false, files: files, scene)
 }
 
 fn screen(process: HostProcess) -> Text {
@@ -47,18 +51,18 @@ fn exit_code(process: HostProcess, keys: Str) -> Int? {
 }
 
 test "a workout is opened, edited and saved" with scenarios {
-  with_files(() => {
-    editor = start("tuesday.txt")
+  with_files("1 km easy", ann_and_ben, () => {
+    editor = start("w.txt")
     press(editor, ctrl_s, "no changes to save")
     press(editor, ", 1 km hard", "Ann: ~10:10, 2,000 m")
     press(editor, ctrl_s, "Saved.")
     expect exit_code(editor, ctrl_q) == 0
-    expect read_file("tuesday.txt") == "1 km easy, 1 km hard"
+    expect read_file("w.txt") == "1 km easy, 1 km hard"
   })
 }
 
 test "a first run needs no files, and makes none that weren't edited" with scenarios {
-  with_files(() => {
+  with_files("1 km easy", ann_and_ben, () => {
     editor = start("new.txt --runners club.txt --limit 2")
     press(editor, "3 x 1 km easy", "Example: ~18:00")
     press(editor, ctrl_s, "step 3 overflows")
@@ -68,9 +72,9 @@ test "a first run needs no files, and makes none that weren't edited" with scena
 }
 
 test "Ctrl-S brings back a file that was removed, though its text is unchanged" with scenarios {
-  with_files(() => {
-    (name, text) = each(("tuesday.txt", "1 km easy"), ("runners.txt", ann_and_ben))
-    editor = start("tuesday.txt")
+  with_files("1 km easy", ann_and_ben, () => {
+    (name, text) = each(("w.txt", "1 km easy"), ("runners.txt", ann_and_ben))
+    editor = start("w.txt")
     remove_file(name)
     press(editor, ctrl_s, "Saved.")
     expect read_file(name) == text
@@ -78,47 +82,47 @@ test "Ctrl-S brings back a file that was removed, though its text is unchanged" 
 }
 
 test "but it doesn't make one that never existed" with scenarios {
-  scenarios.run(main, autostart: false, () => {
+  with_files(none, none, () => {
     press(start("new.txt"), ctrl_s, "There are no changes to save.")
     expect read_file("new.txt") is none and read_file("runners.txt") is none
   })
 }
 
 test "nor does it replace one that someone else puts back as the save begins" with scenarios {
-  with_files(() => {
-    editor = start("tuesday.txt")
-    remove_file("tuesday.txt")
+  with_files("1 km easy", ann_and_ben, () => {
+    editor = start("w.txt")
+    remove_file("w.txt")
 
     // The save looks for the file in its first operation, and is far from its rename by the fifth.
     _ = sim.pause_at_file_operation(
       each(1..=5),
       1m,
       () => press(editor, ctrl_s, "There are no changes to save."),
-      _ => write_file("tuesday.txt", "theirs"),
+      _ => write_file("w.txt", "theirs"),
     )
 
     tap(editor, "#{ctrl_o}")
-    expect read_file("tuesday.txt") == "theirs"
+    expect read_file("w.txt") == "theirs"
   })
 }
 
 test "quitting doesn't ask about a file that was removed" with scenarios {
-  with_files(() => {
-    editor = start("tuesday.txt")
-    remove_file("tuesday.txt")
-    expect exit_code(editor, ctrl_q) == 0 and read_file("tuesday.txt") is none
+  with_files("1 km easy", ann_and_ben, () => {
+    editor = start("w.txt")
+    remove_file("w.txt")
+    expect exit_code(editor, ctrl_q) == 0 and read_file("w.txt") is none
   })
 }
 
 test "the watch holds 50 steps unless --limit is given" with scenarios {
-  with_files(() => {
+  with_files("1 km easy", ann_and_ben, () => {
     press(start("new.txt"), "51 x 1 km easy", "step 51 overflows the watch, which holds 50.")
   })
 }
 
 test "a runner who's added is saved" with scenarios {
-  with_files(() => {
-    editor = start("tuesday.txt")
+  with_files("1 km easy", ann_and_ben, () => {
+    editor = start("w.txt")
     press(editor, "{ctrl_r}{enter}Cy: easy 7:00/km{ctrl_s}", "Saved.")
     expect read_file("runners.txt") == "{ann_and_ben}\nCy: easy 7:00/km"
   })
@@ -126,39 +130,38 @@ test "a runner who's added is saved" with scenarios {
 
 test "the runner who's chosen at the start stays chosen when another is added above"
     with scenarios {
-  with_files(() => {
-    editor = start("tuesday.txt")
+  with_files("1 km easy", ann_and_ben, () => {
+    editor = start("w.txt")
     press(editor, "{ctrl_r}{up}{home}Al: easy 9:00/km{enter}{ctrl_e}", "Exported")
-    expect screen(editor).contains("exports/tuesday-Ann.steps")
+    expect screen(editor).contains("exports/w-Ann.steps")
   })
 }
 
 test "whoever is chosen stays chosen, wherever a runner is added" with scenarios {
-  with_files(() => {
+  with_files("1 km easy", "Ann:\nBen:\n", () => {
     (tabs, place) = (each(0..=2), each(0..=2))
     chosen = ["Ann", "Ben", "Ann"][tabs]
-    write_file("runners.txt", "Ann:\nBen:\n")
-    editor = start("tuesday.txt")
+    editor = start("w.txt")
     press(editor, "{tab.repeat(tabs)}{ctrl_r}{up.repeat(place)}Al:{enter}{ctrl_e}", "Exported")
-    expect screen(editor).contains("exports/tuesday-{chosen}.steps")
+    expect screen(editor).contains("exports/w-{chosen}.steps")
   })
 }
 
 test "quitting asks about unsaved changes" with scenarios {
-  with_files(() => {
+  with_files("1 km easy", ann_and_ben, () => {
     (answer, saved) = each((ctrl_s, "1 km easy, 1 s rest"), (ctrl_d, "1 km easy"))
-    editor = start("tuesday.txt")
+    editor = start("w.txt")
     press(editor, ", 1 s rest{each(ctrl_q, ctrl_c)}", "Save your changes?")
-    expect exit_code(editor, answer) == 0 and read_file("tuesday.txt") == saved
+    expect exit_code(editor, answer) == 0 and read_file("w.txt") == saved
   })
 }
 
 test "Ctrl-C isn't a success" with scenarios {
-  with_files(() => { expect exit_code(start("tuesday.txt"), ctrl_c) == 130 })
+  with_files("1 km easy", ann_and_ben, () => { expect exit_code(start("w.txt"), ctrl_c) == 130 })
 }
 
 test "a save that fails doesn't quit" with scenarios {
-  with_files(() => {
+  with_files("1 km easy", ann_and_ben, () => {
     editor = start("no-folder/new.txt")
     press(editor, "1 km easy{ctrl_q}", "Save your changes?")
     press(editor, ctrl_s, "Not saved")
@@ -167,21 +170,20 @@ test "a save that fails doesn't quit" with scenarios {
 }
 
 test "nor does one that's refused, even if the other file is saved" with scenarios {
-  with_files(() => {
-    editor = start("tuesday.txt")
+  with_files("1 km easy", ann_and_ben, () => {
+    editor = start("w.txt")
     press(editor, ", 1 s rest{ctrl_r} #slower{ctrl_q}", "Save your changes?")
     write_file("runners.txt", "Cy:")
     press(editor, ctrl_s, "something else changed runners.txt")
     expect editor.wait_for_exit(1s) is none
-    expect read_file("tuesday.txt") == "1 km easy, 1 s rest" and read_file("runners.txt") == "Cy:"
+    expect read_file("w.txt") == "1 km easy, 1 s rest" and read_file("runners.txt") == "Cy:"
   })
 }
 
 test "nor does one that can't bring back a removed file" with scenarios {
-  with_files(() => {
-    write_file("tuesday.txt", "#".repeat(2000))
-    editor = start("tuesday.txt")
-    remove_file("tuesday.txt")
+  with_files("#".repeat(2000), ann_and_ben, () => {
+    editor = start("w.txt")
+    remove_file("w.txt")
     main_host().edit_disk(disk => { disk.max_file_size = 1000 })
     press(editor, "{ctrl_r} #slower{ctrl_q}", "Save your changes?")
     press(editor, ctrl_s, "Not saved")
@@ -190,13 +192,13 @@ test "nor does one that can't bring back a removed file" with scenarios {
 }
 
 test "of two editors that save at once, one is warned, and can then overwrite" with scenarios {
-  with_files(() => {
-    (first, second) = (start("tuesday.txt"), start("tuesday.txt"))
+  with_files("1 km easy", ann_and_ben, () => {
+    (first, second) = (start("w.txt"), start("w.txt"))
     press(first, ", 1 s rest", "2 steps")
     press(second, ", 2 s rest", "2 steps")
     first.type_text(ctrl_s)
     second.type_text(ctrl_s)
-    warning = "something else changed tuesday.txt"
+    warning = "something else changed w.txt"
     expect becomes_true(
       10s,
       () => screen(first).contains(warning) or screen(second).contains(warning),
@@ -208,52 +210,49 @@ test "of two editors that save at once, one is warned, and can then overwrite" w
       (second, 1, 2)
     }
 
-    expect read_file("tuesday.txt") == "1 km easy, {theirs} s rest"
+    expect read_file("w.txt") == "1 km easy, {theirs} s rest"
     press(warned, ctrl_o, "Saved.")
-    expect read_file("tuesday.txt") == "1 km easy, {ours} s rest"
+    expect read_file("w.txt") == "1 km easy, {ours} s rest"
   })
 }
 
 test "Ctrl-S never overwrites someone else's change, and Ctrl-O does after the warning"
     with scenarios {
-  with_files(() => {
-    editor = start("tuesday.txt")
+  with_files("1 km easy", ann_and_ben, () => {
+    editor = start("w.txt")
     press(editor, ", 2 km hard", "2 steps")
-    write_file("tuesday.txt", "theirs")
+    write_file("w.txt", "theirs")
     for keys in [ctrl_o, ctrl_s, ctrl_s, ctrl_s, ctrl_q, ctrl_s] {
       tap(editor, keys)
-      expect read_file("tuesday.txt") == "theirs"
+      expect read_file("w.txt") == "theirs"
     }
 
     expect editor.wait_for_exit(1s) is none
-    expect screen(editor).contains("Something else changed tuesday.txt. Ctrl-O overwrites that.")
+    expect screen(editor).contains("Something else changed w.txt. Ctrl-O overwrites that.")
     press(editor, ctrl_o, "Saved.")
-    expect read_file("tuesday.txt") == "1 km easy, 2 km hard"
+    expect read_file("w.txt") == "1 km easy, 2 km hard"
     expect not screen(editor).contains("overwrite")
   })
 }
 
 test "Ctrl-O is refused if the file has changed yet again" with scenarios {
-  with_files(() => {
-    editor = start("tuesday.txt")
+  with_files("1 km easy", ann_and_ben, () => {
+    editor = start("w.txt")
     press(editor, ", 2 km hard", "2 steps")
-    write_file("tuesday.txt", "theirs")
+    write_file("w.txt", "theirs")
     press(editor, ctrl_s, "Not saved")
-    write_file("tuesday.txt", "theirs again")
+    write_file("w.txt", "theirs again")
     tap(editor, ctrl_o)
     expect screen(editor).contains("Not saved")
       and screen(editor).contains("Something else changed")
-    expect read_file("tuesday.txt") == "theirs again"
+    expect read_file("w.txt") == "theirs again"
     press(editor, ctrl_o, "Saved.")
-    expect read_file("tuesday.txt") == "1 km easy, 2 km hard"
+    expect read_file("w.txt") == "1 km easy, 2 km hard"
   })
 }
 
 // Each file's name, and what the warning calls it.
-const shared_files: List<(Text, Text)> = [
-  ("tuesday.txt", "tuesday.txt"),
-  ("runners.txt", "the runners' file"),
-]
+const shared_files: List<(Text, Text)> = [("w.txt", "w.txt"), ("runners.txt", "the runners' file")]
 
 type FileNumber = Int where 0 <= it < shared_files.size
 type OtherKey = quit | help | go_back | switch_page | add | delete
@@ -274,8 +273,8 @@ table keys_of(turn: Turn) -> Str {
 
 // This goes only by the screen and the disk, so it doesn't share the editor's idea of what's seen.
 fn check_overwrites(turns: [Turn]) {
-  with_files(() => {
-    editor = start("tuesday.txt")
+  with_files("1 km easy", ann_and_ben, () => {
+    editor = start("w.txt")
     tap(editor, "#{ctrl_r}#")
     for (name, _) in shared_files { write_file(name, "# theirs") }
 
@@ -336,11 +335,11 @@ test "a change that's been picked up can be edited and saved, but the next one i
 }
 
 test "someone who types on past a refused save is still warned" with scenarios {
-  with_files(() => {
-    (page, name) = each(("", "tuesday.txt"), (ctrl_r, "the runners' file"))
-    editor = start("tuesday.txt")
+  with_files("1 km easy", ann_and_ben, () => {
+    (page, name) = each(("", "w.txt"), (ctrl_r, "the runners' file"))
+    editor = start("w.txt")
     tap(editor, page)
-    for file in ["tuesday.txt", "runners.txt"] { write_file(file, "# theirs") }
+    for file in ["w.txt", "runners.txt"] { write_file(file, "# theirs") }
     press(editor, " #{ctrl_s}typing", "typing")
     press(editor, "", "Something else changed {name}. Ctrl-O overwrites that.")
     press(editor, ctrl_o, "Saved.")
@@ -350,9 +349,9 @@ test "someone who types on past a refused save is still warned" with scenarios {
 }
 
 test "the warning of someone else's change outlasts an export" with scenarios {
-  with_files(() => {
-    editor = start("tuesday.txt")
-    write_file("tuesday.txt", "# theirs")
+  with_files("1 km easy", ann_and_ben, () => {
+    editor = start("w.txt")
+    write_file("w.txt", "# theirs")
     press(editor, ", 1 s rest{ctrl_s}", "Not saved")
     press(editor, ctrl_e, "Exported 2 steps")
     expect screen(editor).contains("Ctrl-O overwrites that.")
@@ -361,24 +360,24 @@ test "the warning of someone else's change outlasts an export" with scenarios {
 
 test "after a signal, unsaved changes are kept, apart from the file and earlier copies"
     with scenarios {
-  with_files(() => {
+  with_files("1 km easy", ann_and_ben, () => {
     for number in 1..=2 {
-      editor = start("tuesday.txt")
+      editor = start("w.txt")
       press(editor, ", {number} s rest", "2 steps")
       editor.signal(each(:term, :hup))
       _ = editor.wait_for_exit(10s)
     }
 
-    expect read_file("tuesday.txt") == "1 km easy"
-    expect read_file("unsaved/1-tuesday.txt") == "1 km easy, 1 s rest"
-    expect read_file("unsaved/2-tuesday.txt") == "1 km easy, 2 s rest"
+    expect read_file("w.txt") == "1 km easy"
+    expect read_file("unsaved/1-w.txt") == "1 km easy, 1 s rest"
+    expect read_file("unsaved/2-w.txt") == "1 km easy, 2 s rest"
   })
 }
 
 test "after a signal, whichever of the two texts was changed is kept" with scenarios {
-  with_files(() => {
+  with_files("1 km easy", ann_and_ben, () => {
     (edits_workout, edits_runners) = (each(true, false), each(true, false))
-    editor = start("tuesday.txt")
+    editor = start("w.txt")
     if edits_workout { press(editor, ", 1 s rest", "2 steps") }
     if edits_runners {
       press(editor, "{ctrl_r}{enter}Cy: easy 7:00/km", "Cy: easy 7:00/km")
@@ -387,17 +386,16 @@ test "after a signal, whichever of the two texts was changed is kept" with scena
     editor.signal(each(:term, :hup, :int))
     _ = editor.wait_for_exit(10s)
 
-    expect read_file("unsaved/1-tuesday.txt")
-      == if edits_workout { "1 km easy, 1 s rest" } else { none }
+    expect read_file("unsaved/1-w.txt") == if edits_workout { "1 km easy, 1 s rest" } else { none }
     expect read_file("unsaved/1-runners.txt")
       == if edits_runners { "{ann_and_ben}\nCy: easy 7:00/km" } else { none }
-    expect read_file("tuesday.txt") == "1 km easy" and read_file("runners.txt") == ann_and_ben
+    expect read_file("w.txt") == "1 km easy" and read_file("runners.txt") == ann_and_ben
   })
 }
 
 test "a signal in the middle of a save loses neither text" with scenarios {
-  with_files(() => {
-    editor = start("tuesday.txt")
+  with_files("1 km easy", ann_and_ben, () => {
+    editor = start("w.txt")
     press(editor, ", 1 s rest{ctrl_r} #slower", "#slower")
     set_disk_fault(:slow(100ms))
     editor.type_text(ctrl_s)
@@ -406,7 +404,7 @@ test "a signal in the middle of a save loses neither text" with scenarios {
     _ = editor.wait_for_exit(1m)
 
     for (name, typed) in [
-      ("tuesday.txt", "1 km easy, 1 s rest"),
+      ("w.txt", "1 km easy, 1 s rest"),
       ("runners.txt", "{ann_and_ben} #slower"),
     ] {
       expect read_file(name) == typed or read_file("unsaved/1-{name}") == typed
@@ -416,7 +414,7 @@ test "a signal in the middle of a save loses neither text" with scenarios {
 
 test "a workout in another folder is exported with that folder's name, and rescued without"
     with scenarios {
-  with_files(() => {
+  with_files("1 km easy", ann_and_ben, () => {
     write_file("plans/friday.txt", "1 km easy")
     editor = start("plans/friday.txt")
     press(editor, ", 1 s rest{ctrl_e}", "Exported 2 steps to exports/plans-friday-Ann.steps")
@@ -444,7 +442,7 @@ fn expect_export(name: Str, title: Str, totals: Str) {
 
 test "each week's tuesday has an export of its own, which week1-tuesday.txt can't replace"
     with scenarios {
-  with_files(() => {
+  with_files(none, ann, () => {
     _ = export_from("week1/tuesday.txt", "1 km easy")
     _ = export_from("week2/tuesday.txt", "2 km hard")
     _ = export_from("./tuesday.txt", "4 km easy")
@@ -472,7 +470,7 @@ const workout_paths: List<(Text, Text)> = [
 
 test "an export only replaces one whose workout has the same name and innermost folder"
     with scenarios {
-  with_files(() => {
+  with_files(none, ann, () => {
     write_file("w/a.txt", "")
     ((first_path, first), (second_path, second)) = (each(workout_paths), each(workout_paths))
     (first_file, second_file) = (first.replace("/", "-"), second.replace("/", "-"))
@@ -485,8 +483,8 @@ test "an export only replaces one whose workout has the same name and innermost 
 }
 
 test "Ctrl-C at the question about quitting isn't a way to lose changes" with scenarios {
-  with_files(() => {
-    editor = start("tuesday.txt")
+  with_files("1 km easy", ann_and_ben, () => {
+    editor = start("w.txt")
     press(editor, "{ctrl_r} #slower{ctrl_c}", "Save your changes?")
     expect exit_code(editor, ctrl_c) == 130
     expect read_file("unsaved/1-runners.txt") == "{ann_and_ben} #slower"
@@ -494,9 +492,9 @@ test "Ctrl-C at the question about quitting isn't a way to lose changes" with sc
 }
 
 test "changes that can't be kept in a file are printed" with scenarios {
-  with_files(() => {
+  with_files("1 km easy", ann_and_ben, () => {
     write_file("unsaved", "a file is in the way")
-    editor = start("tuesday.txt")
+    editor = start("w.txt")
     press(editor, ", 1 s rest{ctrl_r} #slower", "#slower")
     editor.signal(:term)
     _ = editor.wait_for_exit(10s)
@@ -507,18 +505,18 @@ test "changes that can't be kept in a file are printed" with scenarios {
 
 test "each runner's export has a file of its own, with the text as it is on the screen"
     with scenarios {
-  with_files(() => {
-    editor = start_with("1 km easy", "{eve}\n{gus}")
-    press(editor, ", 1 mi hard{ctrl_e}", "Exported 2 steps to exports/tuesday-Eve.steps")
-    press(editor, "{tab}{ctrl_e}", "Exported 2 steps to exports/tuesday-Gus.steps")
-    expect read_file("exports/tuesday-Eve.steps") is some(hers) and hers.contains("~6:26")
-    expect read_file("exports/tuesday-Gus.steps") is some(his) and his.contains("~6:00")
+  with_files("1 km easy", "{eve}\n{gus}", () => {
+    editor = start("w.txt")
+    press(editor, ", 1 mi hard{ctrl_e}", "Exported 2 steps to exports/w-Eve.steps")
+    press(editor, "{tab}{ctrl_e}", "Exported 2 steps to exports/w-Gus.steps")
+    expect read_file("exports/w-Eve.steps") is some(hers) and hers.contains("~6:26")
+    expect read_file("exports/w-Gus.steps") is some(his) and his.contains("~6:00")
   })
 }
 
 test "400-800-1k is shown as a mistake, is left out of the totals, and isn't exported"
     with scenarios {
-  with_files(() => {
+  with_files("1 km easy", ann_and_ben, () => {
     editor = start("new.txt")
     press(editor, "1 km easy, 400-800-1k hard, 2 km easy", "Ann: ~17:00, 3,000 m, 2 steps")
     press(editor, ctrl_e, "Not exported, because it has a mistake.")
@@ -528,65 +526,58 @@ test "400-800-1k is shown as a mistake, is left out of the totals, and isn't exp
   })
 }
 
-// Opens tuesday.txt with this text, for the first of these runners.
-fn start_with(shorthand: Str, runners: Str) -> HostProcess {
-  write_file("tuesday.txt", shorthand)
-  write_file("runners.txt", runners)
-  start("tuesday.txt")
-}
-
 test "each runner sees and exports their own race pace, and one with no results can't export"
     with scenarios {
-  with_files(() => {
-    editor = start_with("6 x (400 m @ 5k pace, 90 s rest between)", "{flo}\n{hal}\n{cy}")
+  with_files("6 x (400 m @ 5k pace, 90 s rest between)", "{flo}\n{hal}\n{cy}", () => {
+    editor = start("w.txt")
     press(editor, "", "Flo: ~17:06, 2,400 m, 11 steps")
     press(editor, ctrl_e, "Exported 11 steps")
-    expect has_words(read_file("exports/tuesday-Flo.steps"), "~1:36 4:00/km 1/6 @ 5k pace")
+    expect has_words(read_file("exports/w-Flo.steps"), "~1:36 4:00/km 1/6 @ 5k pace")
 
     press(editor, tab, "Hal: ~19:00, 2,400 m, 11 steps")
     expect has_words(screen(editor), "hard 400 m ~1:55 ~7:43/mi 1/6")
     expect not screen(editor).contains("no hard pace") and not screen(editor).contains("needs")
     press(editor, ctrl_e, "Exported 11 steps")
-    expect has_words(read_file("exports/tuesday-Hal.steps"), "~1:55 ~7:43/mi 1/6 @ 5k pace")
+    expect has_words(read_file("exports/w-Hal.steps"), "~1:55 ~7:43/mi 1/6 @ 5k pace")
 
     press(editor, tab, "Cy: ?, 2,400 m, 11 steps")
     press(editor, ctrl_e, "Not exported, because the runner needs a race result.")
     expect has_words(screen(editor), "hard 400 m ? ? 1/6")
     expect screen(editor).contains("Cy needs a result")
-    expect read_file("exports/tuesday-Cy.steps") is none
+    expect read_file("exports/w-Cy.steps") is none
   })
 }
 
 test "a step with a wrong target is shown as a mistake, is left out, and isn't exported"
     with scenarios {
-  with_files(() => {
-    part = each(
-      "400 m hard @ 5k",
-      "400 m hard @ 4:00",
-      "400 m @ 200 m pace",
-      "400 m @ 4:00/km in 90 s",
-      "1 min rest @ 6:00/km",
-      "4 x (400 m hard, 1 min rest) @ 5k pace",
-      "5 min hard in 90 s",
-      "400-800 m in 90 s",
-      "400 m in 35 s",
-      "400 m in 9 min",
-    )
+  part = each(
+    "400 m hard @ 5k",
+    "400 m hard @ 4:00",
+    "400 m @ 200 m pace",
+    "400 m @ 4:00/km in 90 s",
+    "1 min rest @ 6:00/km",
+    "4 x (400 m hard, 1 min rest) @ 5k pace",
+    "5 min hard in 90 s",
+    "400-800 m in 90 s",
+    "400 m in 35 s",
+    "400 m in 9 min",
+  )
 
-    editor = start_with("1 km easy, {part}, 2 km easy", ann)
+  with_files("1 km easy, {part}, 2 km easy", ann, () => {
+    editor = start("w.txt")
     press(editor, ctrl_e, "Not exported, because it has a mistake.")
     expect screen(editor).contains("Ann: ~17:00, 3,000 m, 2 steps")
-    expect screen(editor).contains("Line 1: ") and read_file("exports/tuesday-Ann.steps") is none
+    expect screen(editor).contains("Line 1: ") and read_file("exports/w-Ann.steps") is none
   })
 }
 
 test "results that are mistakes are left out, and don't stop an export" with scenarios {
-  with_files(() => {
-    (race, figures) = each(("5k", "~4:00 4:00/km"), ("half", "~4:22 ~4:22/km"))
-    editor = start_with("1 km @ {race} pace", "Di: half in 1:35, 5k in 20:00, 5000 m in 19:00")
+  (race, figures) = each(("5k", "~4:00 4:00/km"), ("half", "~4:22 ~4:22/km"))
+  with_files("1 km @ {race} pace", "Di: half in 1:35, 5k in 20:00, 5000 m in 19:00", () => {
+    editor = start("w.txt")
     press(editor, ctrl_e, "Exported 1 step")
     expect has_words(screen(editor), figures)
-    expect has_words(read_file("exports/tuesday-Di.steps"), "{figures} @ {race} pace")
+    expect has_words(read_file("exports/w-Di.steps"), "{figures} @ {race} pace")
   })
 }
 
@@ -595,7 +586,7 @@ const intervals = "5 x 1 km @ 5k pace"
 // Exports the intervals for Ann. Each step has to have these figures, which are its time and pace.
 fn expect_intervals(editor: HostProcess, figures: Str, total: Str) {
   press(editor, ctrl_e, "Exported 5 steps")
-  exported = read_file("exports/tuesday-Ann.steps")
+  exported = read_file("exports/w-Ann.steps")
   for round in 1..=5 {
     expect has_words(exported, "hard 1,000 m 1,000 m {figures} {round}/5")
   }
@@ -608,8 +599,8 @@ fn shows_mistake(editor: HostProcess) -> Bool {
 }
 
 test "a comma after a time separates two results" with scenarios {
-  with_files(() => {
-    editor = start_with(intervals, "Ann: 10k in 45:00, 5k in 20:00,800 m in 2:30")
+  with_files(intervals, "Ann: 10k in 45:00, 5k in 20:00,800 m in 2:30", () => {
+    editor = start("w.txt")
     expect_intervals(editor, "~4:00 4:00/km", "~20:00")
     expect not shows_mistake(editor)
     press(editor, "{ctrl_u}800 m @ 800 m pace", "Ann: ~2:30, 800 m, 1 step")
@@ -617,32 +608,32 @@ test "a comma after a time separates two results" with scenarios {
 }
 
 test "a comma after a time separates two steps" with scenarios {
-  with_files(() => {
-    (workout, totals, steps) = each(
-      ("4 x (400 m in 1:30,200 m easy between)", "~9:24, 2,200 m", "7 steps"),
-      ("400 m in 1:30,1,200 m easy", "~8:18, 1,600 m", "2 steps"),
-    )
+  (workout, totals, steps) = each(
+    ("4 x (400 m in 1:30,200 m easy between)", "~9:24, 2,200 m", "7 steps"),
+    ("400 m in 1:30,1,200 m easy", "~8:18, 1,600 m", "2 steps"),
+  )
 
-    editor = start_with(workout, ann)
+  with_files(workout, ann, () => {
+    editor = start("w.txt")
     press(editor, ctrl_e, "Exported {steps}")
     expect screen(editor).contains("Ann: {totals}, {steps}") and not shows_mistake(editor)
   })
 }
 
 test "a result with a decimal comma is left out, and isn't taken for another race" with scenarios {
-  with_files(() => {
-    editor = start_with(intervals, "Ann: 7,5 km in 32:00, 5k in 20:00")
+  with_files(intervals, "Ann: 7,5 km in 32:00, 5k in 20:00", () => {
+    editor = start("w.txt")
     expect_intervals(editor, "~4:00 4:00/km", "~20:00")
     press(editor, ctrl_r, "Line 1: A comma")
   })
 }
 
 test "a runner whose only result has one needs a result, until it's a point" with scenarios {
-  with_files(() => {
-    editor = start_with(intervals, "Ann: 2,4 km in 10:30")
+  with_files(intervals, "Ann: 2,4 km in 10:30", () => {
+    editor = start("w.txt")
     press(editor, ctrl_e, "Not exported, because the runner needs a race result.")
     expect screen(editor).contains("Ann needs a result")
-    expect read_file("exports/tuesday-Ann.steps") is none
+    expect read_file("exports/w-Ann.steps") is none
 
     write_file("runners.txt", "Ann: 2.4 km in 10:30")
     expect_intervals(editor, "~4:34 ~4:34/km", "~22:50")
@@ -651,31 +642,31 @@ test "a runner whose only result has one needs a result, until it's a point" wit
 
 // The workout has to show this mistake and these totals, and mustn't be exported.
 fn expect_refused(workout: Str, message: Str, totals: Str) {
-  editor = start_with(workout, ann)
-  press(editor, ctrl_e, "Not exported, because it has a mistake.")
-  expect screen(editor).contains("Line 1: {message}") and screen(editor).contains("Ann: {totals}")
-  expect read_file("exports/tuesday-Ann.steps") is none
-}
-
-test "a step, a ladder or a repeat with a decimal comma is left out whole" with scenarios {
-  with_files(() => {
-    part = each("1,5 km hard", "1-1,5-2 km hard", "2,5 min easy", "2,5 x 400 m hard")
-    expect_refused("{part}, 1 km easy", "A comma", "~5:40, 1,000 m, 1 step")
+  with_files(workout, ann, () => {
+    editor = start("w.txt")
+    press(editor, ctrl_e, "Not exported, because it has a mistake.")
+    expect screen(editor).contains("Line 1: {message}") and screen(editor).contains("Ann: {totals}")
+    expect read_file("exports/w-Ann.steps") is none
   })
 }
 
+test "a step, a ladder or a repeat with a decimal comma is left out whole" with scenarios {
+  part = each("1,5 km hard", "1-1,5-2 km hard", "2,5 min easy", "2,5 x 400 m hard")
+  expect_refused("{part}, 1 km easy", "A comma", "~5:40, 1,000 m, 1 step")
+}
+
 test "a thousands comma in meters isn't a mistake" with scenarios {
-  with_files(() => {
-    editor = start_with("1,200 m hard", ann)
+  with_files("1,200 m hard", ann, () => {
+    editor = start("w.txt")
     press(editor, ctrl_e, "Exported 1 step")
     expect screen(editor).contains("Ann: ~5:24, 1,200 m, 1 step") and not shows_mistake(editor)
   })
 }
 
 test "a runner who's appended to Ann's line gives her no result" with scenarios {
-  with_files(() => {
-    joined = "Ann: easy 5:40/km, 10k in 42:00, hard 4:05/kmBen: easy 6:00/km, 5k in 25:00"
-    editor = start_with(intervals, joined)
+  joined = "Ann: easy 5:40/km, 10k in 42:00, hard 4:05/kmBen: easy 6:00/km, 5k in 25:00"
+  with_files(intervals, joined, () => {
+    editor = start("w.txt")
     expect_intervals(editor, "~4:02 ~4:02/km", "~20:10")
     press(editor, "{tab}{ctrl_r}", "Line 1: Each runner needs a line of their own.")
     expect screen(editor).contains("Ann: ~20:10")
@@ -685,16 +676,16 @@ test "a runner who's appended to Ann's line gives her no result" with scenarios 
 }
 
 test "nor do they give her a pace" with scenarios {
-  with_files(() => {
-    editor = start_with("1 km easy", "Ann: 10k in 42:00, Ben: 5k in 25:00, easy 6:00/km")
+  with_files("1 km easy", "Ann: 10k in 42:00, Ben: 5k in 25:00, easy 6:00/km", () => {
+    editor = start("w.txt")
     expect screen(editor).contains("Ann: ?, 1,000 m")
   })
 }
 
 test "the entry with a second colon is left out, and a colon in a comment is fine" with scenarios {
-  with_files(() => {
-    runners = "Ann: 10k in 42:00 Ben: 5k in 25:00\nCy: 5k in 30:00 # note: hilly"
-    editor = start_with(intervals, runners)
+  runners = "Ann: 10k in 42:00 Ben: 5k in 25:00\nCy: 5k in 30:00 # note: hilly"
+  with_files(intervals, runners, () => {
+    editor = start("w.txt")
     expect screen(editor).contains("Ann needs a result")
     press(editor, tab, "Cy: ~30:00")
 
@@ -704,46 +695,42 @@ test "the entry with a second colon is left out, and a colon in a comment is fin
 }
 
 test "a number of meters with a point is a mistake, and is left out" with scenarios {
-  with_files(() => {
-    workout = each(
-      "5 x 1.000 m @ 5k pace",
-      "400.0 m hard",
-      "1.000-2000 m hard",
-      "1000 to 3000 m by 1.000 hard",
-    )
+  workout = each(
+    "5 x 1.000 m @ 5k pace",
+    "400.0 m hard",
+    "1.000-2000 m hard",
+    "1000 to 3000 m by 1.000 hard",
+  )
 
-    expect_refused(workout, "Meters take no point.", "0:00, 0 m, 0 steps")
-  })
+  expect_refused(workout, "Meters take no point.", "0:00, 0 m, 0 steps")
 }
 
 test "kilometers keep their decimals" with scenarios {
-  with_files(() => {
-    editor = start_with("5 x 1.000 km @ 5k pace", ann)
+  with_files("5 x 1.000 km @ 5k pace", ann, () => {
+    editor = start("w.txt")
     expect_intervals(editor, "~4:00 4:00/km", "~20:00")
   })
 }
 
 test "a step or a repeat is left out if a stray number comes before its target" with scenarios {
-  with_files(() => {
-    (part, message) = each(
-      ("400 m hard x 4 @ 5k pace", "Put a target"),
-      ("400 m hard 4x @ 5k pace", "Expected a comma."),
-      ("400 m hard x 4 in 90 s", "Put a target"),
-      ("4 x (400 m hard) 2 @ 5k pace", "Expected a comma."),
-    )
+  (part, message) = each(
+    ("400 m hard x 4 @ 5k pace", "Put a target"),
+    ("400 m hard 4x @ 5k pace", "Expected a comma."),
+    ("400 m hard x 4 in 90 s", "Put a target"),
+    ("4 x (400 m hard) 2 @ 5k pace", "Expected a comma."),
+  )
 
-    (rest, totals) = each(("", "0:00, 0 m, 0 steps"), (", 1 km easy", "~5:40, 1,000 m, 1 step"))
-    expect_refused("{part}{rest}", message, totals)
-  })
+  (rest, totals) = each(("", "0:00, 0 m, 0 steps"), (", 1 km easy", "~5:40, 1,000 m, 1 step"))
+  expect_refused("{part}{rest}", message, totals)
 }
 
 test "with no target after the stray text, it's still listed" with scenarios {
-  with_files(() => expect_refused("400 m hard x 4", "Expected a comma.", "~1:48, 400 m, 1 step"))
+  expect_refused("400 m hard x 4", "Expected a comma.", "~1:48, 400 m, 1 step")
 }
 
 test "a race pace follows a result as it's typed, without a save" with scenarios {
-  with_files(() => {
-    editor = start_with("5 km @ 5k pace", "Ed: 3k in 11:00, 7k in 30:00")
+  with_files("5 km @ 5k pace", "Ed: 3k in 11:00, 7k in 30:00", () => {
+    editor = start("w.txt")
     expect has_words(screen(editor), "5,000 m ~21:00 ~4:12/km")
     press(editor, "{ctrl_r}, 5k in 19:00", "Ed: ~19:00")
     expect has_words(screen(editor), "5,000 m ~19:00 3:48/km")
@@ -751,27 +738,20 @@ test "a race pace follows a result as it's typed, without a save" with scenarios
 }
 
 test "a mistake in the runners doesn't stop an export" with scenarios {
-  with_files(() => {
-    write_file("runners.txt", "Ann: easy 5:40\noops")
-    editor = start("tuesday.txt")
-    press(editor, ctrl_e, "Exported 1 step to exports/tuesday-Ann.steps")
-    expect_export("tuesday", "tuesday", "1,000 m ?")
+  with_files("1 km easy", "Ann: easy 5:40\noops", () => {
+    editor = start("w.txt")
+    press(editor, ctrl_e, "Exported 1 step to exports/w-Ann.steps")
+    expect_export("w", "w", "1,000 m ?")
   })
 }
 
 test "an export that's refused or fails says so" with scenarios {
-  with_files(() => {
+  with_files("1 km easy", ann_and_ben, () => {
     write_file("exports", "a file is in the way")
-    editor = start("tuesday.txt --limit 1")
+    editor = start("w.txt --limit 1")
     press(editor, ctrl_e, "Not exported: ")
     press(editor, ", 1 km hard{ctrl_e}", "Not exported, because it's too long for the watch.")
   })
-}
-
-// Runs the scene with w.txt and the club's runners.
-fn with_club(scene: fn()) {
-  starting: List<(Str, [u8])> = [("runners.txt", ann_and_ben), ("w.txt", "5 x 1 km @ 5k pace")]
-  scenarios.run(main, autostart: false, files: starting, scene)
 }
 
 fn bottom_line(process: HostProcess) -> Text {
@@ -787,7 +767,7 @@ fn text_shown(process: HostProcess) -> Text {
 fn shows_keys(process: HostProcess) -> Bool { bottom_line(process).starts_with("Tab next runner") }
 
 test "Ctrl-E picks up a new result, and exports what the screen then shows" with scenarios {
-  with_club(() => {
+  with_files(intervals, ann_and_ben, () => {
     (name, option) = each(("runners.txt", ""), ("club.txt", " --runners club.txt"))
     write_file(name, ann_and_ben)
     editor = start("w.txt{option}")
@@ -807,7 +787,7 @@ test "Ctrl-E picks up a new result, and exports what the screen then shows" with
 }
 
 test "Tab picks up what a second editor saved, and only says so once" with scenarios {
-  with_club(() => {
+  with_files(intervals, ann_and_ben, () => {
     (first, second) = (start("w.txt"), start("thursday.txt"))
     press(second, "{ctrl_r}{backspace.repeat(4)}4:00{ctrl_s}", "Saved.")
     press(first, tab, "Ben: ~24:00")
@@ -823,7 +803,7 @@ test "Tab picks up what a second editor saved, and only says so once" with scena
 
 test "what Ctrl-R picks up isn't unsaved, keeps the chosen runner, and can be edited and saved"
     with scenarios {
-  with_club(() => {
+  with_files(intervals, ann_and_ben, () => {
     editor = start("w.txt")
     press(editor, tab, "Ben: ~25:00")
     theirs = "Cy: 5k in 30:00\n{ann_and_ben}"
@@ -839,7 +819,7 @@ test "what Ctrl-R picks up isn't unsaved, keeps the chosen runner, and can be ed
 
 test "the Ctrl-E that finds the chosen runner gone writes nothing, and the next is for the first"
     with scenarios {
-  with_club(() => {
+  with_files(intervals, ann_and_ben, () => {
     editor = start("w.txt")
     press(editor, tab, "Ben: ~25:00")
     write_file("runners.txt", each(ann, ann_and_ben.replace("Ben:", "Ben")))
@@ -852,7 +832,7 @@ test "the Ctrl-E that finds the chosen runner gone writes nothing, and the next 
 }
 
 test "a stand-in is only exported for once they've been on the screen" with scenarios {
-  with_club(() => {
+  with_files(intervals, ann_and_ben, () => {
     (theirs, told) = each(
       ("ANN: 5k in 19:00", "Exported 5 steps to exports/w-ANN.steps"),
       (ann_and_ben, "Exported 5 steps to exports/w-Ben.steps"),
@@ -873,8 +853,7 @@ test "a stand-in is only exported for once they've been on the screen" with scen
 
 test "with no runners at the start, nobody can be gone, and the first to come stays chosen"
     with scenarios {
-  with_club(() => {
-    write_file("runners.txt", "")
+  with_files(intervals, "", () => {
     editor = start("w.txt")
     for theirs in [ann, "{ben}\n{ann}"] {
       write_file("runners.txt", theirs)
@@ -885,8 +864,7 @@ test "with no runners at the start, nobody can be gone, and the first to come st
 }
 
 test "a runners' file that appears is picked up" with scenarios {
-  with_club(() => {
-    remove_file("runners.txt")
+  with_files(intervals, none, () => {
     editor = start("w.txt")
     expect screen(editor).contains("Example: ?")
     write_file("runners.txt", ann_and_ben)
@@ -896,7 +874,7 @@ test "a runners' file that appears is picked up" with scenarios {
 }
 
 test "a mistake that's picked up is like any other in the runners" with scenarios {
-  with_club(() => {
+  with_files(intervals, ann_and_ben, () => {
     editor = start("w.txt")
     write_file("runners.txt", ann_and_ben.replace("20:00", "20"))
     press(editor, ctrl_e, "Runners updated. Not exported")
@@ -907,7 +885,7 @@ test "a mistake that's picked up is like any other in the runners" with scenario
 }
 
 test "the runners are kept while their file is missing or isn't text" with scenarios {
-  with_club(() => {
+  with_files(intervals, ann_and_ben, () => {
     editor = start("w.txt")
     remove_file("runners.txt")
     press(editor, tab, "Ben: ~25:00")
@@ -920,7 +898,7 @@ test "the runners are kept while their file is missing or isn't text" with scena
 }
 
 test "they're kept while it can't be read, and its change is picked up once it can" with scenarios {
-  with_club(() => {
+  with_files(intervals, ann_and_ben, () => {
     editor = start("w.txt")
     write_file("runners.txt", ann_and_ben.replace("20:00", "19:00"))
     main_host().edit_disk(disk => { disk.denied = ["runners.txt"] })
@@ -932,7 +910,7 @@ test "they're kept while it can't be read, and its change is picked up once it c
 }
 
 test "the workout's own file isn't picked up, and its caret stays" with scenarios {
-  with_club(() => {
+  with_files(intervals, ann_and_ben, () => {
     editor = start("w.txt")
     tap(editor, home)
     write_file("w.txt", "1 km easy")
@@ -943,7 +921,7 @@ test "the workout's own file isn't picked up, and its caret stays" with scenario
 }
 
 test "unsaved runners are kept, and the bottom line says that they weren't updated" with scenarios {
-  with_club(() => {
+  with_files(intervals, ann_and_ben, () => {
     editor = start("w.txt")
     press(editor, "{ctrl_r} #mine", "#mine")
     theirs = ann_and_ben.replace("20:00", "19:00")
@@ -964,7 +942,7 @@ test "unsaved runners are kept, and the bottom line says that they weren't updat
 }
 
 test "Ctrl-Z and Ctrl-S don't put the old runners over a change that was picked up" with scenarios {
-  with_club(() => {
+  with_files(intervals, ann_and_ben, () => {
     editor = start("w.txt")
     press(editor, "{ctrl_r} #mine{ctrl_s}", "Saved.")
     write_file("runners.txt", ben)
@@ -996,7 +974,7 @@ fn lines_of(entries: [(Text, Int)]) -> Text {
 
 // This goes only by the screen and the disk.
 fn check_looks(turns: [ClubTurn]) {
-  with_club(() => {
+  with_files(intervals, ann_and_ben, () => {
     var known = entries_of((0, 1, none), false)
     var on_disk: List<(Text, Int)>? = known, is_spoiled = false
     write_file("runners.txt", lines_of(known))
@@ -1087,7 +1065,7 @@ test "that holds whoever leaves or joins, twice in a row" with scenarios {
 }
 
 test "an export matches the screen, wherever in it the runners' file changes" with scenarios {
-  with_club(() => {
+  with_files(intervals, ann_and_ben, () => {
     editor = start("w.txt")
     write_file("runners.txt", ann_and_ben.replace("20:00", "19:00"))
     _ = sim.pause_at_file_operation(
@@ -1105,11 +1083,11 @@ test "an export matches the screen, wherever in it the runners' file changes" wi
 }
 
 test "it says why it can't start" with scenarios {
-  with_files(() => {
+  with_files("1 km easy", ann_and_ben, () => {
     write_file("photo.jpg", [u8(0xff), 0xd8])
     expect run_command("photo.jpg").stderr.contains("photo.jpg")
-    expect run_command("tuesday.txt --limit 0").exit_code == 2
-    no_terminal = run_command("tuesday.txt")
+    expect run_command("w.txt --limit 0").exit_code == 2
+    no_terminal = run_command("w.txt")
     expect no_terminal.exit_code == 1 and no_terminal.stderr.contains("can't use the terminal")
   })
 }
