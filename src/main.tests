@@ -1,56 +1,22 @@
 // These tests run the real main on a simulated machine with a terminal.
 import sim
-import extra/tui
 import server/scenarios {
   HostProcess, becomes_true, main_host, read_file, read_file_bytes, remove_file, run_command,
-  set_disk_fault, start_command, wait, write_file,
+  set_disk_fault, wait, write_file,
 }
 import ./checks { has_words, squeezed }
 import ./keys {
   backspace, ctrl_c, ctrl_d, ctrl_e, ctrl_o, ctrl_q, ctrl_r, ctrl_s, ctrl_u, ctrl_z, enter, escape,
   f1, home, shift_tab, tab, up,
 }
-import ./samples { ann, ann_and_ben, ben, cy, eve, flo, gus, hal }
-
-// Runs the scene on a machine that has the workout in w.txt and the runners in runners.txt. Pass
-// none to leave a file out. The workout's name is short so that each notice fits on one line.
-fn with_files(workout: Str?, runners: Str?, scene: fn()) {
-  var files = List<(Str, [u8])>()
-  if workout is some(text) { files.push(("w.txt", text.bytes)) }
-  if runners is some(text) { files.push(("runners.txt", text.bytes)) }
-  scenarios.run(main, autostart: false, files: files, scene)
+import ./samples { ann, ann_and_ben, ben, cy, eve, flo, gus, hal, intervals }
+import ./scenes/harness {
+  bottom_line, exit_code, press, screen, shows_mistake, start, tap, with_files,
 }
 
-fn screen(process: HostProcess) -> Text {
-  var pane = tui.Pane.new(80, 24, 0)
-  _ = pane.push(process.terminal_output().bytes)
-  pane.frame(0).text()
-}
+with scenarios
 
-// Types the keys, and waits for the screen to show the text.
-fn press(process: HostProcess, keys: Str, expected: Str) {
-  process.type_text(keys)
-  expect becomes_true(10s, () => screen(process).contains(expected))
-}
-
-fn start(arguments: Str) -> HostProcess {
-  process = start_command(arguments, has_terminal: true)
-  press(process, "", "Effort")
-  process
-}
-
-// Types the keys, and gives them time to act, for when the screen needn't change.
-fn tap(process: HostProcess, keys: Str) {
-  process.type_text(keys)
-  wait(1s)
-}
-
-fn exit_code(process: HostProcess, keys: Str) -> Int? {
-  process.type_text(keys)
-  process.wait_for_exit(10s)
-}
-
-test "a workout is opened, edited and saved" with scenarios {
+test "a workout is opened, edited and saved" {
   with_files("1 km easy", ann_and_ben, () => {
     editor = start("w.txt")
     press(editor, ctrl_s, "no changes to save")
@@ -61,7 +27,7 @@ test "a workout is opened, edited and saved" with scenarios {
   })
 }
 
-test "a first run needs no files, and makes none that weren't edited" with scenarios {
+test "a first run needs no files, and makes none that weren't edited" {
   with_files("1 km easy", ann_and_ben, () => {
     editor = start("new.txt --runners club.txt --limit 2")
     press(editor, "3 x 1 km easy", "Example: ~18:00")
@@ -71,7 +37,7 @@ test "a first run needs no files, and makes none that weren't edited" with scena
   })
 }
 
-test "Ctrl-S brings back a file that was removed, though its text is unchanged" with scenarios {
+test "Ctrl-S brings back a file that was removed, though its text is unchanged" {
   with_files("1 km easy", ann_and_ben, () => {
     (name, text) = each(("w.txt", "1 km easy"), ("runners.txt", ann_and_ben))
     editor = start("w.txt")
@@ -81,14 +47,14 @@ test "Ctrl-S brings back a file that was removed, though its text is unchanged" 
   })
 }
 
-test "but it doesn't make one that never existed" with scenarios {
+test "but it doesn't make one that never existed" {
   with_files(none, none, () => {
     press(start("new.txt"), ctrl_s, "There are no changes to save.")
     expect read_file("new.txt") is none and read_file("runners.txt") is none
   })
 }
 
-test "nor does it replace one that someone else puts back as the save begins" with scenarios {
+test "nor does it replace one that someone else puts back as the save begins" {
   with_files("1 km easy", ann_and_ben, () => {
     editor = start("w.txt")
     remove_file("w.txt")
@@ -106,7 +72,7 @@ test "nor does it replace one that someone else puts back as the save begins" wi
   })
 }
 
-test "quitting doesn't ask about a file that was removed" with scenarios {
+test "quitting doesn't ask about a file that was removed" {
   with_files("1 km easy", ann_and_ben, () => {
     editor = start("w.txt")
     remove_file("w.txt")
@@ -114,13 +80,13 @@ test "quitting doesn't ask about a file that was removed" with scenarios {
   })
 }
 
-test "the watch holds 50 steps unless --limit is given" with scenarios {
+test "the watch holds 50 steps unless --limit is given" {
   with_files("1 km easy", ann_and_ben, () => {
     press(start("new.txt"), "51 x 1 km easy", "step 51 overflows the watch, which holds 50.")
   })
 }
 
-test "a runner who's added is saved" with scenarios {
+test "a runner who's added is saved" {
   with_files("1 km easy", ann_and_ben, () => {
     editor = start("w.txt")
     press(editor, "{ctrl_r}{enter}Cy: easy 7:00/km{ctrl_s}", "Saved.")
@@ -128,8 +94,7 @@ test "a runner who's added is saved" with scenarios {
   })
 }
 
-test "the runner who's chosen at the start stays chosen when another is added above"
-    with scenarios {
+test "the runner who's chosen at the start stays chosen when another is added above" {
   with_files("1 km easy", ann_and_ben, () => {
     editor = start("w.txt")
     press(editor, "{ctrl_r}{up}{home}Al: easy 9:00/km{enter}{ctrl_e}", "Exported")
@@ -137,7 +102,7 @@ test "the runner who's chosen at the start stays chosen when another is added ab
   })
 }
 
-test "whoever is chosen stays chosen, wherever a runner is added" with scenarios {
+test "whoever is chosen stays chosen, wherever a runner is added" {
   with_files("1 km easy", "Ann:\nBen:\n", () => {
     (tabs, place) = (each(0..=2), each(0..=2))
     chosen = ["Ann", "Ben", "Ann"][tabs]
@@ -147,7 +112,7 @@ test "whoever is chosen stays chosen, wherever a runner is added" with scenarios
   })
 }
 
-test "quitting asks about unsaved changes" with scenarios {
+test "quitting asks about unsaved changes" {
   with_files("1 km easy", ann_and_ben, () => {
     (answer, saved) = each((ctrl_s, "1 km easy, 1 s rest"), (ctrl_d, "1 km easy"))
     editor = start("w.txt")
@@ -156,11 +121,11 @@ test "quitting asks about unsaved changes" with scenarios {
   })
 }
 
-test "Ctrl-C isn't a success" with scenarios {
+test "Ctrl-C isn't a success" {
   with_files("1 km easy", ann_and_ben, () => { expect exit_code(start("w.txt"), ctrl_c) == 130 })
 }
 
-test "a save that fails doesn't quit" with scenarios {
+test "a save that fails doesn't quit" {
   with_files("1 km easy", ann_and_ben, () => {
     editor = start("no-folder/new.txt")
     press(editor, "1 km easy{ctrl_q}", "Save your changes?")
@@ -169,7 +134,7 @@ test "a save that fails doesn't quit" with scenarios {
   })
 }
 
-test "nor does one that's refused, even if the other file is saved" with scenarios {
+test "nor does one that's refused, even if the other file is saved" {
   with_files("1 km easy", ann_and_ben, () => {
     editor = start("w.txt")
     press(editor, ", 1 s rest{ctrl_r} #slower{ctrl_q}", "Save your changes?")
@@ -180,7 +145,7 @@ test "nor does one that's refused, even if the other file is saved" with scenari
   })
 }
 
-test "nor does one that can't bring back a removed file" with scenarios {
+test "nor does one that can't bring back a removed file" {
   with_files("#".repeat(2000), ann_and_ben, () => {
     editor = start("w.txt")
     remove_file("w.txt")
@@ -191,7 +156,7 @@ test "nor does one that can't bring back a removed file" with scenarios {
   })
 }
 
-test "of two editors that save at once, one is warned, and can then overwrite" with scenarios {
+test "of two editors that save at once, one is warned, and can then overwrite" {
   with_files("1 km easy", ann_and_ben, () => {
     (first, second) = (start("w.txt"), start("w.txt"))
     press(first, ", 1 s rest", "2 steps")
@@ -216,8 +181,7 @@ test "of two editors that save at once, one is warned, and can then overwrite" w
   })
 }
 
-test "Ctrl-S never overwrites someone else's change, and Ctrl-O does after the warning"
-    with scenarios {
+test "Ctrl-S never overwrites someone else's change, and Ctrl-O does after the warning" {
   with_files("1 km easy", ann_and_ben, () => {
     editor = start("w.txt")
     press(editor, ", 2 km hard", "2 steps")
@@ -235,7 +199,7 @@ test "Ctrl-S never overwrites someone else's change, and Ctrl-O does after the w
   })
 }
 
-test "Ctrl-O is refused if the file has changed yet again" with scenarios {
+test "Ctrl-O is refused if the file has changed yet again" {
   with_files("1 km easy", ann_and_ben, () => {
     editor = start("w.txt")
     press(editor, ", 2 km hard", "2 steps")
@@ -317,24 +281,23 @@ fn check_overwrites(turns: [Turn]) {
 
 test "someone else's change is overwritten exactly at a Ctrl-O after a warning of that change" (
   turns: Turns,
-) with scenarios {
+) {
   check_overwrites(turns)
 }
 
 // Few of the drawn runs get as far as this.
-test "that holds whatever two things come between the warning and Ctrl-O" with scenarios {
+test "that holds whatever two things come between the warning and Ctrl-O" {
   turns =
     OtherKey.all.map(key => Turn.key(key)) + [Turn.save, :overwrite, :they_write(0), :they_write(1)]
   check_overwrites([:save, each(turns), each(turns), :overwrite])
 }
 
-test "a change that's been picked up can be edited and saved, but the next one is still safe"
-    with scenarios {
+test "a change that's been picked up can be edited and saved, but the next one is still safe" {
   pick_up: List<Turn> = [:save, :key(:delete), :key(:switch_page), :key(:switch_page), :key(:add)]
   check_overwrites(pick_up + [each(Turn.save, :they_write(1)), :overwrite, :save, :overwrite])
 }
 
-test "someone who types on past a refused save is still warned" with scenarios {
+test "someone who types on past a refused save is still warned" {
   with_files("1 km easy", ann_and_ben, () => {
     (page, name) = each(("", "w.txt"), (ctrl_r, "the runners' file"))
     editor = start("w.txt")
@@ -348,7 +311,7 @@ test "someone who types on past a refused save is still warned" with scenarios {
   })
 }
 
-test "the warning of someone else's change outlasts an export" with scenarios {
+test "the warning of someone else's change outlasts an export" {
   with_files("1 km easy", ann_and_ben, () => {
     editor = start("w.txt")
     write_file("w.txt", "# theirs")
@@ -358,8 +321,7 @@ test "the warning of someone else's change outlasts an export" with scenarios {
   })
 }
 
-test "after a signal, unsaved changes are kept, apart from the file and earlier copies"
-    with scenarios {
+test "after a signal, unsaved changes are kept, apart from the file and earlier copies" {
   with_files("1 km easy", ann_and_ben, () => {
     for number in 1..=2 {
       editor = start("w.txt")
@@ -374,7 +336,7 @@ test "after a signal, unsaved changes are kept, apart from the file and earlier 
   })
 }
 
-test "after a signal, whichever of the two texts was changed is kept" with scenarios {
+test "after a signal, whichever of the two texts was changed is kept" {
   with_files("1 km easy", ann_and_ben, () => {
     (edits_workout, edits_runners) = (each(true, false), each(true, false))
     editor = start("w.txt")
@@ -393,7 +355,7 @@ test "after a signal, whichever of the two texts was changed is kept" with scena
   })
 }
 
-test "a signal in the middle of a save loses neither text" with scenarios {
+test "a signal in the middle of a save loses neither text" {
   with_files("1 km easy", ann_and_ben, () => {
     editor = start("w.txt")
     press(editor, ", 1 s rest{ctrl_r} #slower", "#slower")
@@ -412,8 +374,7 @@ test "a signal in the middle of a save loses neither text" with scenarios {
   })
 }
 
-test "a workout in another folder is exported with that folder's name, and rescued without"
-    with scenarios {
+test "a workout in another folder is exported with that folder's name, and rescued without" {
   with_files("1 km easy", ann_and_ben, () => {
     write_file("plans/friday.txt", "1 km easy")
     editor = start("plans/friday.txt")
@@ -440,8 +401,7 @@ fn expect_export(name: Str, title: Str, totals: Str) {
     and has_words(text, "Total {totals}")
 }
 
-test "each week's tuesday has an export of its own, which week1-tuesday.txt can't replace"
-    with scenarios {
+test "each week's tuesday has an export of its own, which week1-tuesday.txt can't replace" {
   with_files(none, ann, () => {
     _ = export_from("week1/tuesday.txt", "1 km easy")
     _ = export_from("week2/tuesday.txt", "2 km hard")
@@ -468,8 +428,7 @@ const workout_paths: List<(Text, Text)> = [
   ("w-a/a.txt", "w-a/a"),
 ]
 
-test "an export only replaces one whose workout has the same name and innermost folder"
-    with scenarios {
+test "an export only replaces one whose workout has the same name and innermost folder" {
   with_files(none, ann, () => {
     write_file("w/a.txt", "")
     ((first_path, first), (second_path, second)) = (each(workout_paths), each(workout_paths))
@@ -482,7 +441,7 @@ test "an export only replaces one whose workout has the same name and innermost 
   })
 }
 
-test "Ctrl-C at the question about quitting isn't a way to lose changes" with scenarios {
+test "Ctrl-C at the question about quitting isn't a way to lose changes" {
   with_files("1 km easy", ann_and_ben, () => {
     editor = start("w.txt")
     press(editor, "{ctrl_r} #slower{ctrl_c}", "Save your changes?")
@@ -491,7 +450,7 @@ test "Ctrl-C at the question about quitting isn't a way to lose changes" with sc
   })
 }
 
-test "changes that can't be kept in a file are printed" with scenarios {
+test "changes that can't be kept in a file are printed" {
   with_files("1 km easy", ann_and_ben, () => {
     write_file("unsaved", "a file is in the way")
     editor = start("w.txt")
@@ -503,8 +462,7 @@ test "changes that can't be kept in a file are printed" with scenarios {
   })
 }
 
-test "each runner's export has a file of its own, with the text as it is on the screen"
-    with scenarios {
+test "each runner's export has a file of its own, with the text as it is on the screen" {
   with_files("1 km easy", "{eve}\n{gus}", () => {
     editor = start("w.txt")
     press(editor, ", 1 mi hard{ctrl_e}", "Exported 2 steps to exports/w-Eve.steps")
@@ -514,8 +472,7 @@ test "each runner's export has a file of its own, with the text as it is on the 
   })
 }
 
-test "400-800-1k is shown as a mistake, is left out of the totals, and isn't exported"
-    with scenarios {
+test "400-800-1k is shown as a mistake, is left out of the totals, and isn't exported" {
   with_files("1 km easy", ann_and_ben, () => {
     editor = start("new.txt")
     press(editor, "1 km easy, 400-800-1k hard, 2 km easy", "Ann: ~17:00, 3,000 m, 2 steps")
@@ -526,8 +483,7 @@ test "400-800-1k is shown as a mistake, is left out of the totals, and isn't exp
   })
 }
 
-test "each runner sees and exports their own race pace, and one with no results can't export"
-    with scenarios {
+test "each runner sees and exports their own race pace, and one with no results can't export" {
   with_files("6 x (400 m @ 5k pace, 90 s rest between)", "{flo}\n{hal}\n{cy}", () => {
     editor = start("w.txt")
     press(editor, "", "Flo: ~17:06, 2,400 m, 11 steps")
@@ -548,8 +504,7 @@ test "each runner sees and exports their own race pace, and one with no results 
   })
 }
 
-test "a step with a wrong target is shown as a mistake, is left out, and isn't exported"
-    with scenarios {
+test "a step with a wrong target is shown as a mistake, is left out, and isn't exported" {
   part = each(
     "400 m hard @ 5k",
     "400 m hard @ 4:00",
@@ -571,7 +526,7 @@ test "a step with a wrong target is shown as a mistake, is left out, and isn't e
   })
 }
 
-test "results that are mistakes are left out, and don't stop an export" with scenarios {
+test "results that are mistakes are left out, and don't stop an export" {
   (race, figures) = each(("5k", "~4:00 4:00/km"), ("half", "~4:22 ~4:22/km"))
   with_files("1 km @ {race} pace", "Di: half in 1:35, 5k in 20:00, 5000 m in 19:00", () => {
     editor = start("w.txt")
@@ -580,8 +535,6 @@ test "results that are mistakes are left out, and don't stop an export" with sce
     expect has_words(read_file("exports/w-Di.steps"), "{figures} @ {race} pace")
   })
 }
-
-const intervals = "5 x 1 km @ 5k pace"
 
 // Exports the intervals for Ann. Each step has to have these figures, which are its time and pace.
 fn expect_intervals(editor: HostProcess, figures: Str, total: Str) {
@@ -594,11 +547,7 @@ fn expect_intervals(editor: HostProcess, figures: Str, total: Str) {
   expect has_words(exported, "Total 5,000 m {total}")
 }
 
-fn shows_mistake(editor: HostProcess) -> Bool {
-  screen(editor).contains("Line 1: ") or screen(editor).contains("has a mistake")
-}
-
-test "a comma after a time separates two results" with scenarios {
+test "a comma after a time separates two results" {
   with_files(intervals, "Ann: 10k in 45:00, 5k in 20:00,800 m in 2:30", () => {
     editor = start("w.txt")
     expect_intervals(editor, "~4:00 4:00/km", "~20:00")
@@ -607,7 +556,7 @@ test "a comma after a time separates two results" with scenarios {
   })
 }
 
-test "a comma after a time separates two steps" with scenarios {
+test "a comma after a time separates two steps" {
   (workout, totals, steps) = each(
     ("4 x (400 m in 1:30,200 m easy between)", "~9:24, 2,200 m", "7 steps"),
     ("400 m in 1:30,1,200 m easy", "~8:18, 1,600 m", "2 steps"),
@@ -620,7 +569,7 @@ test "a comma after a time separates two steps" with scenarios {
   })
 }
 
-test "a result with a decimal comma is left out, and isn't taken for another race" with scenarios {
+test "a result with a decimal comma is left out, and isn't taken for another race" {
   with_files(intervals, "Ann: 7,5 km in 32:00, 5k in 20:00", () => {
     editor = start("w.txt")
     expect_intervals(editor, "~4:00 4:00/km", "~20:00")
@@ -628,7 +577,7 @@ test "a result with a decimal comma is left out, and isn't taken for another rac
   })
 }
 
-test "a runner whose only result has one needs a result, until it's a point" with scenarios {
+test "a runner whose only result has one needs a result, until it's a point" {
   with_files(intervals, "Ann: 2,4 km in 10:30", () => {
     editor = start("w.txt")
     press(editor, ctrl_e, "Not exported, because the runner needs a race result.")
@@ -650,12 +599,12 @@ fn expect_refused(workout: Str, message: Str, totals: Str) {
   })
 }
 
-test "a step, a ladder or a repeat with a decimal comma is left out whole" with scenarios {
+test "a step, a ladder or a repeat with a decimal comma is left out whole" {
   part = each("1,5 km hard", "1-1,5-2 km hard", "2,5 min easy", "2,5 x 400 m hard")
   expect_refused("{part}, 1 km easy", "A comma", "~5:40, 1,000 m, 1 step")
 }
 
-test "a thousands comma in meters isn't a mistake" with scenarios {
+test "a thousands comma in meters isn't a mistake" {
   with_files("1,200 m hard", ann, () => {
     editor = start("w.txt")
     press(editor, ctrl_e, "Exported 1 step")
@@ -663,7 +612,7 @@ test "a thousands comma in meters isn't a mistake" with scenarios {
   })
 }
 
-test "a runner who's appended to Ann's line gives her no result" with scenarios {
+test "a runner who's appended to Ann's line gives her no result" {
   joined = "Ann: easy 5:40/km, 10k in 42:00, hard 4:05/kmBen: easy 6:00/km, 5k in 25:00"
   with_files(intervals, joined, () => {
     editor = start("w.txt")
@@ -675,14 +624,14 @@ test "a runner who's appended to Ann's line gives her no result" with scenarios 
   })
 }
 
-test "nor do they give her a pace" with scenarios {
+test "nor do they give her a pace" {
   with_files("1 km easy", "Ann: 10k in 42:00, Ben: 5k in 25:00, easy 6:00/km", () => {
     editor = start("w.txt")
     expect screen(editor).contains("Ann: ?, 1,000 m")
   })
 }
 
-test "the entry with a second colon is left out, and a colon in a comment is fine" with scenarios {
+test "the entry with a second colon is left out, and a colon in a comment is fine" {
   runners = "Ann: 10k in 42:00 Ben: 5k in 25:00\nCy: 5k in 30:00 # note: hilly"
   with_files(intervals, runners, () => {
     editor = start("w.txt")
@@ -694,7 +643,7 @@ test "the entry with a second colon is left out, and a colon in a comment is fin
   })
 }
 
-test "a number of meters with a point is a mistake, and is left out" with scenarios {
+test "a number of meters with a point is a mistake, and is left out" {
   workout = each(
     "5 x 1.000 m @ 5k pace",
     "400.0 m hard",
@@ -705,14 +654,14 @@ test "a number of meters with a point is a mistake, and is left out" with scenar
   expect_refused(workout, "Meters take no point.", "0:00, 0 m, 0 steps")
 }
 
-test "kilometers keep their decimals" with scenarios {
+test "kilometers keep their decimals" {
   with_files("5 x 1.000 km @ 5k pace", ann, () => {
     editor = start("w.txt")
     expect_intervals(editor, "~4:00 4:00/km", "~20:00")
   })
 }
 
-test "a step or a repeat is left out if a stray number comes before its target" with scenarios {
+test "a step or a repeat is left out if a stray number comes before its target" {
   (part, message) = each(
     ("400 m hard x 4 @ 5k pace", "Put a target"),
     ("400 m hard 4x @ 5k pace", "Expected a comma."),
@@ -724,11 +673,11 @@ test "a step or a repeat is left out if a stray number comes before its target" 
   expect_refused("{part}{rest}", message, totals)
 }
 
-test "with no target after the stray text, it's still listed" with scenarios {
+test "with no target after the stray text, it's still listed" {
   expect_refused("400 m hard x 4", "Expected a comma.", "~1:48, 400 m, 1 step")
 }
 
-test "a race pace follows a result as it's typed, without a save" with scenarios {
+test "a race pace follows a result as it's typed, without a save" {
   with_files("5 km @ 5k pace", "Ed: 3k in 11:00, 7k in 30:00", () => {
     editor = start("w.txt")
     expect has_words(screen(editor), "5,000 m ~21:00 ~4:12/km")
@@ -737,7 +686,7 @@ test "a race pace follows a result as it's typed, without a save" with scenarios
   })
 }
 
-test "a mistake in the runners doesn't stop an export" with scenarios {
+test "a mistake in the runners doesn't stop an export" {
   with_files("1 km easy", "Ann: easy 5:40\noops", () => {
     editor = start("w.txt")
     press(editor, ctrl_e, "Exported 1 step to exports/w-Ann.steps")
@@ -745,17 +694,13 @@ test "a mistake in the runners doesn't stop an export" with scenarios {
   })
 }
 
-test "an export that's refused or fails says so" with scenarios {
+test "an export that's refused or fails says so" {
   with_files("1 km easy", ann_and_ben, () => {
     write_file("exports", "a file is in the way")
     editor = start("w.txt --limit 1")
     press(editor, ctrl_e, "Not exported: ")
     press(editor, ", 1 km hard{ctrl_e}", "Not exported, because it's too long for the watch.")
   })
-}
-
-fn bottom_line(process: HostProcess) -> Text {
-  screen(process).lines().last()?.trim() else panic("a screen has lines")
 }
 
 // Returns the text that's being edited, with a space wherever a line ends or wraps.
@@ -766,7 +711,7 @@ fn text_shown(process: HostProcess) -> Text {
 
 fn shows_keys(process: HostProcess) -> Bool { bottom_line(process).starts_with("Tab next runner") }
 
-test "Ctrl-E picks up a new result, and exports what the screen then shows" with scenarios {
+test "Ctrl-E picks up a new result, and exports what the screen then shows" {
   with_files(intervals, ann_and_ben, () => {
     (name, option) = each(("runners.txt", ""), ("club.txt", " --runners club.txt"))
     write_file(name, ann_and_ben)
@@ -786,7 +731,7 @@ test "Ctrl-E picks up a new result, and exports what the screen then shows" with
   })
 }
 
-test "Tab picks up what a second editor saved, and only says so once" with scenarios {
+test "Tab picks up what a second editor saved, and only says so once" {
   with_files(intervals, ann_and_ben, () => {
     (first, second) = (start("w.txt"), start("thursday.txt"))
     press(second, "{ctrl_r}{backspace.repeat(4)}4:00{ctrl_s}", "Saved.")
@@ -801,8 +746,7 @@ test "Tab picks up what a second editor saved, and only says so once" with scena
   })
 }
 
-test "what Ctrl-R picks up isn't unsaved, keeps the chosen runner, and can be edited and saved"
-    with scenarios {
+test "what Ctrl-R picks up isn't unsaved, keeps the chosen runner, and can be edited and saved" {
   with_files(intervals, ann_and_ben, () => {
     editor = start("w.txt")
     press(editor, tab, "Ben: ~25:00")
@@ -817,8 +761,7 @@ test "what Ctrl-R picks up isn't unsaved, keeps the chosen runner, and can be ed
   })
 }
 
-test "the Ctrl-E that finds the chosen runner gone writes nothing, and the next is for the first"
-    with scenarios {
+test "the Ctrl-E that finds the chosen runner gone writes nothing, and the next is for the first" {
   with_files(intervals, ann_and_ben, () => {
     editor = start("w.txt")
     press(editor, tab, "Ben: ~25:00")
@@ -831,7 +774,7 @@ test "the Ctrl-E that finds the chosen runner gone writes nothing, and the next 
   })
 }
 
-test "a stand-in is only exported for once they've been on the screen" with scenarios {
+test "a stand-in is only exported for once they've been on the screen" {
   with_files(intervals, ann_and_ben, () => {
     (theirs, told) = each(
       ("ANN: 5k in 19:00", "Exported 5 steps to exports/w-ANN.steps"),
@@ -851,8 +794,7 @@ test "a stand-in is only exported for once they've been on the screen" with scen
   })
 }
 
-test "with no runners at the start, nobody can be gone, and the first to come stays chosen"
-    with scenarios {
+test "with no runners at the start, nobody can be gone, and the first to come stays chosen" {
   with_files(intervals, "", () => {
     editor = start("w.txt")
     for theirs in [ann, "{ben}\n{ann}"] {
@@ -863,7 +805,7 @@ test "with no runners at the start, nobody can be gone, and the first to come st
   })
 }
 
-test "a runners' file that appears is picked up" with scenarios {
+test "a runners' file that appears is picked up" {
   with_files(intervals, none, () => {
     editor = start("w.txt")
     expect screen(editor).contains("Example: ?")
@@ -873,7 +815,7 @@ test "a runners' file that appears is picked up" with scenarios {
   })
 }
 
-test "a mistake that's picked up is like any other in the runners" with scenarios {
+test "a mistake that's picked up is like any other in the runners" {
   with_files(intervals, ann_and_ben, () => {
     editor = start("w.txt")
     write_file("runners.txt", ann_and_ben.replace("20:00", "20"))
@@ -884,7 +826,7 @@ test "a mistake that's picked up is like any other in the runners" with scenario
   })
 }
 
-test "the runners are kept while their file is missing or isn't text" with scenarios {
+test "the runners are kept while their file is missing or isn't text" {
   with_files(intervals, ann_and_ben, () => {
     editor = start("w.txt")
     remove_file("runners.txt")
@@ -897,7 +839,7 @@ test "the runners are kept while their file is missing or isn't text" with scena
   })
 }
 
-test "they're kept while it can't be read, and its change is picked up once it can" with scenarios {
+test "they're kept while it can't be read, and its change is picked up once it can" {
   with_files(intervals, ann_and_ben, () => {
     editor = start("w.txt")
     write_file("runners.txt", ann_and_ben.replace("20:00", "19:00"))
@@ -909,7 +851,7 @@ test "they're kept while it can't be read, and its change is picked up once it c
   })
 }
 
-test "the workout's own file isn't picked up, and its caret stays" with scenarios {
+test "the workout's own file isn't picked up, and its caret stays" {
   with_files(intervals, ann_and_ben, () => {
     editor = start("w.txt")
     tap(editor, home)
@@ -920,7 +862,7 @@ test "the workout's own file isn't picked up, and its caret stays" with scenario
   })
 }
 
-test "unsaved runners are kept, and the bottom line says that they weren't updated" with scenarios {
+test "unsaved runners are kept, and the bottom line says that they weren't updated" {
   with_files(intervals, ann_and_ben, () => {
     editor = start("w.txt")
     press(editor, "{ctrl_r} #mine", "#mine")
@@ -941,7 +883,7 @@ test "unsaved runners are kept, and the bottom line says that they weren't updat
   })
 }
 
-test "Ctrl-Z and Ctrl-S don't put the old runners over a change that was picked up" with scenarios {
+test "Ctrl-Z and Ctrl-S don't put the old runners over a change that was picked up" {
   with_files(intervals, ann_and_ben, () => {
     editor = start("w.txt")
     press(editor, "{ctrl_r} #mine{ctrl_s}", "Saved.")
@@ -1048,12 +990,12 @@ fn check_looks(turns: [ClubTurn]) {
 
 test "whatever becomes of the runners' file, the screen follows it, and exports match the screen" (
   turns: ClubTurns,
-) with scenarios {
+) {
   check_looks(turns)
 }
 
 // Few of the drawn runs pick up two changes and then export.
-test "that holds whoever leaves or joins, twice in a row" with scenarios {
+test "that holds whoever leaves or joins, twice in a row" {
   extras: List<Extra?> = [none, 0]
   check_looks([
     :they_write((each(extras), each(extras), none), false),
@@ -1064,7 +1006,7 @@ test "that holds whoever leaves or joins, twice in a row" with scenarios {
   ])
 }
 
-test "an export matches the screen, wherever in it the runners' file changes" with scenarios {
+test "an export matches the screen, wherever in it the runners' file changes" {
   with_files(intervals, ann_and_ben, () => {
     editor = start("w.txt")
     write_file("runners.txt", ann_and_ben.replace("20:00", "19:00"))
@@ -1082,7 +1024,7 @@ test "an export matches the screen, wherever in it the runners' file changes" wi
   })
 }
 
-test "it says why it can't start" with scenarios {
+test "it says why it can't start" {
   with_files("1 km easy", ann_and_ben, () => {
     write_file("photo.jpg", [u8(0xff), 0xd8])
     expect run_command("photo.jpg").stderr.contains("photo.jpg")

@@ -1,4 +1,4 @@
-// The runners and numbers that the tests of several modules share.
+// The runners, workouts and numbers that the tests of several modules share.
 import ./plan { Plan, StepLimit }
 import ./runners { Roster }
 import ./shorthand
@@ -21,6 +21,8 @@ pub const flo = "Flo: easy 5:40/km, hard 4:05/km, 5k in 20:00, half in 1:33:00"
 // Gus and Hal have paces per mile. Gus has no results, and Hal has no hard pace.
 pub const gus = "Gus: easy 8:00/mi, hard 6:00/mi"
 pub const hal = "Hal: easy 9:00/mi, 10 km in 50:00"
+
+pub const intervals = "5 x 1 km @ 5k pace"
 
 // `runner` is a line of the runners' file.
 pub fn plan_for(runner: Str, text: Str, limit: StepLimit = 50) -> Plan {
