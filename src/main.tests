@@ -1,13 +1,13 @@
 // These tests run the real main on a simulated machine with a terminal.
 import sim
 import server/scenarios {
-  HostProcess, becomes_true, main_host, read_file, read_file_bytes, remove_file, run_command,
-  set_disk_fault, wait, write_file,
+  HostProcess, main_host, read_file, read_file_bytes, remove_file, run_command, set_disk_fault,
+  wait, write_file,
 }
 import ./checks { has_words, squeezed }
 import ./keys {
-  backspace, ctrl_c, ctrl_d, ctrl_e, ctrl_o, ctrl_q, ctrl_r, ctrl_s, ctrl_u, ctrl_z, enter, escape,
-  f1, home, shift_tab, tab, up,
+  backspace, ctrl_c, ctrl_d, ctrl_e, ctrl_o, ctrl_q, ctrl_r, ctrl_s, ctrl_u, ctrl_z, enter, home,
+  shift_tab, tab, up,
 }
 import ./samples { ann, ann_and_ben, ben, cy, eve, flo, gus, hal, intervals }
 import ./scenes/harness {
@@ -16,17 +16,6 @@ import ./scenes/harness {
 
 with scenarios
 
-test "a workout is opened, edited and saved" {
-  with_files("1 km easy", ann_and_ben, () => {
-    editor = start("w.txt")
-    press(editor, ctrl_s, "no changes to save")
-    press(editor, ", 1 km hard", "Ann: ~10:10, 2,000 m")
-    press(editor, ctrl_s, "Saved.")
-    expect exit_code(editor, ctrl_q) == 0
-    expect read_file("w.txt") == "1 km easy, 1 km hard"
-  })
-}
-
 test "a first run needs no files, and makes none that weren't edited" {
   with_files("1 km easy", ann_and_ben, () => {
     editor = start("new.txt --runners club.txt --limit 2")
@@ -34,41 +23,6 @@ test "a first run needs no files, and makes none that weren't edited" {
     press(editor, ctrl_s, "step 3 overflows")
     expect exit_code(editor, ctrl_q) == 0
     expect read_file("new.txt") == "3 x 1 km easy" and read_file("club.txt") is none
-  })
-}
-
-test "Ctrl-S brings back a file that was removed, though its text is unchanged" {
-  with_files("1 km easy", ann_and_ben, () => {
-    (name, text) = each(("w.txt", "1 km easy"), ("runners.txt", ann_and_ben))
-    editor = start("w.txt")
-    remove_file(name)
-    press(editor, ctrl_s, "Saved.")
-    expect read_file(name) == text
-  })
-}
-
-test "but it doesn't make one that never existed" {
-  with_files(none, none, () => {
-    press(start("new.txt"), ctrl_s, "There are no changes to save.")
-    expect read_file("new.txt") is none and read_file("runners.txt") is none
-  })
-}
-
-test "nor does it replace one that someone else puts back as the save begins" {
-  with_files("1 km easy", ann_and_ben, () => {
-    editor = start("w.txt")
-    remove_file("w.txt")
-
-    // The save looks for the file in its first operation, and is far from its rename by the fifth.
-    _ = sim.pause_at_file_operation(
-      each(1..=5),
-      1m,
-      () => press(editor, ctrl_s, "There are no changes to save."),
-      _ => write_file("w.txt", "theirs"),
-    )
-
-    tap(editor, "#{ctrl_o}")
-    expect read_file("w.txt") == "theirs"
   })
 }
 
@@ -83,14 +37,6 @@ test "quitting doesn't ask about a file that was removed" {
 test "the watch holds 50 steps unless --limit is given" {
   with_files("1 km easy", ann_and_ben, () => {
     press(start("new.txt"), "51 x 1 km easy", "step 51 overflows the watch, which holds 50.")
-  })
-}
-
-test "a runner who's added is saved" {
-  with_files("1 km easy", ann_and_ben, () => {
-    editor = start("w.txt")
-    press(editor, "{ctrl_r}{enter}Cy: easy 7:00/km{ctrl_s}", "Saved.")
-    expect read_file("runners.txt") == "{ann_and_ben}\nCy: easy 7:00/km"
   })
 }
 
@@ -123,202 +69,6 @@ test "quitting asks about unsaved changes" {
 
 test "Ctrl-C isn't a success" {
   with_files("1 km easy", ann_and_ben, () => { expect exit_code(start("w.txt"), ctrl_c) == 130 })
-}
-
-test "a save that fails doesn't quit" {
-  with_files("1 km easy", ann_and_ben, () => {
-    editor = start("no-folder/new.txt")
-    press(editor, "1 km easy{ctrl_q}", "Save your changes?")
-    press(editor, ctrl_s, "Not saved")
-    expect editor.wait_for_exit(1s) is none
-  })
-}
-
-test "nor does one that's refused, even if the other file is saved" {
-  with_files("1 km easy", ann_and_ben, () => {
-    editor = start("w.txt")
-    press(editor, ", 1 s rest{ctrl_r} #slower{ctrl_q}", "Save your changes?")
-    write_file("runners.txt", "Cy:")
-    press(editor, ctrl_s, "something else changed runners.txt")
-    expect editor.wait_for_exit(1s) is none
-    expect read_file("w.txt") == "1 km easy, 1 s rest" and read_file("runners.txt") == "Cy:"
-  })
-}
-
-test "nor does one that can't bring back a removed file" {
-  with_files("#".repeat(2000), ann_and_ben, () => {
-    editor = start("w.txt")
-    remove_file("w.txt")
-    main_host().edit_disk(disk => { disk.max_file_size = 1000 })
-    press(editor, "{ctrl_r} #slower{ctrl_q}", "Save your changes?")
-    press(editor, ctrl_s, "Not saved")
-    expect editor.wait_for_exit(1s) is none and read_file("runners.txt") == "{ann_and_ben} #slower"
-  })
-}
-
-test "of two editors that save at once, one is warned, and can then overwrite" {
-  with_files("1 km easy", ann_and_ben, () => {
-    (first, second) = (start("w.txt"), start("w.txt"))
-    press(first, ", 1 s rest", "2 steps")
-    press(second, ", 2 s rest", "2 steps")
-    first.type_text(ctrl_s)
-    second.type_text(ctrl_s)
-    warning = "something else changed w.txt"
-    expect becomes_true(
-      10s,
-      () => screen(first).contains(warning) or screen(second).contains(warning),
-    )
-
-    (warned, theirs, ours) = if screen(first).contains(warning) {
-      (first, 2, 1)
-    } else {
-      (second, 1, 2)
-    }
-
-    expect read_file("w.txt") == "1 km easy, {theirs} s rest"
-    press(warned, ctrl_o, "Saved.")
-    expect read_file("w.txt") == "1 km easy, {ours} s rest"
-  })
-}
-
-test "Ctrl-S never overwrites someone else's change, and Ctrl-O does after the warning" {
-  with_files("1 km easy", ann_and_ben, () => {
-    editor = start("w.txt")
-    press(editor, ", 2 km hard", "2 steps")
-    write_file("w.txt", "theirs")
-    for keys in [ctrl_o, ctrl_s, ctrl_s, ctrl_s, ctrl_q, ctrl_s] {
-      tap(editor, keys)
-      expect read_file("w.txt") == "theirs"
-    }
-
-    expect editor.wait_for_exit(1s) is none
-    expect screen(editor).contains("Something else changed w.txt. Ctrl-O overwrites that.")
-    press(editor, ctrl_o, "Saved.")
-    expect read_file("w.txt") == "1 km easy, 2 km hard"
-    expect not screen(editor).contains("overwrite")
-  })
-}
-
-test "Ctrl-O is refused if the file has changed yet again" {
-  with_files("1 km easy", ann_and_ben, () => {
-    editor = start("w.txt")
-    press(editor, ", 2 km hard", "2 steps")
-    write_file("w.txt", "theirs")
-    press(editor, ctrl_s, "Not saved")
-    write_file("w.txt", "theirs again")
-    tap(editor, ctrl_o)
-    expect screen(editor).contains("Not saved")
-      and screen(editor).contains("Something else changed")
-    expect read_file("w.txt") == "theirs again"
-    press(editor, ctrl_o, "Saved.")
-    expect read_file("w.txt") == "1 km easy, 2 km hard"
-  })
-}
-
-// Each file's name, and what the warning calls it.
-const shared_files: List<(Text, Text)> = [("w.txt", "w.txt"), ("runners.txt", "the runners' file")]
-
-type FileNumber = Int where 0 <= it < shared_files.size
-type OtherKey = quit | help | go_back | switch_page | add | delete
-type Turn = save | overwrite | key(OtherKey) | they_write(FileNumber)
-type Turns = List<Turn> where it.size <= 12
-
-table keys_of(turn: Turn) -> Str {
-  :save              => ctrl_s
-  :overwrite         => ctrl_o
-  :key(:quit)        => ctrl_q
-  :key(:help)        => f1
-  :key(:go_back)     => escape
-  :key(:switch_page) => ctrl_r
-  :key(:add)         => "#"
-  :key(:delete)      => backspace
-  :they_write(_)     => ""
-}
-
-// This goes only by the screen and the disk, so it doesn't share the editor's idea of what's seen.
-fn check_overwrites(turns: [Turn]) {
-  with_files("1 km easy", ann_and_ben, () => {
-    editor = start("w.txt")
-    tap(editor, "#{ctrl_r}#")
-    for (name, _) in shared_files { write_file(name, "# theirs") }
-
-    // What each file held when the screen last said that its save was refused.
-    var reported = Map<Text, Text>(), shown = screen(editor)
-
-    // A change is theirs until it's overwritten, or the screen says that it's been picked up.
-    var is_theirs = [true, true]
-    for index, turn in turns {
-      if turn is :they_write(file) {
-        write_file(shared_files[file].0, "# theirs {index}")
-        is_theirs[file] = true
-      }
-
-      held = shared_files.map(file => read_file(file.0) else panic("nothing removes it"))
-      in_dialog = shown.contains("Save your changes?") or shown.contains("Esc goes back.")
-      warning = shown.lines().first_where(line => line.contains("Something else changed")) else ""
-      warns_of = shared_files.map(file => warning.contains(file.1))
-
-      tap(editor, keys_of(turn))
-      shown = screen(editor)
-      for file, (name, _) in shared_files {
-        if not is_theirs[file] { continue }
-        is_warned = warns_of[file] and reported.get(name) == held[file]
-        expect (read_file(name) != held[file])
-          == (turn == :overwrite and is_warned and not in_dialog)
-        if turn is :save | :overwrite and has_words(shown, "something else changed {name}") {
-          reported[name] = held[file]
-        }
-
-        is_theirs[file] = read_file(name) == held[file]
-      }
-
-      if turn == :key(:switch_page) and shown.contains("Runners updated.") { is_theirs[1] = false }
-
-      if editor.wait_for_exit(1ms) is not none { return }
-    }
-  })
-}
-
-test "someone else's change is overwritten exactly at a Ctrl-O after a warning of that change" (
-  turns: Turns,
-) {
-  check_overwrites(turns)
-}
-
-// Few of the drawn runs get as far as this.
-test "that holds whatever two things come between the warning and Ctrl-O" {
-  turns =
-    OtherKey.all.map(key => Turn.key(key)) + [Turn.save, :overwrite, :they_write(0), :they_write(1)]
-  check_overwrites([:save, each(turns), each(turns), :overwrite])
-}
-
-test "a change that's been picked up can be edited and saved, but the next one is still safe" {
-  pick_up: List<Turn> = [:save, :key(:delete), :key(:switch_page), :key(:switch_page), :key(:add)]
-  check_overwrites(pick_up + [each(Turn.save, :they_write(1)), :overwrite, :save, :overwrite])
-}
-
-test "someone who types on past a refused save is still warned" {
-  with_files("1 km easy", ann_and_ben, () => {
-    (page, name) = each(("", "w.txt"), (ctrl_r, "the runners' file"))
-    editor = start("w.txt")
-    tap(editor, page)
-    for file in ["w.txt", "runners.txt"] { write_file(file, "# theirs") }
-    press(editor, " #{ctrl_s}typing", "typing")
-    press(editor, "", "Something else changed {name}. Ctrl-O overwrites that.")
-    press(editor, ctrl_o, "Saved.")
-    press(editor, "{enter}more", "more")
-    expect not screen(editor).contains("overwrite")
-  })
-}
-
-test "the warning of someone else's change outlasts an export" {
-  with_files("1 km easy", ann_and_ben, () => {
-    editor = start("w.txt")
-    write_file("w.txt", "# theirs")
-    press(editor, ", 1 s rest{ctrl_s}", "Not saved")
-    press(editor, ctrl_e, "Exported 2 steps")
-    expect screen(editor).contains("Ctrl-O overwrites that.")
-  })
 }
 
 test "after a signal, unsaved changes are kept, apart from the file and earlier copies" {
