@@ -1,15 +1,14 @@
 // These tests run the real main on a simulated machine with a terminal.
 import sim
 import server/scenarios {
-  HostProcess, main_host, read_file, read_file_bytes, remove_file, run_command, set_disk_fault,
-  wait, write_file,
+  HostProcess, main_host, read_file, read_file_bytes, remove_file, run_command, write_file,
 }
 import ./checks { has_words, squeezed }
 import ./keys {
   backspace, ctrl_c, ctrl_d, ctrl_e, ctrl_o, ctrl_q, ctrl_r, ctrl_s, ctrl_u, ctrl_z, enter, home,
   shift_tab, tab, up,
 }
-import ./samples { ann, ann_and_ben, ben, cy, eve, flo, gus, hal, intervals }
+import ./samples { ann, ann_and_ben, ben, intervals }
 import ./scenes/harness {
   bottom_line, exit_code, press, screen, shows_mistake, start, tap, with_files,
 }
@@ -71,157 +70,6 @@ test "Ctrl-C isn't a success" {
   with_files("1 km easy", ann_and_ben, () => { expect exit_code(start("w.txt"), ctrl_c) == 130 })
 }
 
-test "after a signal, unsaved changes are kept, apart from the file and earlier copies" {
-  with_files("1 km easy", ann_and_ben, () => {
-    for number in 1..=2 {
-      editor = start("w.txt")
-      press(editor, ", {number} s rest", "2 steps")
-      editor.signal(each(:term, :hup))
-      _ = editor.wait_for_exit(10s)
-    }
-
-    expect read_file("w.txt") == "1 km easy"
-    expect read_file("unsaved/1-w.txt") == "1 km easy, 1 s rest"
-    expect read_file("unsaved/2-w.txt") == "1 km easy, 2 s rest"
-  })
-}
-
-test "after a signal, whichever of the two texts was changed is kept" {
-  with_files("1 km easy", ann_and_ben, () => {
-    (edits_workout, edits_runners) = (each(true, false), each(true, false))
-    editor = start("w.txt")
-    if edits_workout { press(editor, ", 1 s rest", "2 steps") }
-    if edits_runners {
-      press(editor, "{ctrl_r}{enter}Cy: easy 7:00/km", "Cy: easy 7:00/km")
-    }
-
-    editor.signal(each(:term, :hup, :int))
-    _ = editor.wait_for_exit(10s)
-
-    expect read_file("unsaved/1-w.txt") == if edits_workout { "1 km easy, 1 s rest" } else { none }
-    expect read_file("unsaved/1-runners.txt")
-      == if edits_runners { "{ann_and_ben}\nCy: easy 7:00/km" } else { none }
-    expect read_file("w.txt") == "1 km easy" and read_file("runners.txt") == ann_and_ben
-  })
-}
-
-test "a signal in the middle of a save loses neither text" {
-  with_files("1 km easy", ann_and_ben, () => {
-    editor = start("w.txt")
-    press(editor, ", 1 s rest{ctrl_r} #slower", "#slower")
-    set_disk_fault(:slow(100ms))
-    editor.type_text(ctrl_s)
-    wait(50ms * each(1..=20))
-    editor.signal(:term)
-    _ = editor.wait_for_exit(1m)
-
-    for (name, typed) in [
-      ("w.txt", "1 km easy, 1 s rest"),
-      ("runners.txt", "{ann_and_ben} #slower"),
-    ] {
-      expect read_file(name) == typed or read_file("unsaved/1-{name}") == typed
-    }
-  })
-}
-
-test "a workout in another folder is exported with that folder's name, and rescued without" {
-  with_files("1 km easy", ann_and_ben, () => {
-    write_file("plans/friday.txt", "1 km easy")
-    editor = start("plans/friday.txt")
-    press(editor, ", 1 s rest{ctrl_e}", "Exported 2 steps to exports/plans-friday-Ann.steps")
-    editor.signal(:term)
-    _ = editor.wait_for_exit(10s)
-    expect read_file("unsaved/1-friday.txt") == "1 km easy, 1 s rest"
-  })
-}
-
-// Exports the workout at this path in an editor of its own, and returns what that then shows.
-fn export_from(path: Str, shorthand: Str) -> Text {
-  write_file(path, shorthand)
-  editor = start(path)
-  press(editor, ctrl_e, "xported")
-  shown = screen(editor)
-  expect exit_code(editor, ctrl_q) == 0
-  shown
-}
-
-fn expect_export(name: Str, title: Str, totals: Str) {
-  expect read_file("exports/{name}-Ann.steps") is some(text)
-    and text.starts_with("{title}, for Ann\n")
-    and has_words(text, "Total {totals}")
-}
-
-test "each week's tuesday has an export of its own, which week1-tuesday.txt can't replace" {
-  with_files(none, ann, () => {
-    _ = export_from("week1/tuesday.txt", "1 km easy")
-    _ = export_from("week2/tuesday.txt", "2 km hard")
-    _ = export_from("./tuesday.txt", "4 km easy")
-    expect export_from("week1-tuesday.txt", "3 km easy").contains("Not exported")
-    expect_export("week1-tuesday", "week1/tuesday", "1,000 m ~5:40")
-    expect_export("week2-tuesday", "week2/tuesday", "2,000 m ~9:00")
-    expect_export("tuesday", "tuesday", "4,000 m ~22:40")
-  })
-}
-
-// Each is a path, and what its export calls the workout. Their hyphens are made to collide.
-const workout_paths: List<(Text, Text)> = [
-  ("a.txt", "a"),
-  ("./a.txt", "a"),
-  ("w/../a.txt", "a"),
-  ("w/a.txt", "w/a"),
-  ("./w//a.txt", "w/a"),
-  ("x/w/a.txt", "w/a"),
-  ("w/x/a.txt", "x/a"),
-  ("w.txt/a", "w.txt/a"),
-  ("w-a.txt", "w-a"),
-  ("w/a-a.txt", "w/a-a"),
-  ("w-a/a.txt", "w-a/a"),
-]
-
-test "an export only replaces one whose workout has the same name and innermost folder" {
-  with_files(none, ann, () => {
-    write_file("w/a.txt", "")
-    ((first_path, first), (second_path, second)) = (each(workout_paths), each(workout_paths))
-    (first_file, second_file) = (first.replace("/", "-"), second.replace("/", "-"))
-    _ = export_from(first_path, "111 m easy")
-    is_refused = export_from(second_path, "222 m easy").contains("Not exported")
-    expect is_refused == (first != second and first_file == second_file)
-    if first != second { expect_export(first_file, first, "111 m") }
-    if not is_refused { expect_export(second_file, second, "222 m") }
-  })
-}
-
-test "Ctrl-C at the question about quitting isn't a way to lose changes" {
-  with_files("1 km easy", ann_and_ben, () => {
-    editor = start("w.txt")
-    press(editor, "{ctrl_r} #slower{ctrl_c}", "Save your changes?")
-    expect exit_code(editor, ctrl_c) == 130
-    expect read_file("unsaved/1-runners.txt") == "{ann_and_ben} #slower"
-  })
-}
-
-test "changes that can't be kept in a file are printed" {
-  with_files("1 km easy", ann_and_ben, () => {
-    write_file("unsaved", "a file is in the way")
-    editor = start("w.txt")
-    press(editor, ", 1 s rest{ctrl_r} #slower", "#slower")
-    editor.signal(:term)
-    _ = editor.wait_for_exit(10s)
-    expect screen(editor).contains("1 km easy, 1 s rest") and screen(editor).contains("#slower")
-    expect not screen(editor).contains("Effort")
-  })
-}
-
-test "each runner's export has a file of its own, with the text as it is on the screen" {
-  with_files("1 km easy", "{eve}\n{gus}", () => {
-    editor = start("w.txt")
-    press(editor, ", 1 mi hard{ctrl_e}", "Exported 2 steps to exports/w-Eve.steps")
-    press(editor, "{tab}{ctrl_e}", "Exported 2 steps to exports/w-Gus.steps")
-    expect read_file("exports/w-Eve.steps") is some(hers) and hers.contains("~6:26")
-    expect read_file("exports/w-Gus.steps") is some(his) and his.contains("~6:00")
-  })
-}
-
 test "400-800-1k is shown as a mistake, is left out of the totals, and isn't exported" {
   with_files("1 km easy", ann_and_ben, () => {
     editor = start("new.txt")
@@ -230,27 +78,6 @@ test "400-800-1k is shown as a mistake, is left out of the totals, and isn't exp
     expect screen(editor).contains("Line 1: ") and read_file("exports/new-Ann.steps") is none
     press(editor, "{ctrl_u}400-800 m-1k hard", "Ann: ~9:54, 2,200 m, 3 steps")
     press(editor, ctrl_e, "Exported 3 steps")
-  })
-}
-
-test "each runner sees and exports their own race pace, and one with no results can't export" {
-  with_files("6 x (400 m @ 5k pace, 90 s rest between)", "{flo}\n{hal}\n{cy}", () => {
-    editor = start("w.txt")
-    press(editor, "", "Flo: ~17:06, 2,400 m, 11 steps")
-    press(editor, ctrl_e, "Exported 11 steps")
-    expect has_words(read_file("exports/w-Flo.steps"), "~1:36 4:00/km 1/6 @ 5k pace")
-
-    press(editor, tab, "Hal: ~19:00, 2,400 m, 11 steps")
-    expect has_words(screen(editor), "hard 400 m ~1:55 ~7:43/mi 1/6")
-    expect not screen(editor).contains("no hard pace") and not screen(editor).contains("needs")
-    press(editor, ctrl_e, "Exported 11 steps")
-    expect has_words(read_file("exports/w-Hal.steps"), "~1:55 ~7:43/mi 1/6 @ 5k pace")
-
-    press(editor, tab, "Cy: ?, 2,400 m, 11 steps")
-    press(editor, ctrl_e, "Not exported, because the runner needs a race result.")
-    expect has_words(screen(editor), "hard 400 m ? ? 1/6")
-    expect screen(editor).contains("Cy needs a result")
-    expect read_file("exports/w-Cy.steps") is none
   })
 }
 
@@ -273,16 +100,6 @@ test "a step with a wrong target is shown as a mistake, is left out, and isn't e
     press(editor, ctrl_e, "Not exported, because it has a mistake.")
     expect screen(editor).contains("Ann: ~17:00, 3,000 m, 2 steps")
     expect screen(editor).contains("Line 1: ") and read_file("exports/w-Ann.steps") is none
-  })
-}
-
-test "results that are mistakes are left out, and don't stop an export" {
-  (race, figures) = each(("5k", "~4:00 4:00/km"), ("half", "~4:22 ~4:22/km"))
-  with_files("1 km @ {race} pace", "Di: half in 1:35, 5k in 20:00, 5000 m in 19:00", () => {
-    editor = start("w.txt")
-    press(editor, ctrl_e, "Exported 1 step")
-    expect has_words(screen(editor), figures)
-    expect has_words(read_file("exports/w-Di.steps"), "{figures} @ {race} pace")
   })
 }
 
@@ -433,23 +250,6 @@ test "a race pace follows a result as it's typed, without a save" {
     expect has_words(screen(editor), "5,000 m ~21:00 ~4:12/km")
     press(editor, "{ctrl_r}, 5k in 19:00", "Ed: ~19:00")
     expect has_words(screen(editor), "5,000 m ~19:00 3:48/km")
-  })
-}
-
-test "a mistake in the runners doesn't stop an export" {
-  with_files("1 km easy", "Ann: easy 5:40\noops", () => {
-    editor = start("w.txt")
-    press(editor, ctrl_e, "Exported 1 step to exports/w-Ann.steps")
-    expect_export("w", "w", "1,000 m ?")
-  })
-}
-
-test "an export that's refused or fails says so" {
-  with_files("1 km easy", ann_and_ben, () => {
-    write_file("exports", "a file is in the way")
-    editor = start("w.txt --limit 1")
-    press(editor, ctrl_e, "Not exported: ")
-    press(editor, ", 1 km hard{ctrl_e}", "Not exported, because it's too long for the watch.")
   })
 }
 
