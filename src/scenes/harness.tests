@@ -45,7 +45,3 @@ pub fn screen(process: HostProcess) -> Text {
 pub fn bottom_line(process: HostProcess) -> Text {
   screen(process).lines().last()?.trim() else panic("a screen has lines")
 }
-
-pub fn shows_mistake(editor: HostProcess) -> Bool {
-  screen(editor).contains("Line 1: ") or screen(editor).contains("has a mistake")
-}
