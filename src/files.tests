@@ -1,4 +1,4 @@
-// These tests save to a disk in memory. main.tests has those that run the whole program.
+// These tests save to a disk in memory. scenes/ has those that run the whole program.
 import io
 import system { FakeDisk }
 import ./measure { clock_text }
