@@ -47,7 +47,7 @@ test "a step's target gives its pace, and is exported as it was typed" {
     """
 }
 
-test "a workout with no targets has no column for them" {
+test "the export of a workout with no targets has no column for them" {
   expect sequence(plan_for(ann, "1 km easy"), "tuesday") == """
     tuesday, for Ann
 
@@ -77,7 +77,7 @@ test "a predicted pace is marked and explained" {
     """
 }
 
-test "a pace from a result is neither" {
+test "a pace from a result isn't marked or explained as a prediction" {
   text = sequence(plan_for(flo, six_400s), "tuesday")
   expect text.lines()[3] == "   1  hard    400 m     400 m   ~1:36  4:00/km  1/6    @ 5k pace"
   expect not text.contains("predicted")

@@ -62,7 +62,7 @@ test "a file that someone else created after the editor opened isn't silently ov
   expect app.save(:overwrite) == "Saved." and file_text("tuesday.txt") == "1 km easy"
 }
 
-test "a file that changes again after the warning gets another" {
+test "a file that changes again after the warning gets another warning" {
   var app = open_app()
   app.workout.add("1 km easy")
   on_conflict = each(OnConflict.all)
@@ -73,7 +73,7 @@ test "a file that changes again after the warning gets another" {
   }
 }
 
-test "so does one that changes only in bytes that aren't UTF-8" {
+test "a file that changes only in bytes that aren't UTF-8 gets a warning each time" {
   put_file("tuesday.txt", "# \u{fffd}")
   var app = open_app()
   app.workout.add("\n1 km easy")
@@ -88,7 +88,7 @@ test "so does one that changes only in bytes that aren't UTF-8" {
   expect app.save(:overwrite) == "Saved."
 }
 
-test "a file that's refused doesn't hold up the other" {
+test "a save that's refused for one file still saves the other" {
   (refused, saved) = each(("tuesday.txt", "runners.txt"), ("runners.txt", "tuesday.txt"))
   var app = open_app()
   app.workout.add("# ours")

@@ -1,5 +1,5 @@
 import ./shorthand { parse }
 
-test "every example is good shorthand" {
+test "every example in the help is good shorthand" {
   for example in examples { expect parse(example.0).mistakes.is_empty() }
 }

@@ -5,7 +5,7 @@ fn totals(text: Str) -> Text {
   "{plan.seconds.time_text()} {plan.meters.distance_text()}"
 }
 
-test "the line in SPEC.md, with and without its last recovery" {
+test "the line in SPEC.md adds up, with and without its last recovery" {
   // Each 800 m takes 192 s, and each 2 min covers 333 m.
   expect totals("4 x (800 m hard, 2 min easy)") == "~20:48 ~4,532 m"
   expect totals("4 x (800 m hard, 2 min easy between)") == "~18:48 ~4,199 m"

@@ -12,16 +12,18 @@ test "a result is used as it is, and with none there's no time" {
   expect time_in(5000, []) is none
 }
 
-test "any other time is predicted" { expect time_in(5000, [(10_000, 3000)]) == predicted(1439) }
+test "the time in a race with no result is predicted" {
+  expect time_in(5000, [(10_000, 3000)]) == predicted(1439)
+}
 
-test "it comes from the result that's nearest in meters, or the longer on a tie" {
+test "a prediction comes from the result that's nearest in meters, or the longer on a tie" {
   var results: List<(Race, Amount)> = [(3000, 660), (7000, 1800)]
   if each(true, false) { results.reverse() }
   expect time_in(5000, results) == predicted(1260)
   expect time_in(4999, results) == predicted(1134)
 }
 
-test "the furthest predictions, from the most extreme results" {
+test "the furthest races can be predicted from the most extreme results" {
   expect time_in(100_000, [(400, 480)]) == predicted(167_131)
   expect time_in(400, [(100_000, 9000)]) == predicted(26)
 }

@@ -11,7 +11,7 @@ test "each line has a runner and their paces" {
   expect roster.find("ZOË 2") == 1 and roster.find("Zoe") is none
 }
 
-test "a mistake points at its words" {
+test "a mistake in the runners points at its words" {
   expect_roster_mistake("Ann", "Ann", "a name and a colon")
   expect_roster_mistake(": easy 5:40/km", ":", "a name and a colon")
   expect_roster_mistake("Ann easy 5:40/km", "Ann easy 5", "a name and a colon")
@@ -166,7 +166,7 @@ test "a runner has just the entries that end before a second name, however it's 
   expect roster.mistakes.last()?.message.contains("a line of their own") == true
 }
 
-test "the limits in README.md" {
+test "the slips in a runner's line that README.md warns of are read as it says" {
   expect results("Di: 7, 5 km in 32:00") == [(5000, 1920)]
   expect results("Di: half in 1 h, 35 min") == [(21_098, 3600)]
   expect results("Di: 5k in 19:58,4") == [(5000, 1198)]
@@ -174,7 +174,7 @@ test "the limits in README.md" {
   expect ann.paces.keys() == [Effort.easy] and ann.results.size == 1
 }
 
-test "any text is read, and each mistake is within it" (name: Text, paces: Text) {
+test "any text is read as runners, and each mistake is within it" (name: Text, paces: Text) {
   text = "{name}:{paces}"
   for mistake in Roster.parse(text).mistakes {
     expect text.slice(mistake.words.start, mistake.words.end) is not none

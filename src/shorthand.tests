@@ -18,7 +18,7 @@ fn expect_steps(text: Str, steps: Str) {
   expect outline(text) == steps
 }
 
-test "the line in SPEC.md" {
+test "the line in SPEC.md unfolds into four rounds" {
   expect_steps(
     "4 x (800 m hard, 2 min easy)",
     List.filled(4, Text("800m hard, 2:00 easy")).join(", "),
@@ -52,7 +52,7 @@ test "a recovery that's marked between belongs to the brackets that it's in" {
   )
 }
 
-test "a mistake points at its words" {
+test "a mistake in a workout points at its words" {
   expect_workout_mistake("1 km easy\n800 m hrad", "hrad", "Expected rest")
   expect_workout_mistake("800 hard", "800", "needs a unit")
   expect_workout_mistake("warm up", "warm", "Expected a length")
@@ -103,7 +103,7 @@ test "a count with commas is read exactly when that's how its number is written"
   expect parse("{number} x 1 m hard").mistakes.is_empty() == is_well_written
 }
 
-test "so is a length, wherever it stands, but only in meters and under 100,000" {
+test "a length with commas is read exactly when it's well written, in meters and under 100,000" {
   (number, value, is_well_written) = each_number_with_commas()
   unit = each("m", "metres", "km", "mi", "s", "min", "h")
   is_allowed = is_well_written and unit is "m" | "metres" and value < 100_000
@@ -145,7 +145,7 @@ const number_places: List<Text> = [
   "1 km hard in N:00",
 ]
 
-test "any other comma between digits is the mistake, and no piece of its number is read" (
+test "a misplaced comma between digits is the mistake, and no piece of its number is read" (
   groups: Groups,
 ) {
   number = each_with_odd_commas(groups) else return
@@ -249,7 +249,7 @@ test "lengths that can stand alone mean the same in a ladder" {
   )
 }
 
-test "so do those of a range" {
+test "lengths that can stand alone mean the same in a range" {
   first = each("1:00", "60 s", "1 min")
   last = each("3:00", "180 s", "3 min")
   rise = each("1:00", "60 s", "1 min")
@@ -306,7 +306,7 @@ test "a ladder is read as its rungs are alone, unless one breaks the rule of ten
   expect outline(text) == if is_slip { "" } else { outline(alone.join(", ")) }
 }
 
-test "ten times is the most, in any large unit, and however the two numbers are written" {
+test "a rung shares a large unit up to ten times its number, however the two are written" {
   (most, too_many, giver) = each(("10", "10.05", "1"), ("15", "16", "1.5"), ("2.5", "3", "0.25"))
   unit = each("k", "km", "mi", "min", "h")
   expect_steps("{most}-{giver} {unit} hard", outline("{most} {unit} hard, {giver} {unit} hard"))
@@ -339,7 +339,7 @@ test "in a ladder's brackets, an effort with no length takes the rung's" {
   expect_steps("200-400 m (2 x hard)", "200m hard, 200m hard, 400m hard, 400m hard")
 }
 
-test "so does the recovery of a repeat in them" {
+test "in a ladder's brackets, a repeat's recovery with no length takes the rung's" {
   expect_steps(
     "200-400 m (2 x (1 min hard, easy between))",
     "1:00 hard, 200m easy, 1:00 hard, 1:00 hard, 400m easy, 1:00 hard",
@@ -399,7 +399,7 @@ test "any jumble of words is read and unfolded, and each mistake is within it" (
   }
 }
 
-test "so is any text at all" (text: Text) { _ = unfold(parse(text).items) }
+test "any text at all is read and unfolded" (text: Text) { _ = unfold(parse(text).items) }
 
 // An export relies on this, since it's only refused if a mistake is found.
 test "if a text has no mistake, each effort in it is a leg's, and so is each target" (
@@ -476,7 +476,7 @@ test "whatever stray text follows an item, it's left out exactly when a target c
   expect outline("{before}{item} {stray}{next}") == outline("{before}{item}{next}")
 }
 
-test "the examples in README.md" {
+test "the shorthand in README.md is read as it says" {
   expect outline("15 min easy, 1.5 km tempo, 1:30 rest") == "15:00 easy, 1500m tempo, 1:30 rest"
   expect unfold(parse("2 x (3 x (200 m hard, 30 s rest between), 3 min easy between)").items).size
     == 11

@@ -18,7 +18,7 @@ test "a bar is as wide as its step is long, and the lit ones are marked" {
     """
 }
 
-test "the steps that overflow are marked" {
+test "the steps that overflow are marked under their bars" {
   expect drawn("4 x 1 min hard\n", 8, limit: 3)[2] == "      !!"
   expect drawn("4 x (1 min hard)", 8, limit: 3)[2] == "▲▲▲▲▲▲!▲"
 }

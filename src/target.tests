@@ -38,7 +38,7 @@ test "a step with no target still needs its effort's pace" {
   expect plan_for(hal, "1 km hard @ 4:00/km, 1 km hard").missing_paces() == [Effort.hard]
 }
 
-test "a pace works on a ladder's rungs" {
+test "a written pace works on a ladder's rungs" {
   expect_plan(
     hal,
     each("1-2 km @ 4:00/km", "1 to 2 km by 1 at 4:00/km", "1-2km(@4:00/km)", "1-2 km (at 4:00/km)"),
@@ -51,7 +51,7 @@ test "a pace that's unfinished loses its step" {
   expect_left_out("400 m hard @ {each("4:00", "4:00/", "4:00/m")}", "5:40/km")
 }
 
-test "so does a second target, or one on a rest" {
+test "a second target, or one on a rest, loses its step" {
   expect_left_out("400 m @ 4:00/km at 4:10/km", "just one")
   expect_left_out(each("1 min rest @ 6:00/km", "1-2 min rest at 6:00/km"), "Leave out its target")
 }
@@ -102,7 +102,7 @@ test "a step with a time to meet has no estimate" {
   expect_plan(runner, "8 x 400 m in {each("1:30", "90 s", "1.5 min")}", steps, "12:00, 3,200 m")
 }
 
-test "its pace is in the unit of the runner's first, or else in km" {
+test "the pace for a time to meet is in the unit of the runner's first pace, or else in km" {
   (paces, shown) = each(
     ("hard 6:00/mi, easy 6:00/km", "6:02/mi"),
     ("hard 4:00/km, easy 9:00/mi", "3:45/km"),
@@ -112,26 +112,26 @@ test "its pace is in the unit of the runner's first, or else in km" {
   expect outline(plan_for("Di: {paces}", "400 m in 90 s")) == ["hard 400 m 1:30 at {shown}"]
 }
 
-test "a ladder's recovery can have a time, if it has its own distance" {
+test "a ladder's recovery can have a time to meet, if it has its own distance" {
   expect outline(plan_for(ann, "1-2 km (hard, 200 m easy in 1:10 between)"))[1]
     == "easy 200 m 1:10 at 5:50/km"
 }
 
-test "a time can't be on a step that's timed or takes a rung" {
+test "a time to meet can't be on a step that's timed or takes a rung" {
   expect_left_out(
     each("5 min hard in 90 s", "400-800 m in 90 s", "400-800 m (2 x hard in 90 s)"),
     "400 m in 90 s",
   )
 }
 
-test "nor can it be unfinished, a second target, on a rest or after a bracket" {
+test "a time to meet can't be unfinished, a second target, on a rest or after a bracket" {
   expect_left_out("400 m in {each("", "90", "90 m", "hard")}", "Expected a time")
   expect_left_out(each("400 m @ 4:00/km in 90 s", "400 m in 90 s @ 4:00/km"), "just one")
   expect_left_out("1 min rest in 90 s", "Leave out its target")
   expect_left_out("4 x (400 m hard) in 90 s", "right after an effort")
 }
 
-test "a time has to come to a pace from 1:30/km to 20:00/km" {
+test "a time to meet has to come to a pace from 1:30/km to 20:00/km" {
   expect plan_for(ann, each("400 m in 36 s", "400 m in 8 min")).mistakes.is_empty()
   expect_left_out(each("400 m in 35 s", "999999999 m in 1 s"), "faster than 1:30/km")
   expect_left_out("400 m in {each("8:01", "9 min", "999999999 s")}", "slower than 20:00/km")
@@ -166,7 +166,7 @@ test "each race is predicted from its own nearest result, and isn't rounded to a
   expect_plan(flo, "21,098 m @ half pace", ["tempo 21,098 m ~1:33:00 at 4:24/km"], "~1:33:00")
 }
 
-test "with no effort written, the race gives one" {
+test "a race pace gives its step an effort, if none is written" {
   races = ["400 m", "1499 m", "1500 m", "10k", "10,001 m", "half", "21,099 m", "100k"]
   plan = plan_for(flo, races.map(race => "1 km @ {race} pace").join(", "))
   expect plan.steps.map(paced => paced.step.effort)

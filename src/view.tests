@@ -97,7 +97,7 @@ test "a runner who needs a result is named, whatever else is wrong" {
   expect screen.shows("A race pace needs a runner with a result")
 }
 
-test "the list only takes that room from the text while there's a target" {
+test "the list only takes room for paces from the text while there's a target" {
   var screen = editing("1 km easy")
   expect screen.frame.text().contains("│1 km easy{" ".repeat(31)}│")
   screen.press(" @ 5:00/km")
@@ -346,7 +346,7 @@ test "a pane of nine rows has room for the text, an overflow and a refused save"
   expect screen.shows("2 x 1 km easy") and screen.shows("step 2 overflows")
 }
 
-test "in a dialog, the warning says to leave it before Ctrl-O" {
+test "in a dialog, the warning of someone else's change says to press Esc before Ctrl-O" {
   var screen = editing("1 km easy")
   screen.app.workout.conflict = their_change()
   screen.press(" {each(f1, ctrl_q)}")

@@ -25,7 +25,7 @@ test "Ctrl-S never overwrites someone else's change, and Ctrl-O does after the w
   })
 }
 
-test "Ctrl-O is refused if the file has changed yet again" {
+test "Ctrl-O is refused if the file has changed again since the warning" {
   with_files("1 km easy", ann_and_ben, () => {
     editor = start("w.txt")
     press(editor, ", 2 km hard", "2 steps")

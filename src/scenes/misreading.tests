@@ -174,7 +174,7 @@ test "a runner who's appended to Ann's line gives her no pace" {
   })
 }
 
-test "the entry with a second colon is left out, and a colon in a comment is fine" {
+test "a runner's entry with a second colon is left out, and a colon in a comment is fine" {
   runners = "Ann: 10k in 42:00 Ben: 5k in 25:00\nCy: 5k in 30:00 # note: hilly"
   with_files(intervals, runners, () => {
     editor = start("w.txt")
