@@ -7,7 +7,7 @@ import ./keys {
 }
 import ./plan { StepLimit }
 import ./runners { Roster }
-import ./samples { eve, gus, plan_for }
+import ./samples { ann, eve, gus, plan_for }
 
 const eve_and_gus = "{eve}\n{gus}"
 
@@ -334,6 +334,13 @@ test "a screen of any size can be drawn" (columns: u8, rows: u8) {
 test "a small screen keeps room for the text" {
   screen = editing("1 km easy\n2 km hard\n3 km tempo", size: (50, 14))
   expect screen.shows("1 km easy") and screen.shows("3 km tempo") and screen.shows("▲")
+}
+
+test "the list of steps needs 76 columns and the strip 13 rows, but the totals are always shown" {
+  (columns, rows) = (each(75, 76), each(12, 13))
+  screen = editing("1 km easy", size: (columns, rows), runners: ann)
+  expect screen.shows("Steps") == (columns == 76) and screen.shows("Effort") == (rows == 13)
+  expect screen.shows("Ann: ~5:40, 1,000 m, 1 step")
 }
 
 test "a pane of nine rows has room for the text, an overflow and a refused save" {

@@ -23,6 +23,15 @@ fn expect_intervals(editor: HostProcess, figures: Str, total: Str) {
   expect has_words(exported, "Total 5,000 m {total}")
 }
 
+// The workout has to be exported with these totals and this many steps, and show no mistake.
+fn expect_exported(workout: Str, totals: Str, steps: Str) {
+  with_files(workout, ann, () => {
+    editor = start("w.txt")
+    press(editor, ctrl_e, "Exported {steps}")
+    expect screen(editor).contains("Ann: {totals}, {steps}") and not shows_mistake(editor)
+  })
+}
+
 // The workout has to show this mistake and these totals, and mustn't be exported.
 fn expect_refused(workout: Str, message: Str, totals: Str) {
   with_files(workout, ann, () => {
@@ -50,11 +59,7 @@ test "a step, a ladder or a repeat with a decimal comma is left out whole" {
 }
 
 test "a thousands comma in meters isn't a mistake" {
-  with_files("1,200 m hard", ann, () => {
-    editor = start("w.txt")
-    press(editor, ctrl_e, "Exported 1 step")
-    expect screen(editor).contains("Ann: ~5:24, 1,200 m, 1 step") and not shows_mistake(editor)
-  })
+  expect_exported("1,200 m hard", "~5:24, 1,200 m", "1 step")
 }
 
 test "a comma after a time separates two steps" {
@@ -63,11 +68,7 @@ test "a comma after a time separates two steps" {
     ("400 m in 1:30,1,200 m easy", "~8:18, 1,600 m", "2 steps"),
   )
 
-  with_files(workout, ann, () => {
-    editor = start("w.txt")
-    press(editor, ctrl_e, "Exported {steps}")
-    expect screen(editor).contains("Ann: {totals}, {steps}") and not shows_mistake(editor)
-  })
+  expect_exported(workout, totals, steps)
 }
 
 test "a number of meters with a point is a mistake, and is left out" {
@@ -86,6 +87,23 @@ test "kilometers keep their decimals" {
     editor = start("w.txt")
     expect_intervals(editor, "~4:00 4:00/km", "~20:00")
   })
+}
+
+test "a word processor's en dashes and no-break space make a ladder" {
+  expect_exported("400\u{2013}800\u{2013}1200\u{a0}m hard", "~10:48, 2,400 m", "3 steps")
+}
+
+test "a line can have 199 nested repeats" {
+  expect_exported("{"1 x ".repeat(199)}1 km easy\n2 km easy", "~17:00, 3,000 m", "2 steps")
+}
+
+test "a line with 200 nested repeats is a mistake, and the next line is still listed" {
+  workout = "{"1 x ".repeat(200)}1 km easy\n2 km easy"
+  expect_refused(workout, "These repeats are nested too deeply.", "~11:20, 2,000 m, 1 step")
+}
+
+test "a time to meet in two units is a mistake, and its step is listed with the first" {
+  expect_refused("400 m in 1 min 30 s", "Expected a comma.", "1:00, 400 m, 1 step")
 }
 
 test "a step with a wrong target is shown as a mistake, is left out, and isn't exported" {
@@ -183,5 +201,31 @@ test "a runner's entry with a second colon is left out, and a colon in a comment
 
     // The caret is on the second line, so a mistake there would be the one that's explained.
     press(editor, ctrl_r, "Line 1: Each runner needs a line of their own.")
+  })
+}
+
+test "a pace counts though stray text follows it, but a result doesn't" {
+  runners = "Ann: easy 5:40/km hard 4:30/km, 5k in 20:00 x"
+  with_files("1 km easy, 1 km hard, 1 km @ 5k pace", runners, () => {
+    shown = screen(start("w.txt")).replace("▶", " ")
+    for row in ["1 easy 1,000 m ~5:40", "2 hard 1,000 m ?", "3 hard 1,000 m ?"] {
+      expect has_words(shown, row)
+    }
+
+    expect shown.contains("Ann needs a result")
+  })
+}
+
+test "a line with a mistake near its colon only makes a runner if its name is sound" {
+  (runners, totals, message) = each(
+    ("Group 2:10000 m in 4:00, easy 6:00/km", "Group 2: ~6:00", "This is faster than 1:30/km."),
+    ("Group 2:10,000 m in 4:00, easy 6:00/km", "nobody: ?", "Begin with a name and a colon"),
+    ("A\\B: easy 5:00/km\nCy: easy 6:00/km", "Cy: ~6:00", "A name can't have a slash."),
+  )
+
+  with_files("1 km easy", runners, () => {
+    editor = start("w.txt")
+    expect screen(editor).contains("{totals}, 1,000 m")
+    press(editor, ctrl_r, "Line 1: {message}")
   })
 }

@@ -2,7 +2,9 @@
 import sim
 import server/scenarios { HostProcess, main_host, read_file, remove_file, write_file }
 import /src/checks { has_words, squeezed }
-import /src/keys { backspace, ctrl_e, ctrl_o, ctrl_q, ctrl_r, ctrl_s, ctrl_z, home, shift_tab, tab }
+import /src/keys {
+  backspace, ctrl_e, ctrl_o, ctrl_q, ctrl_r, ctrl_s, ctrl_z, escape, home, shift_tab, tab,
+}
 import /src/samples { ann, ann_and_ben, ben, intervals }
 import ./harness { bottom_line, exit_code, press, screen, start, tap, with_files }
 
@@ -120,6 +122,24 @@ test "the workout's own file isn't picked up, and its caret stays" {
     write_file("runners.txt", ann_and_ben.replace("25:00", "24:00"))
     press(editor, shift_tab, "Ben: ~24:00, 5,000 m, 5 steps")
     press(editor, "1", "│15 x 1 km @ 5k pace")
+  })
+}
+
+test "no key picks up the runners or exports while the editor asks whether to save" {
+  with_files(intervals, ann, () => {
+    editor = start("w.txt")
+    press(editor, " {ctrl_q}", "Save your changes?")
+    asking = screen(editor)
+    write_file("runners.txt", ann.replace("20:00", "19:00"))
+    for key in [tab, ctrl_r, ctrl_e] {
+      tap(editor, key)
+      expect screen(editor) == asking and asking.contains("Ann: ~20:00")
+    }
+
+    expect read_file("exports/w-Ann.steps") is none
+    tap(editor, escape)
+    press(editor, ctrl_e, "Ann: ~19:00")
+    expect bottom_line(editor) == "Runners updated. Exported 5 steps to exports/w-Ann.steps"
   })
 }
 

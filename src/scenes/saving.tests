@@ -2,7 +2,7 @@
 import sim
 import server/scenarios { main_host, read_file, remove_file, write_file }
 import /src/keys { ctrl_o, ctrl_q, ctrl_r, ctrl_s, enter }
-import /src/samples { ann_and_ben }
+import /src/samples { ann, ann_and_ben }
 import ./harness { exit_code, press, start, tap, with_files }
 
 with scenarios
@@ -58,6 +58,24 @@ test "Ctrl-S doesn't replace a removed file that someone else puts back as the s
 
     tap(editor, "#{ctrl_o}")
     expect read_file("w.txt") == "theirs"
+  })
+}
+
+test "Ctrl-S doesn't make a removed folder again, and saves once it's back" {
+  with_files(none, ann, () => {
+    write_file("week1/w.txt", "1 km easy")
+    editor = start("week1/w.txt")
+    press(editor, ", 1 km hard", "2 steps")
+    remove_file("week1/w.txt")
+    main_host().edit_disk(disk => { _ = disk.folders.swap_remove("week1") })
+    press(editor, ctrl_s, "Not saved")
+    main_host().edit_disk(disk => {
+      expect not disk.is_folder("week1")
+      disk.folders["week1"] = true
+    })
+
+    press(editor, ctrl_s, "Saved.")
+    expect read_file("week1/w.txt") == "1 km easy, 1 km hard"
   })
 }
 
