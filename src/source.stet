@@ -98,15 +98,15 @@ pub fn Line.is_at_end(self) -> Bool { @position >= @tokens.size }
 
 pub fn Line.peek(self) -> read Token? { @tokens.get(@position) }
 
-pub fn Line.is_at(self, text: Str) -> Bool { @tokens.get(@position)?.text == text }
+pub fn Line.is_at(self, text: Str) -> Bool { @peek()?.text == text }
 
-pub fn Line.is_at_word(self) -> Bool { @tokens.get(@position)?.kind == :word }
+pub fn Line.is_at_word(self) -> Bool { @peek()?.kind == :word }
 
-pub fn Line.is_at_number(self) -> Bool { @tokens.get(@position)?.kind == :number }
+pub fn Line.is_at_number(self) -> Bool { @peek()?.kind == :number }
 
 // Returns whether the next token is a number such as 4:00.
 pub fn Line.is_at_clock(self) -> Bool {
-  @tokens.get(@position) is some(token) and token.kind == :number and token.text.has(':')
+  @peek() is some(token) and token.kind == :number and token.text.has(':')
 }
 
 // Reads the next token if it has this text, and returns whether it did.
@@ -118,7 +118,7 @@ pub fn Line.eat(edit self, text: Str) -> Bool {
 
 // Every number is read through here, so a misplaced comma is the mistake wherever it stands.
 pub fn Line.eat_number(edit self) -> Token? {
-  token = try @tokens.get(@position)
+  token = copy try @peek()
   if token.kind != :number { return none }
   if has_misplaced_comma(token.text) {
     fail @mistake("A comma is only for thousands. Write 1,200 or 0.4.")
@@ -130,7 +130,7 @@ pub fn Line.eat_number(edit self) -> Token? {
 
 // Reads the next token if `meaning` knows it, and returns what it means.
 pub fn Line.eat_word<T: Plain>(edit self, meaning: fn(Str) -> T?) -> T? {
-  found = try meaning((try @tokens.get(@position)).text)
+  found = try meaning((try @peek()).text)
   @position += 1
   found
 }
