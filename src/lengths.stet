@@ -48,7 +48,7 @@ fn read_written(edit line: Line) -> Written {
   Written { number, unit, words: line.words_since(start) }
 }
 
-fn Written.needs_unit(self) -> Bool { @unit is none and not @number.text.has(':') }
+fn Written.needs_unit(self) -> Bool { @unit is none and not @number.is_clock() }
 
 // `shared_unit` is the one that's written elsewhere in the ladder.
 fn Written.quantity(self, shared_unit: Unit?) -> Quantity {

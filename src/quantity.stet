@@ -1,5 +1,6 @@
 // Reads numbers with units, such as "1.5 km", "90 s", "1:30" and "5:40/km".
 import ./measure { Amount, Length, Pace, PaceSeconds, PaceUnit, Speed, max_amount, nearest }
+import ./numbers { clock_seconds, flaw_in_length, thousandths }
 import ./source { Line, Mistake, Span, Token }
 
 pub type Dimension = distance | time
@@ -31,7 +32,7 @@ const million = 1_000_000
 
 pub fn Quantity.of(number: Token, unit: Unit?) -> Quantity {
   words = number.words
-  if number.text.has(':') {
+  if number.is_clock() {
     if unit is not none and unit != :minute {
       fail Mistake { words, message: "A time such as 1:30 or 1:05:00 needs no unit." }
     }
@@ -42,14 +43,12 @@ pub fn Quantity.of(number: Token, unit: Unit?) -> Quantity {
   }
 
   known = unit else fail Mistake { words, message: "This needs a unit: m, km, mi, s, min or h." }
-  check_comma(number, known)
-
-  // Much of Europe writes a thousand as 1.000.
-  if known == :meter and number.text.has('.') {
-    fail Mistake { words, message: "Meters take no point. Write 1000 m or 1,000 m, or use km." }
+  if flaw_in_length(number.text, in_meters: known == :meter) is some(flaw) {
+    fail Mistake { words, message: flaw.message }
   }
 
-  exact = thousandths(number) * known.thousandths
+  value = thousandths(number.text) else fail too_large(words)
+  exact = value * known.thousandths
   if exact > max_amount * million { fail too_large(words) }
 
   // No sensible number of miles is a whole number of meters, so only miles are rounded.
@@ -96,7 +95,7 @@ pub fn read_time(edit line: Line) -> Amount {
   not_a_time = line.mistake("Expected a time, such as 90 s, 1:30 or 1:33:00.")
   number = line.eat_number() else fail not_a_time
   unit = line.eat_word(unit_named)
-  if unit is none and not number.text.has(':') { fail not_a_time }
+  if unit is none and not number.is_clock() { fail not_a_time }
   :seconds(seconds) = Quantity.of(number, unit).length() else fail not_a_time
   seconds
 }
@@ -115,53 +114,6 @@ pub fn check_is_runnable(speed: Speed, words: Span) {
   if 1000 * speed.seconds > 1200 * speed.meters {
     fail Mistake { words, message: "This is slower than 20:00/km. Write a shorter time." }
   }
-}
-
-// Returns the seconds in a time such as "1:30" or "1:05:00".
-fn clock_seconds(text: Str) -> Int? {
-  parts = text.split(':').list()
-  if not 2 <= parts.size <= 3 { return none }
-
-  var seconds = 0
-  for index, part in parts {
-    value = try part.to_int()
-    if value > max_amount or index > 0 and (part.size != 2 or value >= 60) { return none }
-    seconds = seconds * 60 + value
-  }
-
-  if seconds <= max_amount { seconds } else { none }
-}
-
-// Any other comma is likely a decimal point, as in 1,500 km, or parts two steps, as in 400,800 m.
-fn check_comma(number: Token, unit: Unit) {
-  if not number.text.has(',') { return }
-  words = number.words
-  if unit != :meter {
-    fail Mistake {
-      words,
-      message: "Only meters take a comma. Write 1500 with none, or 1.5 with a point.",
-    }
-  }
-
-  if number.text.cut('.').0.size > "99,999".size {
-    fail Mistake {
-      words,
-      message: "From 100,000 m, leave out the comma. For two steps, write 400-800 m.",
-    }
-  }
-}
-
-fn thousandths(number: Token) -> Size {
-  digits = number.without_commas()
-  (whole, fraction) = digits.cut('.')
-  places = (fraction else "").pad_end(3, '0')
-  if places.size > 3 or places.has('.') {
-    fail Mistake { words: number.words, message: "Write a number with at most three decimals." }
-  }
-
-  value = "{whole}{places}".to_int() else fail too_large(number.words)
-  if value > max_amount * 1000 { fail too_large(number.words) }
-  value
 }
 
 fn too_large(words: Span) -> Mistake { Mistake { words, message: "This number is too large." } }

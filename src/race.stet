@@ -69,7 +69,7 @@ pub fn read_race(edit line: Line) -> Race? {
   start = line.position
   number = try line.eat_number()
   unit = line.eat_word(unit_named)
-  if unit?.dimension != :distance or number.text.has(':') {
+  if unit?.dimension != :distance or number.is_clock() {
     line.position = start
     return none
   }

@@ -11,6 +11,7 @@
 import ./layout { is_laid_out }
 import ./lengths { read_lengths }
 import ./measure { Amount, Effort }
+import ./numbers { whole_value }
 import ./source { Line, Mistake, Span, Token, each_line }
 import ./target { begins_target, is_at_target, read_target }
 import ./workout { Item, Leg, Repeat, Rounds, WrittenLength }
@@ -151,9 +152,7 @@ fn takes_rung(items: [Item]) -> Bool {
 }
 
 fn repeat_count(number: Token) -> Amount {
-  if number.without_commas().to_int() is some(count) and Amount.of(count) is some(amount) {
-    return amount
-  }
+  if whole_value(number.text) is some(count) and Amount.of(count) is some(amount) { return amount }
 
   fail Mistake { words: number.words, message: "Repeat this from 1 to 999,999,999 whole times." }
 }

@@ -1,12 +1,12 @@
 // The text that's being edited: places in it, mistakes in it, and its words.
 import scan
+import ./numbers { flaw, is_clock, skip_number }
 
 // A range of bytes.
 pub data Span { start: Size, end: Size }
 
 pub data Mistake { words: Span, message: Text }
 
-// A number is digits with any points, colons and commas between them, as in 1.5, 1:30 and 1,200.
 pub type Kind = number | word | symbol
 
 // The text is in lower case.
@@ -15,8 +15,6 @@ pub data Token { kind: Kind, text: Text, words: Span }
 // A line that begins at `offset` in the whole text, its tokens, and how many have been read.
 pub type Line { text: Text, offset: Size, tokens: List<Token>, pub position: Size = 0 }
   where tokens.size > 0
-
-const digits = ascii_set("0123456789")
 
 // Returns whether a caret at this offset is in the span, or at either of its ends.
 pub fn Span.touches(self, caret: Size) -> Bool { @start <= caret <= @end }
@@ -61,38 +59,14 @@ pub fn Line.of(text: Str, offset: Size) -> Line? {
 }
 
 fn eat_token(edit input: scan.Scanner) -> Kind? {
-  if not input.eat_while(digits).is_empty() {
-    var is_clock = false
-    while continues_number(input.rest, is_clock) {
-      if input.next() == ':' { is_clock = true }
-      input.skip_while(digits)
-    }
-
-    return :number
-  }
-
+  if skip_number(edit input) { return :number }
   if not input.eat_chars_while(char => char.lower_ascii() is 'a'..='z').is_empty() { return :word }
   _ = try input.next()
   :symbol
 }
 
-// A comma after a time such as 1:30 always separates.
-fn continues_number(rest: [u8], is_clock: Bool) -> Bool {
-  if rest is not [mark, '0'..='9', ..] { return false }
-  mark is '.' | ':' or mark == ',' and not is_clock
-}
-
-// Returns whether a number has a comma that isn't between its thousands, as 7,5 and 0,400 do.
-fn has_misplaced_comma(number: Str) -> Bool {
-  (first, some(_)) = number.cut(',') else return false
-  (whole, decimals) = number.cut('.')
-  first.size > 3
-    or first.starts_with("0")
-    or (decimals else "").has(',')
-    or whole.split(',').list()[1..].any(group => group.size != 3 or group.has(':'))
-}
-
-pub fn Token.without_commas(self) -> Text { @text.replace(",", "") }
+// Returns whether this is a number such as 4:00.
+pub fn Token.is_clock(self) -> Bool { @kind == :number and is_clock(@text) }
 
 pub fn Line.is_at_end(self) -> Bool { @position >= @tokens.size }
 
@@ -104,10 +78,7 @@ pub fn Line.is_at_word(self) -> Bool { @peek()?.kind == :word }
 
 pub fn Line.is_at_number(self) -> Bool { @peek()?.kind == :number }
 
-// Returns whether the next token is a number such as 4:00.
-pub fn Line.is_at_clock(self) -> Bool {
-  @peek() is some(token) and token.kind == :number and token.text.has(':')
-}
+pub fn Line.is_at_clock(self) -> Bool { @peek() is some(token) and token.is_clock() }
 
 // Reads the next token if it has this text, and returns whether it did.
 pub fn Line.eat(edit self, text: Str) -> Bool {
@@ -118,12 +89,9 @@ pub fn Line.eat(edit self, text: Str) -> Bool {
 
 // Every number is read through here, so a misplaced comma is the mistake wherever it stands.
 pub fn Line.eat_number(edit self) -> Token? {
+  if not @is_at_number() { return none }
   token = copy try @peek()
-  if token.kind != :number { return none }
-  if has_misplaced_comma(token.text) {
-    fail @mistake("A comma is only for thousands. Write 1,200 or 0.4.")
-  }
-
+  if flaw(token.text) is some(found) { fail @mistake(found.message) }
   @position += 1
   token
 }
