@@ -1,15 +1,17 @@
 // Reads the runners with their paces and results, from lines such as "Ann: easy 5:40/km, 5k in
 // 20:00".
 import unicode
-import ./measure { Effort, Pace, PaceUnit, Speed }
+import ./measure { Amount, Effort, Pace, PaceUnit, Speed }
 import ./quantity { check_is_runnable, read_pace, read_time, unit_named }
-import ./race { Results, read_race }
+import ./race { Race, Results, read_race }
 import ./source { Line, Mistake, Span, each_line }
 
 // A runner only needs paces for the efforts that their workouts use.
 pub data Runner { name: Text, paces: Map<Effort, Pace> = Map(), results: Results = Map() }
 
 pub data Roster { runners: List<Runner> = [], mistakes: List<Mistake> = [] }
+
+data RaceResult { race: Race, seconds: Amount, words: Span }
 
 // The unit for a pace that wasn't written, which is that of the runner's first.
 pub fn Runner.pace_unit(self) -> PaceUnit { @paces.values().first()?.per else :km }
@@ -31,17 +33,11 @@ pub fn Roster.find(self, name: Str) -> Size? {
 }
 
 fn Roster.add_line(edit self, line: Str, offset: Size, edit name_keys: Set<Text>) {
-  (before_colon, paces) = line.cut(':')
+  (before_colon, after_colon) = line.cut(':')
   name = unicode.trim(before_colon.trim_prefix("\u{feff}"))
   words = Span { start: offset, end: offset + max(before_colon.size, 1) }
-
-  // If the colon is forgotten, the first one is in a pace, with digits on both sides.
-  is_in_pace = name.bytes.last() is some('0'..='9')
-    and paces?.get(0) is some('0'..='9')
-    and not begins_with_result(paces else "")
-  if paces is none or name.is_empty() or is_in_pace {
-    fail Mistake { words, message: "Begin with a name and a colon, as in Ann: easy 5:40/km" }
-  }
+  entries = after_colon else fail no_name(words)
+  if not colon_ends_name(name, entries) { fail no_name(words) }
 
   // An export's file is named after the runner.
   if name.has('/') or name.has('\\') {
@@ -56,29 +52,43 @@ fn Roster.add_line(edit self, line: Str, offset: Size, edit name_keys: Set<Text>
   name_keys.add(key)
 
   var runner = Runner { name }
-  if Line.of(paces else "", offset + before_colon.size + 1) is some(tokens) {
+  if Line.of(entries, offset + before_colon.size + 1) is some(tokens) {
     read_entries(tokens, edit runner, edit @mistakes)
   }
 
   @runners.push(runner)
 }
 
-// As in "Group 2:5k in 20:00".
-fn begins_with_result(text: Str) -> Bool {
-  var line = Line.of(text, 0) else return false
+fn no_name(words: Span) -> Mistake {
+  Mistake { words, message: "Begin with a name and a colon, as in Ann: easy 5:40/km" }
+}
 
-  // A comma here may follow a time, as in "Ann 5k in 20:30,800 m in 2:30". So it only counts as a
-  // thousands comma in a good result, as in "Group 2:10,000 m in 40:00".
-  if text.get(2) == ',' {
-    var runner = Runner { name: "" }
-    read_entry(edit line, edit runner) catch _ { return false }
-    return true
-  }
+// Returns whether a line's first colon ends a name, given the trimmed text before it and the rest.
+// If the name's own colon was forgotten, the first is in a time, as in "Ann easy 5:40/km".
+fn colon_ends_name(name: Str, rest: Str) -> Bool {
+  if name.is_empty() { return false }
+  may_be_in_time = name.bytes is [.., '0'..='9'] and rest.bytes is ['0'..='9', ..]
+  if not may_be_in_time { return true }
 
-  // A mistake in the number is found later, and only loses that result.
-  if not line.is_at_number() { return false }
-  line.position += 1
-  line.eat_word(unit_named) is not none and line.is_at("in")
+  // A name may end in a digit too, and is known by the result after it: "Group 2:5k in 20:00".
+  entries = Line.of(rest, 0) else return false
+
+  // A time's seconds and the next entry can pass for a result: "Ann 5k in 20:30,800 m in 2:30".
+  // So two digits and a comma have to begin a good one, as in "Group 2:10,000 m in 40:00".
+  may_be_seconds_and_comma = rest.bytes is ['0'..='9', '0'..='9', ',', ..]
+  if may_be_seconds_and_comma { is_at_good_result(entries) } else { looks_like_result(entries) }
+}
+
+// Any number will do. A mistake in it is found later, and only loses that result.
+fn looks_like_result(line: Line) -> Bool {
+  line.unread() is [distance, unit, word, ..]
+    and distance.kind == :number
+    and unit_named(unit.text) is not none
+    and word.text == "in"
+}
+
+fn is_at_good_result(take line: Line) -> Bool {
+  (read_result(edit line) is not none) catch _ { false }
 }
 
 fn read_entries(take line: Line, edit runner: Runner, edit mistakes: List<Mistake>) {
@@ -101,8 +111,21 @@ fn read_entries(take line: Line, edit runner: Runner, edit mistakes: List<Mistak
 }
 
 fn read_entry(edit line: Line, edit runner: Runner) {
+  run = read_result(edit line) else return read_effort_pace(edit line, edit runner)
+  if runner.results.has(run.race) {
+    fail Mistake {
+      words: run.words,
+      message: "This distance already has a result. Write just one.",
+    }
+  }
+
+  runner.results[run.race] = run.seconds
+}
+
+// Returns none, having read nothing, if this entry doesn't begin with a race.
+fn read_result(edit line: Line) -> RaceResult? {
   start = line.position
-  race = read_race(edit line) else return read_effort_pace(edit line, edit runner)
+  race = try read_race(edit line)
   if not line.eat("in") {
     fail Mistake { words: line.words_since(start), message: "Write a result as 5k in 20:00." }
   }
@@ -110,14 +133,10 @@ fn read_entry(edit line: Line, edit runner: Runner) {
   seconds = read_time(edit line)
   words = line.words_since(start)
 
-  // This comes first, so that "half in 1 h 35 min" doesn't count as an hour.
+  // What follows may be more of the time, and "half in 1 h 35 min" mustn't count as an hour.
   check_entry_ends(line)
   check_is_runnable(Speed { meters: race, seconds }, words)
-  if runner.results.has(race) {
-    fail Mistake { words, message: "This distance already has a result. Write just one." }
-  }
-
-  runner.results[race] = seconds
+  RaceResult { race, seconds, words }
 }
 
 fn read_effort_pace(edit line: Line, edit runner: Runner) {
@@ -133,6 +152,7 @@ fn read_effort_pace(edit line: Line, edit runner: Runner) {
     fail Mistake { words, message: "This effort already has a pace." }
   }
 
+  // Unlike a result's time, a pace can't go on after its unit. So it's kept whatever follows.
   runner.paces[effort] = read_pace(edit line)
   check_entry_ends(line)
 }

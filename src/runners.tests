@@ -56,6 +56,19 @@ test "a result can come straight after a name that ends in a digit" {
   expect_roster_mistake("Ann 10k in 40:00", "Ann 10k in 40", "a name and a colon")
 }
 
+test colon_ends_name {
+  "Ann", "5k"                          => true
+  "Group 2", " 5:40/km"                => true
+  "", " easy 5:40/km"                  => false
+  "Ann easy 5", "40/km"                => false
+  "Group 2", "5k in 20:00"             => true
+  "Group 2", "5k 20:00"                => false
+  "Group 2", "1,500 km in"             => true
+  "Group 2", "10,000 m in 40:00, oops" => true
+  "Group 2", "10,000 m in 40:00 oops"  => false
+  "Ann 5k in 20", "30,800 m in 2:30"   => false
+}
+
 test "a race is from 400 m to 100 km" {
   expect results("Di: 400 m in 1:00, 100 km in 9 h") == [(400, 60), (100_000, 32_400)]
   race = each("399 m", "100.001 km")

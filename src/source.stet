@@ -72,6 +72,8 @@ pub fn Line.is_at_end(self) -> Bool { @position >= @tokens.size }
 
 pub fn Line.peek(self) -> read Token? { @tokens.get(@position) }
 
+pub fn Line.unread(self) -> [Token] { @tokens[@position..] }
+
 pub fn Line.is_at(self, text: Str) -> Bool { @peek()?.text == text }
 
 pub fn Line.is_at_word(self) -> Bool { @peek()?.kind == :word }
@@ -127,7 +129,7 @@ pub fn Line.unread_words(self) -> Span {
 
 // Returns the tokens as far as the next comma of this list, or its end.
 pub fn Line.rest_of_part(self, in_brackets: Bool) -> [Token] {
-  rest = @tokens[@position..]
+  rest = @unread()
   var depth = 0
   for index, token in rest {
     ends_part = token.text == "," or in_brackets and token.text == ")"
