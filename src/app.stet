@@ -25,8 +25,9 @@ pub data App {
   workout: Document,
   runners: Document,
   limit: StepLimit,
-  // The runner who was chosen. The first runner stands in while nobody has this name.
-  runner_name: Text,
+  // The runner who was chosen. If there were no runners at the start, it's none until one is. The
+  // first runner stands in while it's none, or nobody has this name.
+  chosen_name: Text?,
   page: Page = :workout,
   notice: Notice? = none,
   dialog: Dialog? = none,
@@ -39,8 +40,8 @@ pub fn App.new(
   take runners: Document,
   limit: StepLimit,
 ) -> App {
-  runner_name = Roster.parse(runners.text()).runners.first()?.name else ""
-  App { title, workout, runners, limit, runner_name }
+  chosen_name = Roster.parse(runners.text()).runners.first()?.name
+  App { title, workout, runners, limit, chosen_name }
 }
 
 pub fn App.has_unsaved_changes(self) -> Bool { @workout.is_modified() or @runners.is_modified() }
@@ -60,22 +61,28 @@ pub fn App.switch_page(edit self) {
 
 pub fn App.roster(self) -> Roster { Roster.parse(@runners.text()) }
 
+// Returns the runner who's this far down the list from the one on the screen, going round at its
+// ends. The one on the screen is the chosen runner, or else the first.
+fn App.runner_at(self, places_down: Int) -> Runner? {
+  roster = @roster()
+  if roster.runners.is_empty() { return none }
+  shown = if @chosen_name is some(name) { roster.find(name) else 0 } else { 0 }
+  roster.runners[(shown + places_down).floor_mod(roster.runners.size)]
+}
+
+fn App.shown_runner(self) -> Runner? { @runner_at(places_down: 0) }
+
 pub fn App.plan(self) -> Plan {
   claim result.steps.map(paced => paced.step) == unfold(shorthand.parse(@workout.text()).items)
   claim result.mistakes == shorthand.parse(@workout.text()).mistakes and result.limit == @limit
-  claim is_chosen(result.runner, @roster().runners, @runner_name)
+  claim is_chosen(result.runner, @roster().runners, @chosen_name)
 
-  roster = @roster()
-  runner = roster.runners.get(@runner_index(roster)) else Runner { name: "nobody" }
+  runner = @shown_runner() else Runner { name: "nobody" }
   Plan.new(shorthand.parse(@workout.text()), runner, @limit)
 }
 
-// Chooses the runner who is `places` further down the list, going round at its ends.
-pub fn App.change_runner(edit self, places: Int) {
-  roster = @roster()
-  if roster.runners.is_empty() { return }
-  index = (@runner_index(roster) + places).floor_mod(roster.runners.size)
-  @runner_name = roster.runners[index].name
+pub fn App.change_runner(edit self, places_down: Int) {
+  if @runner_at(places_down) is some(runner) { @chosen_name = runner.name }
 }
 
 // Makes what the runners' file now holds the runners' text, unless that would lose what was typed.
@@ -92,32 +99,32 @@ pub fn App.pick_up_runners(edit self, file_text: Str) -> Look {
   // Nothing that was typed is lost, and whoever was chosen still is.
   claim if ours.is_modified() { @runners.text() == ours.text() }
   claim identical(@workout, old @workout)
-  claim (old @runner_name).is_empty() or @runner_name == old @runner_name
+  claim (old @chosen_name) is none or @chosen_name == old @chosen_name
 
   if @runners.had_file and file_text == @runners.clean { return :nothing_new }
   if @runners.is_modified() and file_text != @runners.text() { return :held_back }
 
-  before = @roster()
-  shown = before.runners.get(@runner_index(before))?.name
-
-  // There was nobody to choose at the start, so whoever is on the screen counts as chosen.
-  if @runner_name.is_empty() and shown is some(name) { @runner_name = name }
+  was_shown = @shown_runner()?.name
 
   // This leaves nothing to undo, or Ctrl-Z and Ctrl-S would overwrite the change with no warning.
   @runners = Document.new(file_text)
-  :updated(@who_is_gone(shown))
+
+  // If nobody has been chosen yet, whoever was on the screen counts as chosen.
+  chosen = @chosen_name else was_shown else return :updated(none)
+  gone = who_is_gone(@roster(), chosen, was_shown)
+  @chosen_name = chosen
+  :updated(gone)
 }
 
-// Returns who's gone, if their stand-in isn't the runner who was on the screen before.
-fn App.who_is_gone(self, shown: Text?) -> Text? {
-  roster = @roster()
-  if @runner_name.is_empty() or roster.find(@runner_name) is not none { return none }
-  name = shown else return if roster.runners.is_empty() { none } else { @runner_name }
-  match roster.find(name) {
-    none => name
-    some(0) => none
-    else => @runner_name  // The one on the screen only stood in, and is no longer first.
-  }
+// Returns who's gone, if a pick-up of this roster puts a new stand-in, or nobody, on the screen.
+// `was_shown` is whoever was there before it, who may only have stood in for the chosen runner.
+fn who_is_gone(roster: Roster, chosen: Str, was_shown: Text?) -> Text? {
+  if roster.has(chosen) { return none }
+  if was_shown is some(name) and not roster.has(name) { return name }
+
+  stand_in = try roster.runners.first()
+  is_same_stand_in = was_shown is some(name) and stand_in.is_called(name)
+  if is_same_stand_in { none } else { chosen }
 }
 
 // Puts what the look found ahead of whatever the key has to say.
@@ -134,14 +141,12 @@ pub fn App.report(edit self, look: Look) {
   @notice = if went_well { :done(message) } else { :failed(message) }
 }
 
-fn App.runner_index(self, roster: Roster) -> Size { roster.find(@runner_name) else 0 }
-
 // It's the runner with this name, or else the first. With no runners, no pace or result is made up.
-spec fn is_chosen(runner: Runner, runners: [Runner], name: Str) -> Bool {
+spec fn is_chosen(runner: Runner, runners: [Runner], chosen_name: Text?) -> Bool {
+  if runners.is_empty() { return runner.paces.is_empty() and runner.results.is_empty() }
+  name = chosen_name else return runner == runners[0]
   key = unicode.name_key(name)
-  if runners.is_empty() {
-    runner.paces.is_empty() and runner.results.is_empty()
-  } else if runners.any(other => unicode.name_key(other.name) == key) {
+  if runners.any(other => unicode.name_key(other.name) == key) {
     runners.has(runner) and unicode.name_key(runner.name) == key
   } else {
     runner == runners[0]

@@ -108,7 +108,7 @@ fn carry_out(request: view.Request, places: Places, edit app: App) {
       files.export(places, edit app)
     }
     :save_and_quit => if files.save_all(places, edit app, :refuse) { ui.quit() }
-    :change_runner(distance) => app.change_runner(distance)
+    :change_runner(places_down) => app.change_runner(places_down)
     :switch_page => app.switch_page()
   }
 

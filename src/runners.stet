@@ -16,6 +16,10 @@ data RaceResult { race: Race, seconds: Amount, words: Span }
 // The unit for a pace that wasn't written, which is that of the runner's first.
 pub fn Runner.pace_unit(self) -> PaceUnit { @paces.values().first()?.per else :km }
 
+pub fn Runner.is_called(self, name: Str) -> Bool {
+  unicode.name_key(@name) == unicode.name_key(name)
+}
+
 pub fn Roster.parse(text: Str) -> Roster {
   var roster = Roster {}, name_keys = Set<Text>()
   each_line(text, (line, offset) => {
@@ -31,6 +35,8 @@ pub fn Roster.find(self, name: Str) -> Size? {
   key = unicode.name_key(name)
   @runners.find_where(runner => unicode.name_key(runner.name) == key)
 }
+
+pub fn Roster.has(self, name: Str) -> Bool { @find(name) is not none }
 
 fn Roster.add_line(edit self, line: Str, offset: Size, edit name_keys: Set<Text>) {
   (before_colon, after_colon) = line.cut(':')

@@ -21,7 +21,13 @@ const step_list_width = 38
 const pace_width = 10
 
 // What the user asked for that needs files.
-pub type Request = save | overwrite | export | save_and_quit | change_runner(Int) | switch_page
+pub type Request =
+  | save
+  | overwrite
+  | export
+  | save_and_quit
+  | change_runner(places_down: Int)
+  | switch_page
 
 // This runs again after every key, so the state is only changed inside a handler.
 pub fn show(edit app: App) -> Request? {

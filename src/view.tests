@@ -34,7 +34,7 @@ fn Editing.press(edit self, keys: Str) {
   @frame = @session.render((edit provider) => with ui.View = edit provider {
     // There are no files here, so this does the rest of what main would.
     match show(edit @app) {
-      some(:change_runner(distance)) => @app.change_runner(distance)
+      some(:change_runner(places_down)) => @app.change_runner(places_down)
       some(:switch_page) => @app.switch_page()
       else => {}
     }
