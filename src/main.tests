@@ -1,11 +1,40 @@
 // Scenes of starting the editor, typing in it and quitting. scenes/ has those on other subjects.
 import server/scenarios { read_file, remove_file, run_command, write_file }
 import ./checks { has_words }
-import ./keys { ctrl_c, ctrl_d, ctrl_q, ctrl_r, ctrl_s }
-import ./samples { ann_and_ben }
-import ./scenes/harness { exit_code, press, screen, start, with_files }
+import ./keys { ctrl_c, ctrl_d, ctrl_e, ctrl_q, ctrl_r, ctrl_s, enter, tab, up }
+import ./samples { ann, ann_and_ben }
+import ./scenes/harness { exit_code, press, screen, start, tap, with_files }
 
 with scenarios
+
+test "the first workout in README.md goes from no files to Ann's export" {
+  with_files(none, none, () => {
+    editor = start("tuesday.txt")
+    press(editor, "{ctrl_r}{ann}{ctrl_r}{tab}", "Ann: 0:00")
+    tap(editor, "10 min easy{enter}3 x (800 m hard, 2 min easy between){enter}10 min easy{up}")
+    press(editor, ctrl_s, "Saved.")
+    press(editor, ctrl_e, "Exported 7 steps to exports/tuesday-Ann.steps")
+    expect screen(editor).count("▶hard") == 3 and screen(editor).count("▶") == 3
+    expect screen(editor).contains("Ann: ~34:48, ~6,636 m, 7 steps")
+    expect exit_code(editor, ctrl_q) == 0
+    expect read_file("exports/tuesday-Ann.steps") == """
+      tuesday, for Ann
+
+      Step  Effort  Until  Distance    Time     Pace  Round
+         1  easy    10:00  ~1,765 m   10:00  5:40/km
+         2  hard    800 m     800 m   ~3:36  4:30/km  1/3
+         3  easy     2:00    ~353 m    2:00  5:40/km  1/3
+         4  hard    800 m     800 m   ~3:36  4:30/km  2/3
+         5  easy     2:00    ~353 m    2:00  5:40/km  2/3
+         6  hard    800 m     800 m   ~3:36  4:30/km  3/3
+         7  easy    10:00  ~1,765 m   10:00  5:40/km
+            Total          ~6,636 m  ~34:48
+
+      ~ Estimated from the runner's pace.
+
+      """
+  })
+}
 
 test "a first run needs no files, and makes none that weren't edited" {
   with_files("1 km easy", ann_and_ben, () => {
